@@ -1,0 +1,61 @@
+// Splits a board file into its sections.
+
+// Something in the file that keeps the board from being checked.
+pub data Mistake { message: Text, line: Int? = none, column: Int? = none }
+
+Mistake is Shown {
+  fn text(self) -> Text {
+    line = @line else return @message
+    column = @column else return "line {line}: {@message}"
+    "line {line}, column {column}: {@message}"
+  }
+}
+
+// A line of the file without its comment. The first is number 1.
+pub data Line { number: Int, text: Text }
+
+pub data Sections { parts: List<Line>, copper: List<Line>, key: List<Line>, nets: List<Line> }
+
+const headings: List<Text> = ["[parts]", "[copper]", "[key]", "[nets]"]
+
+pub fn split(file: [u8]) -> Sections {
+  text = file.utf8() else fail Mistake { message: "the file isn't UTF-8 text" }
+  var sections = Map<Text, List<Line>>()
+  for line in lines_without_comments(text.trim_prefix("\u{feff}")) {
+    content = line.text.trim()
+    if headings.has(content) {
+      if sections.has(content) {
+        fail Mistake { message: "there's already a {content} section", line: line.number }
+      }
+
+      sections[content] = []
+    } else if not sections.is_empty() {
+      sections.value_at(sections.size - 1).push(line)
+    } else if not content.is_empty() {
+      fail Mistake { message: "expected a heading, such as [parts]", line: line.number }
+    }
+  }
+
+  if headings.first_where(heading => not sections.has(heading)) is some(missing) {
+    fail Mistake { message: "there's no {missing} section" }
+  }
+
+  Sections {
+    parts: sections["[parts]"],
+    copper: sections["[copper]"],
+    key: sections["[key]"],
+    nets: sections["[nets]"],
+  }
+}
+
+// A line that holds only a comment is left out, so that it doesn't become a row of a drawing.
+fn lines_without_comments(text: Str) -> List<Line> {
+  var lines = List<Line>()
+  for index, whole in text.lines() {
+    (content, comment) = whole.cut(';')
+    if comment is not none and content.is_blank() { continue }
+    lines.push(Line { number: index + 1, text: content.trim_end() })
+  }
+
+  lines
+}

@@ -1,0 +1,30 @@
+fn mistake_in(file: [u8]) -> Text {
+  _ = split(file) catch mistake { return mistake.text() }
+  "no mistake"
+}
+
+test "sections come in any order, and keep their line numbers, blank lines and indents" {
+  sections = split("[nets]\nA: x\n[key]\n[copper]\n @\n\no\n [parts] \n@")
+  expect sections.nets == [Line { number: 2, text: "A: x" }]
+  expect sections.key.is_empty()
+  expect sections.copper.map(line => line.text) == [" @", "", "o"]
+  expect sections.parts == [Line { number: 9, text: "@" }]
+}
+
+test "a comment isn't part of a drawing, and takes up no row" {
+  sections = split("; title\n[parts] ; above\n@. ; a hole\n  ; aside\n..\n[copper]\n[key]\n[nets]")
+  expect sections.parts == [Line { number: 3, text: "@." }, Line { number: 5, text: ".." }]
+}
+
+test "a file from Windows reads the same" {
+  expect split("\u{feff}[parts]\r\n@\r\n[copper]\r\n[key]\r\n[nets]\r\n")
+    == split("[parts]\n@\n[copper]\n[key]\n[nets]\n")
+}
+
+test "mistakes in the sections" {
+  expect mistake_in("") == "there's no [parts] section"
+  expect mistake_in("[parts]\n[coper]\n[key]\n[nets]") == "there's no [copper] section"
+  expect mistake_in("\n@..@\n[parts]") == "line 2: expected a heading, such as [parts]"
+  expect mistake_in("[key]\n[key]") == "line 2: there's already a [key] section"
+  expect mistake_in([0xff]) == "the file isn't UTF-8 text"
+}
