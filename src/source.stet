@@ -1,4 +1,4 @@
-// Splits a board file into its sections.
+// Splits a board file into its sections, and reads the lines of the two that are lists.
 
 // Something in the file that keeps the board from being checked.
 pub data Mistake { message: Text, line: Int? = none, column: Int? = none }
@@ -58,4 +58,26 @@ fn lines_without_comments(text: Str) -> List<Line> {
   }
 
   lines
+}
+
+// A line of [key] or [nets], such as "GND: J1.2 D1.k".
+pub data Entry { line: Int, name: Text, words: List<Text> }
+
+pub fn Entry.mistake(self, message: Str) -> Mistake { Mistake { message, line: @line } }
+
+// `example` is shown for a line that isn't an entry.
+pub fn entries(lines: [Line], example: Str) -> List<Entry> {
+  lines.filter(line => not line.text.is_blank()).map(line => {
+    if line.text.char_list().any(symbol => symbol != '\t' and symbol.is_unsafe_to_print()) {
+      fail Mistake { message: "a name has a control character in it", line: line.number }
+    }
+
+    (name, rest) = line.text.cut(':')
+    words = (rest else "").words().map(word => "{word}")
+    if name.words().count() != 1 or words.is_empty() {
+      fail Mistake { message: "expected a line such as \"{example}\"", line: line.number }
+    }
+
+    Entry { line: line.number, name: name.trim(), words }
+  })
 }

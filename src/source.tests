@@ -28,3 +28,20 @@ test "mistakes in the sections" {
   expect mistake_in("[key]\n[key]") == "line 2: there's already a [key] section"
   expect mistake_in([0xff]) == "the file isn't UTF-8 text"
 }
+
+fn entries_in(text: Str) -> List<Entry> { entries([Line { number: 3, text }], "A: b") }
+
+test "an entry is a name, a colon and some words" {
+  expect entries_in(" +5V :a\tb ") == [Entry { line: 3, name: "+5V", words: ["a", "b"] }]
+  expect entries_in("").is_empty()
+  expect entries_in(each("A b", "A:", ": b", "A B: c")) fails Mistake {
+    message: "expected a line such as \"A: b\"",
+    line: 3,
+    ..,
+  }
+
+  expect entries_in("A: \u{1b}[2J") fails Mistake {
+    message: "a name has a control character in it",
+    ..,
+  }
+}
