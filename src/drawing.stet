@@ -4,6 +4,10 @@ import ./source { Line, Mistake }
 
 pub data Point { row: Int, column: Int }
 
+pub fn Point.moved(self, down: Int, right: Int) -> Point {
+  Point { row: @row + down, column: @column + right }
+}
+
 pub data Drawing {
   cells: Map<Point, Char>,  // all but the spaces, in reading order, from row 0 and column 0
   line_numbers: List<Int>,  // the line of the file that each row is on
