@@ -68,3 +68,28 @@ pub fn keys_that_disagree<K: Key + Plain>(pairs: [(K, Size)]) -> Set<K> {
 
   keys
 }
+
+// The pins of a group that holds several signals, with a list for each signal.
+pub data Short { group: Size, pins: List<List<Size>> }
+
+// The pins of a signal that lies in several groups, with a list for each group.
+pub data Break { signal: Size, pins: List<List<Size>> }
+
+pub fn Faults.list_shorts(self, circuit: Circuit) -> List<Short> {
+  by_group = pin_numbers(circuit).group_by(pin => @groups[circuit.pins[pin].node])
+  by_group.filter((group, _) => @shorts.has(group)).map((group, pins) => {
+    Short { group, pins: pins.group_by(pin => circuit.pins[pin].signal).values() }
+  })
+}
+
+pub fn Faults.list_breaks(self, circuit: Circuit) -> List<Break> {
+  by_signal = pin_numbers(circuit).group_by(pin => circuit.pins[pin].signal)
+  @breaks.keys().sorted().map(signal => {
+    Break {
+      signal,
+      pins: by_signal[signal].group_by(pin => @groups[circuit.pins[pin].node]).values(),
+    }
+  })
+}
+
+fn pin_numbers(circuit: Circuit) -> List<Size> { List.filled_by(circuit.pins.size, pin => pin) }
