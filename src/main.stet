@@ -1,4 +1,4 @@
-// boardcheck [FILE]
+// boardcheck [--side above|below] [FILE]
 //
 // Exits with 0 if the board matches its nets, 1 if it has a short or a break, 2 if it couldn't be
 // checked, and 3 if the report couldn't be written.
@@ -8,13 +8,15 @@ import system
 import ./board
 import ./faults
 import ./report
+import ./view { Side }
 
 // Finds shorts and missing connections in a text drawing of a circuit board.
 data Options {
   file: cli.FileOrDash?,  // the board, which is read from standard input if there's no FILE
+  side: Side = :above,    // which side of the board to show
 }
 
-Options is cli.Cli { file as "FILE" }
+Options is cli.Cli { file as "FILE", side as "--side" }
 
 fn complain(exit_code: u8, message: Str) -> u8 {
   io.report(exit_code, "boardcheck: {system.unquoted_line(message)}")
@@ -25,7 +27,7 @@ fn main() -> u8 {
   file = io.reader_or_stdin(options.file?.path()).read_all() catch e { return complain(2, "{e}") }
   drawn = board.read(file) catch mistake { return complain(2, mistake.text()) }
   found = faults.find(drawn.circuit)
-  io.with_stdout(add => add(report.write(drawn, found))) catch e {
+  io.with_stdout(add => add(report.write(drawn, found, options.side))) catch e {
     return complain(3, "the report is incomplete: {e}")
   }
 

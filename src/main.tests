@@ -18,6 +18,14 @@ test "a good board exits with 0, from a file or from standard input" with scenar
   })
 }
 
+test "the report begins with the side that it shows" with scenarios {
+  with_tool(() => {
+    expect run_command("good").stdout.starts_with("Seen from ABOVE")
+    expect run_command("good --side below").stdout.starts_with("Seen from BELOW")
+    expect run_command("good --side left").exit_code == 2
+  })
+}
+
 test "a short or a break exits with 1" with scenarios {
   with_tool(() => {
     expect run_command("", input: sketch("P.P", "o-o", "P: a b")).exit_code == 1

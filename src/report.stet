@@ -1,12 +1,14 @@
 // Puts what was found into words.
 import ./board { Board }
 import ./faults { Break, Faults, Short }
+import ./picture
+import ./view { Frame, Side }
 
-pub fn write(board: Board, found: Faults) -> Text {
+pub fn write(board: Board, found: Faults, side: Side) -> Text {
   shorts = found.list_shorts(board.circuit)
   breaks = found.list_breaks(board.circuit)
 
-  var paragraphs = List<Text>()
+  var paragraphs: List<Text> = [picture.draw(board, Frame.around(board), side)]
   for index, short in shorts {
     paragraphs.push("Short {index + 1}: {describe_short(board, short)}")
   }

@@ -4,7 +4,7 @@ import ./sketch { sketch }
 
 fn report_on(above: Str, below: Str, key: Str, nets: Str) -> Text {
   drawn = board.read(sketch(above, below, key, nets))
-  write(drawn, faults.find(drawn.circuit))
+  write(drawn, faults.find(drawn.circuit), :above)
 }
 
 test "a short names each signal and its pins, and an unused pin by itself" {

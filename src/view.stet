@@ -1,0 +1,43 @@
+// Which point of the board goes where in the picture.
+import ./alignment { Alignment }
+import ./board { Board }
+import ./drawing { Point }
+
+pub table Side | title: Str {
+  above        | "Seen from ABOVE, the parts side, with the copper showing through."
+  below        | "Seen from BELOW, the copper side, with the legs showing through."
+}
+
+// The smallest rectangle that holds both drawings.
+pub data Frame { corner: Point, height: Int, width: Int }
+
+pub fn Frame.around(board: Board) -> Frame {
+  points = board.above.cells.keys()
+    + board.below.cells.map((drawn, _) => board.alignment.from_above(drawn))
+  var first = points[0], last = points[0]  // There's always a mounting hole.
+  for point in points {
+    first = Point { row: min(first.row, point.row), column: min(first.column, point.column) }
+    last = Point { row: max(last.row, point.row), column: max(last.column, point.column) }
+  }
+
+  Frame { corner: first, height: last.row - first.row + 1, width: last.column - first.column + 1 }
+}
+
+// The point that's shown `down` rows and `right` cells from the picture's top left corner.
+pub fn Frame.shown_at(self, side: Side, down: Int, right: Int) -> Point {
+  match side {
+    :above => @corner.moved(down, right)
+    :below => @corner.moved(down, @width - 1 - right)
+  }
+}
+
+// Rows and columns are counted from 1, as seen from above, so a point has one name on both sides.
+pub fn Frame.row_number(self, point: Point) -> Int { point.row - @corner.row + 1 }
+pub fn Frame.column_number(self, point: Point) -> Int { point.column - @corner.column + 1 }
+
+// From above, the picture is laid out as the parts were drawn, and from below as the copper was.
+pub proof fn each_side_looks_as_drawn(frame: Frame, alignment: Alignment, down: Int, right: Int) {
+  claim frame.shown_at(:above, down, right) == frame.shown_at(:above, 0, 0).moved(down, right)
+  claim alignment.as_drawn(frame.shown_at(:below, down, right))
+    == alignment.as_drawn(frame.shown_at(:below, 0, 0)).moved(down, right)
+}
