@@ -48,3 +48,11 @@ pub fn Circuit.trace(self, cuts: [Node]) -> List<Size> {
 
   groups.labels(@node_count)
 }
+
+// The links as a graph, with an edge each way.
+pub fn Circuit.neighbors(self) -> graph.Graph {
+  var edges = List<(Int, Int)>()
+  for link in @links { edges.extend([(link.from, link.to), (link.to, link.from)]) }
+  graph.Graph.from_edges(@node_count, edges)
+    else panic("a link leaves the circuit, or it's too large")
+}

@@ -1,30 +1,47 @@
 // Draws the parts and the copper over each other. Each cell takes two characters: the first is
-// what's there, and the second carries copper on to the next cell.
+// what's there, and the second is its mark, or else carries copper on to the next cell.
 import ./board { Board }
 import ./copper
 import ./drawing { Point, bare, hole }
+import ./marks { Mark, Sign }
 import ./view { Frame, Side }
 
 const body: Char = ':'
 
-pub fn draw(board: Board, frame: Frame, side: Side) -> Text {
+pub fn draw(board: Board, frame: Frame, side: Side, marks: [Mark]) -> Text {
   symbols = symbols_of(board)
+  signs = Map.of(marks.sorted_by(mark => Int(mark.sign)), mark => (mark.at, mark.sign))
+  marks_by_row = marks.group_by(mark => mark.at.row)
   margin = "{frame.height}".size
   var lines: List<Text> = [side.title, ""]
   for digits in ruler(frame, side) { lines.push("{" ".repeat(margin)}  {digits}") }
 
   for down in 0..frame.height {
-    var line = "{"{frame.row_number(frame.shown_at(side, down, 0))}".pad_start(margin)}  "
+    first = frame.shown_at(side, down, 0)
+    var line = "{frame.row_number(first)}".pad_start(margin) + "  "
     for right in 0..frame.width {
       point = frame.shown_at(side, down, right)
       line.push_char(symbols.get(point) else bare)
-      line.push_char(copper_between(board, point, frame.shown_at(side, down, right + 1)))
+      next = frame.shown_at(side, down, right + 1)
+      line.push_char(signs.get(point)?.symbol else copper_between(board, point, next))
     }
 
+    if marks_by_row.get(first.row) is some(in_row) { line.add("  <- {topics(in_row)}") }
     lines.push(line)
   }
 
+  used = Sign.all.filter(sign => signs.any((_, shown) => shown == sign))
+  if not used.is_empty() { lines.push("") }
+  for sign in used {
+    lines.push("{" ".repeat(margin)}  {sign.symbol} follows {sign.meaning}")
+  }
+
   lines.map(line => line.trim_end()).join("\n")
+}
+
+// Names the shorts and breaks that the marks belong to, in case one sign hides another.
+fn topics(marks: [Mark]) -> Text {
+  Set.of(marks.map(mark => "{mark.sign.topic} {mark.number}")).keys().join(", ")
 }
 
 // Each layer hides those before it.

@@ -1,9 +1,9 @@
 import ./board
 import ./sketch { sketch }
 
-fn picture_of(file: Str, side: Side) -> Text {
+fn picture_of(file: Str, side: Side, marks: [Mark] = []) -> Text {
   drawn = board.read(file)
-  draw(drawn, Frame.around(drawn), side)
+  draw(drawn, Frame.around(drawn), side, marks)
 }
 
 fn sample() -> Text {
@@ -37,4 +37,13 @@ test "from below, the copper is as drawn and the columns count down" {
 test "the picture takes in copper that lies beyond the parts drawing" {
   expect picture_of("[parts]\n@\n[copper]\n  #\n @\n#\n[key]\n[nets]", :above)
     .ends_with("   1 2 3\n1  # . .\n2  . @ .\n3  . . #")
+}
+
+test "a mark stays with its cell on either side, and the margin says what it's about" {
+  file = sketch("P..", "o-o", "P: a")
+  at = Point { row: 1, column: 0 }
+  marks = [Mark { at, sign: :short, number: 2 }, Mark { at, sign: :gap, number: 1 }]
+  ending = "  <- short 2, break 1\n\n   ! follows the path of a short"
+  expect picture_of(file, :above, marks).ends_with("2  P!--o {ending}")
+  expect picture_of(file, :below, marks).ends_with("2  o---P!{ending}")
 }

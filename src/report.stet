@@ -1,6 +1,7 @@
 // Puts what was found into words.
 import ./board { Board }
 import ./faults { Break, Faults, Short }
+import ./marks
 import ./picture
 import ./view { Frame, Side }
 
@@ -8,7 +9,8 @@ pub fn write(board: Board, found: Faults, side: Side) -> Text {
   shorts = found.list_shorts(board.circuit)
   breaks = found.list_breaks(board.circuit)
 
-  var paragraphs: List<Text> = [picture.draw(board, Frame.around(board), side)]
+  marked = marks.of_shorts(board, shorts) + marks.of_breaks(board, breaks)
+  var paragraphs: List<Text> = [picture.draw(board, Frame.around(board), side, marked)]
   for index, short in shorts {
     paragraphs.push("Short {index + 1}: {describe_short(board, short)}")
   }
