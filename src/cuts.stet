@@ -1,0 +1,69 @@
+// Suggests cuts for shorts.
+import ./circuit { Circuit, Node, is_joined }
+import ./cut_search
+import ./faults { Short, keys_that_disagree }
+
+// `short` is an index into the shorts, and `pieces` has the signals that end up in each piece.
+pub data Cut { short: Size, node: Node, pieces: List<List<Size>> }
+
+// Signals that are still joined after all the cuts, and that no single safe cut separates.
+pub data Tangle { short: Size, signals: List<Size> }
+
+pub data Plan { cuts: List<Cut> = [], tangles: List<Tangle> = [] }
+
+pub fn Plan.nodes(self) -> List<Node> { @cuts.map(cut => cut.node) }
+
+// Pins that were correctly joined still are, after the cuts.
+pub spec fn keeps_joins(circuit: Circuit, cuts: [Node]) -> Bool {
+  every a in circuit.pins {
+    every b in circuit.pins {
+      if a.signal == b.signal and is_joined(circuit.links, [], a.node, b.node) {
+        is_joined(circuit.links, cuts, a.node, b.node)
+      }
+    }
+  }
+}
+
+// `effort` says how hard a node is to cut, and is none if it can't be.
+pub fn suggest(circuit: Circuit, shorts: [Short], effort: [Int?]) -> Plan {
+  claim keeps_joins(circuit, result.nodes())
+
+  plan = propose(circuit, shorts, effort)
+  if not is_safe(circuit, plan.nodes()) { panic("a cut would have separated pins of one signal") }
+  plan
+}
+
+fn is_safe(circuit: Circuit, cuts: [Node]) -> Bool {
+  claim result == keeps_joins(circuit, cuts)
+
+  before = circuit.trace([])
+  after = circuit.trace(cuts)
+  keys_that_disagree(circuit.pins.map(pin => ((pin.signal, before[pin.node]), after[pin.node])))
+    .is_empty()
+}
+
+// Each cut is chosen with the earlier ones made, since two that are safe alone could open a ring.
+fn propose(circuit: Circuit, shorts: [Short], effort: [Int?]) -> Plan {
+  neighbors = circuit.neighbors()
+  var plan = Plan {}, gone = Set<Node>()
+  for short, found in shorts {
+    var pending = Deque.of([copy found.pins])
+    while pending.pop_front() is some(piece) {
+      signals = piece.map(pins => circuit.pins[pins[0]].signal)
+      nodes = piece.map(pins => pins.map(pin => circuit.pins[pin].node))
+      split = cut_search.best(neighbors, gone, nodes, effort) else {
+        plan.tangles.push(Tangle { short, signals })
+        continue
+      }
+
+      gone.add(split.node)
+      pieces = split.pieces.map(indexes => indexes.map(index => signals[index]))
+      plan.cuts.push(Cut { short, node: split.node, pieces })
+      for indexes in split.pieces {
+        if indexes.size > 1 { pending.push_back(indexes.map(index => piece[index])) }
+      }
+    }
+  }
+
+  plan
+}
