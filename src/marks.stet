@@ -1,13 +1,16 @@
 // What's pointed out on the picture.
 import ./board { Board }
+import ./circuit { Node }
 import ./drawing { Point }
 import ./faults { Break, Short }
+import ./fixes { Fixes }
 import ./leaks
 
 // If a cell has several signs, the last of these is shown.
 pub table Sign | symbol: Char | topic: Str | meaning: Str {
   gap          | '?'          | "break"    | "a pin of a broken net"
   short        | '!'          | "short"    | "the path of a short"
+  cut          | '%'          | "short"    | "a place to cut"
 }
 
 // `number` says which short or break it's about, counting from 1.
@@ -17,9 +20,7 @@ pub fn of_shorts(board: Board, shorts: [Short]) -> List<Mark> {
   var marks = List<Mark>()
   for index, path in leaks.find(board.circuit, shorts) {
     for node in path {
-      if board.metal(node) is :copper(at) {
-        marks.push(Mark { at, sign: :short, number: index + 1 })
-      }
+      for at in points_of(board, node) { marks.push(Mark { at, sign: :short, number: index + 1 }) }
     }
   }
 
@@ -35,4 +36,18 @@ pub fn of_breaks(board: Board, breaks: [Break]) -> List<Mark> {
   }
 
   marks
+}
+
+pub fn of_fixes(board: Board, fixes: Fixes) -> List<Mark> {
+  fixes.cuts.cuts.flat_map(cut => {
+    points_of(board, cut.node).map(at => Mark { at, sign: :cut, number: cut.short + 1 })
+  })
+}
+
+fn points_of(board: Board, node: Node) -> List<Point> {
+  match board.metal(node) {
+    :copper(at) => [at]
+    :wire(wire) => [wire.ends[0], wire.ends[1]]
+    :loose_leg(leg) => [leg.at]
+  }
 }

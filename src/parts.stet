@@ -15,6 +15,13 @@ pub data Parts {
   bodies: Set<Point> = Set(),  // the rest of the picture, which conducts nothing
 }
 
+// Where the legs and the wire ends go through the board.
+pub fn Parts.soldered(self) -> Set<Point> {
+  var points = Set.of(@legs.map(leg => leg.at))
+  for wire in @wires { points.extend(wire.ends) }
+  points
+}
+
 const wire_word = "wire"
 
 pub fn read(above: Drawing, key_lines: [Line]) -> Parts {

@@ -1,41 +1,88 @@
 // Puts what was found into words.
 import ./board { Board }
+import ./cuts { Cut }
+import ./drawing { Drawing, Point }
 import ./faults { Break, Faults, Short }
+import ./fixes
+import ./fixes { Fixes }
 import ./marks
 import ./picture
 import ./view { Frame, Side }
 
+// A cut's line counts the signals of its largest piece, if there are more than this.
+const most_signals_named = 3
+
+type Writer { board: read Board, frame: Frame, fixes: Fixes }
+
 pub fn write(board: Board, found: Faults, side: Side) -> Text {
   shorts = found.list_shorts(board.circuit)
   breaks = found.list_breaks(board.circuit)
+  writer = Writer { board, frame: Frame.around(board), fixes: fixes.suggest(board, shorts) }
+  marked = marks.of_shorts(board, shorts)
+    + marks.of_breaks(board, breaks)
+    + marks.of_fixes(board, writer.fixes)
 
-  marked = marks.of_shorts(board, shorts) + marks.of_breaks(board, breaks)
-  var paragraphs: List<Text> = [picture.draw(board, Frame.around(board), side, marked)]
-  for index, short in shorts {
-    paragraphs.push("Short {index + 1}: {describe_short(board, short)}")
-  }
-
-  for index, gap in breaks {
-    paragraphs.push("Break {index + 1}: {describe_break(board, gap)}")
-  }
-
+  var paragraphs: List<Text> = [picture.draw(board, writer.frame, side, marked)]
+  for index, short in shorts { paragraphs.push(writer.short(index, short)) }
+  for index, gap in breaks { paragraphs.push(writer.gap(index, gap)) }
   paragraphs.push(verdict(found))
   paragraphs.join("\n\n") + "\n"
 }
 
-fn describe_short(board: Board, short: Short) -> Text {
+fn Writer.short(self, index: Size, short: Short) -> Text {
   signals = short.pins.map(pins => {
-    signal = board.circuit.pins[pins[0]].signal
-    name = signal_name(board, signal)
-    if board.signals[signal].is_unused { name } else { "{name} {pin_names(board, pins)}" }
+    signal = @board.circuit.pins[pins[0]].signal
+    name = @signal_name(signal)
+    if @board.signals[signal].is_unused { name } else { "{name} {@pin_names(pins)}" }
   })
 
-  "{listed(signals)} are joined."
+  var text = "Short {index + 1}: {listed(signals)} are joined."
+  for cut in @fixes.cuts.cuts {
+    if cut.short == index {
+      text.add("\n  {@action(cut)},\n    to separate {@pieces(cut)}.")
+    }
+  }
+
+  for tangle in @fixes.cuts.tangles {
+    if tangle.short != index { continue }
+    text.add(
+      "\n  No single safe cut separates {@signal_names(tangle.signals)}. Redraw the copper there."
+    )
+  }
+
+  text
 }
 
-fn describe_break(board: Board, gap: Break) -> Text {
-  pieces = gap.pins.map(pins => pin_names(board, pins))
-  "{signal_name(board, gap.signal)} is in {pieces.size} pieces, {listed(pieces)}."
+fn Writer.action(self, cut: Cut) -> Text {
+  match @board.metal(cut.node) {
+    :copper(at) =>
+      "Cut the copper at {@place(at)}{in_file(@board.below, @board.alignment.as_drawn(at))}"
+    :wire(wire) => "Take out wire {wire.symbol}"
+    :loose_leg(_) => panic("a leg is never cut")
+  }
+}
+
+fn Writer.pieces(self, cut: Cut) -> Text {
+  pieces = cut.pieces.sorted_by(piece => piece.size)
+  var names = pieces[..pieces.size - 1].map(piece => @signal_names(piece))
+  largest = pieces[pieces.size - 1]
+  names.push(
+    if largest.size > most_signals_named {
+      "{largest.size} other signals"
+    } else {
+      @signal_names(largest)
+    }
+  )
+  if names.size == 2 {
+    names.join(" from ")
+  } else {
+    "{listed(names.map(name => "[{name}]"))} from each other"
+  }
+}
+
+fn Writer.gap(self, index: Size, gap: Break) -> Text {
+  pieces = gap.pins.map(pins => @pin_names(pins))
+  "Break {index + 1}: {@signal_name(gap.signal)} is in {pieces.size} pieces, {listed(pieces)}."
 }
 
 fn verdict(found: Faults) -> Text {
@@ -48,13 +95,27 @@ fn verdict(found: Faults) -> Text {
   "{shorts} and {breaks}. Don't etch yet."
 }
 
-fn signal_name(board: Board, number: Size) -> Text {
-  signal = board.signals[number]
+fn Writer.place(self, point: Point) -> Text {
+  "row {@frame.row_number(point)}, column {@frame.column_number(point)}"
+}
+
+// Says where to edit a drawing, unless that's outside it.
+fn in_file(drawing: Drawing, point: Point) -> Text {
+  line = drawing.line_numbers.get(point.row) else return ""
+  if point.column < 0 { "" } else { " (file line {line}, column {point.column + 1})" }
+}
+
+fn Writer.signal_name(self, number: Size) -> Text {
+  signal = @board.signals[number]
   if signal.is_unused { "unused pin {signal.name}" } else { signal.name }
 }
 
-fn pin_names(board: Board, pins: [Size]) -> Text {
-  "({pins.map(pin => board.parts.legs[pin].name).join(" ")})"
+fn Writer.signal_names(self, numbers: [Size]) -> Text {
+  listed(numbers.map(number => @signal_name(number)))
+}
+
+fn Writer.pin_names(self, pins: [Size]) -> Text {
+  "({pins.map(pin => @board.parts.legs[pin].name).join(" ")})"
 }
 
 // "a", "a and b" or "a, b and c".

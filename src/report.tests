@@ -21,3 +21,30 @@ test "the last line counts the faults" {
   expect report_on("PP.P.P", "o.o.##", "P: a b c d", "VCC: a c/GND: b d")
     .ends_with("\n1 short and 2 breaks. Don't etch yet.\n")
 }
+
+test "a cut is given by its place on the board, and in the mirrored drawing" {
+  report = report_on("P.P../P.P..", "..o-o/..|.|", "P: a b c d", "VCC: a c/GND: b d")
+  expect report.contains("2  P!-%P!. .")
+  expect report.contains("""
+      Cut the copper at row 2, column 2 (file line 7, column 4),
+        to separate VCC from GND.
+    """)
+}
+
+test "a wire that makes a short is taken out" {
+  report = report_on("P.1.1P", "o-.--o", "P: a b/1: wire", "VCC: a/GND: b")
+  expect report.contains("2  P!-!1%. 1%P!")
+  expect report.contains("  Take out wire 1,\n    to separate VCC from GND.")
+}
+
+test "copper with a wire end in it isn't cut" {
+  expect report_on("P1P.1", "o.o-o", "P: a b/1: wire", "VCC: a/GND: b")
+    .contains("joined.\n  No single safe cut separates VCC and GND. Redraw the copper there.\n")
+}
+
+test "a cut may free several signals, or one of many" {
+  expect report_on("P.P/.P.", "o+o/.o.", "P: a b c", "A: a/B: b/C: c")
+    .contains("to separate [A], [B] and [C] from each other.")
+  expect report_on("PPPP.P", "o-####", "P: a b c d e", "")
+    .contains("to separate unused pin e from 4 other signals.")
+}
