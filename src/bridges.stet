@@ -1,0 +1,144 @@
+// Suggests wire bridges for breaks.
+import ./board { Board }
+import ./circuit { Circuit, Link, Node, is_joined }
+import ./drawing { Point }
+import ./faults { Break, Faults, keys_that_disagree }
+
+// What's on the parts side of a cell, from the best place for a wire's end to the worst.
+pub type Crowding = clear | under_a_part | soldered
+
+pub data End { node: Node, at: Point, crowding: Crowding }
+
+// `gap` is an index into the breaks.
+pub data Bridge { gap: Size, from: End, to: End }
+
+// Why a piece of a net gets no bridge.
+pub type Obstacle = shorted | no_copper
+
+pub data Stranded { gap: Size, pins: List<Size>, obstacle: Obstacle }
+
+pub data Plan { bridges: List<Bridge> = [], stranded: List<Stranded> = [] }
+
+pub fn Plan.links(self) -> List<Link> {
+  @bridges.map(bridge => Link { from: bridge.from.node, to: bridge.to.node })
+}
+
+// Pins of different signals that were apart still are, with the bridges added and nothing cut.
+pub spec fn adds_no_short(circuit: Circuit, bridges: [Link]) -> Bool {
+  every a in circuit.pins {
+    every b in circuit.pins {
+      if a.signal != b.signal and is_joined(circuit.links + bridges, [], a.node, b.node) {
+        is_joined(circuit.links, [], a.node, b.node)
+      }
+    }
+  }
+}
+
+pub fn suggest(board: Board, found: Faults, breaks: [Break]) -> Plan {
+  claim adds_no_short(board.circuit, result.links())
+
+  plan = propose(board, found, breaks)
+  if not is_safe(board.circuit, plan.links()) { panic("a bridge would have joined two signals") }
+  plan
+}
+
+// Any group that the bridges have made has to hold just one signal.
+fn is_safe(circuit: Circuit, bridges: [Link]) -> Bool {
+  claim if result { adds_no_short(circuit, bridges) }
+
+  before = circuit.trace([])
+  after = Circuit { ..circuit, links: circuit.links + bridges }.trace([])
+  merged = keys_that_disagree(circuit.pins.map(pin => (after[pin.node], before[pin.node])))
+  shorted = keys_that_disagree(circuit.pins.map(pin => (after[pin.node], pin.signal)))
+  circuit.pins.all(pin => not (merged.has(after[pin.node]) and shorted.has(after[pin.node])))
+}
+
+// A shorted piece gets no bridge, even if a cut would mend it, since the user may not make that
+// cut.
+fn propose(board: Board, found: Faults, breaks: [Break]) -> Plan {
+  ends = possible_ends(board).group_by(end => found.groups[end.node])
+  var plan = Plan {}
+  for gap, broken in breaks {
+    var pieces = List<List<End>>()
+    for pins in broken.pins {
+      group = found.groups[board.circuit.pins[pins[0]].node]
+      if found.shorts.has(group) {
+        plan.stranded.push(Stranded { gap, pins, obstacle: :shorted })
+      } else if ends.get(group) is some(piece) {
+        pieces.push(piece)
+      } else {
+        plan.stranded.push(Stranded { gap, pins, obstacle: :no_copper })
+      }
+    }
+
+    plan.bridges.append(join_all(gap, pieces))
+  }
+
+  plan
+}
+
+// Every cell of copper, in order of rows.
+fn possible_ends(board: Board) -> List<End> {
+  soldered = board.parts.soldered()
+  ends = List.filled_by(board.copper.size, node => {
+    at = board.copper.key_at(node)
+    crowding: Crowding = if soldered.has(at) {
+      :soldered
+    } else if board.parts.bodies.has(at) {
+      :under_a_part
+    } else {
+      :clear
+    }
+
+    End { node, at, crowding }
+  })
+
+  ends.sorted_by(end => end.at.row)
+}
+
+// Bridges the smallest piece to its nearest neighbor, until there's only one.
+fn join_all(gap: Size, take pieces: List<List<End>>) -> List<Bridge> {
+  var bridges = List<Bridge>()
+  while pieces.size > 1 {
+    smallest = pieces.remove(pieces.find_min_by(piece => piece.size) else panic("there are pieces"))
+    starts = least_crowded(smallest)
+    choices = pieces.map(piece => shortest_bridge(gap, starts, least_crowded(piece)))
+    nearest = choices.find_min_by(bridge => bridge.length()) else panic("there's another piece")
+    bridge = choices[nearest]
+    bridges.push(bridge)
+
+    edit joined = pieces[nearest]
+    joined.append(smallest)
+    joined.sort_by(end => end.at.row)
+    for edit end in joined {
+      if end.node == bridge.from.node or end.node == bridge.to.node { end.crowding = :soldered }
+    }
+  }
+
+  bridges
+}
+
+fn least_crowded(piece: [End]) -> List<End> {
+  best = piece.min_by(end => Int(end.crowding)) else panic("a piece has copper")
+  piece.filter(end => end.crowding == best.crowding)
+}
+
+// `goals` are in order of rows, so only the rows that could beat the best so far are tried.
+fn shortest_bridge(gap: Size, starts: [End], goals: [End]) -> Bridge {
+  var best = Bridge { gap, from: starts[0], to: goals[0] }
+  for from in starts {
+    first = goals.partition_point(to => from.at.row - to.at.row >= best.length())
+    for to in goals[first..] {
+      if to.at.row - from.at.row >= best.length() { break }
+      bridge = Bridge { gap, from, to }
+      if bridge.length() < best.length() { best = bridge }
+    }
+  }
+
+  best
+}
+
+// In rows and columns, as a wire that's bent once would run.
+fn Bridge.length(self) -> Int {
+  (@from.at.row - @to.at.row).abs() + (@from.at.column - @to.at.column).abs()
+}

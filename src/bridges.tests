@@ -1,0 +1,51 @@
+import ./board
+import ./faults
+import ./sketch { sketch }
+
+fn plan_for(above: Str, below: Str, key: Str, nets: Str) -> Plan {
+  drawn = board.read(sketch(above, below, key, nets))
+  found = faults.find(drawn.circuit)
+  suggest(drawn, found, found.list_breaks(drawn.circuit))
+}
+
+// The columns of each bridge's ends, from above and counting from 0.
+fn columns(plan: Plan) -> List<(Int, Int)> {
+  plan.bridges.map(bridge => (bridge.from.at.column, bridge.to.at.column))
+}
+
+test "a bridge takes the shortest way, over another signal's track" {
+  plan = plan_for("A...B....A", "o---.|.--o", "A: a b/B: c", "A: a b")
+  expect columns(plan) == [(2, 6)]
+}
+
+test "a bridge ends clear of parts and legs, if there's such a place" {
+  expect columns(plan_for("A.=..A.", "-o.---o", "A: a b", "A: a b")) == [(6, 3)]
+  expect columns(plan_for(".=A.A..", "--o.o--", "A: a b", "A: a b")) == [(0, 5)]
+  expect columns(plan_for("A.A", "o.o", "A: a b", "A: a b")) == [(0, 2)]
+}
+
+test "three pieces take two bridges, which don't share an end if they needn't" {
+  plan = plan_for("A...A....A", "o-.--o..-o", "A: a b c", "A: a b c")
+  expect columns(plan) == [(1, 5), (8, 6)]
+}
+
+test "a shorted piece gets no bridge, but the clean pieces are joined" {
+  plan = plan_for("A.A.A.B", "o-o.o.o", "A: a b c/B: d", "A: a b c")
+  expect columns(plan) == [(0, 2)]
+  expect plan.stranded == [Stranded { gap: 0, pins: [2], obstacle: :shorted }]
+}
+
+test "a leg with no copper gets no bridge" {
+  expect plan_for("A.A", "..o", "A: a b", "A: a b")
+    == Plan { stranded: [Stranded { gap: 0, pins: [1], obstacle: :no_copper }] }
+}
+
+test "the check refuses a bridge to another signal, to a short, or by way of spare copper" {
+  circuit = board.read(sketch("AAB.AB..", "o.##.ooo", "A: a b c/B: d e", "A: a b c/B: d e")).circuit
+  [a, b, d, c, _] = circuit.pins.map(pin => pin.node) else panic("there are five legs")
+  spare = 0
+  expect is_safe(circuit, [Link { from: a, to: spare }, Link { from: spare, to: b }])
+  expect not is_safe(circuit, [Link { from: a, to: spare }, Link { from: spare, to: d }])
+  expect not is_safe(circuit, [Link { from: a, to: d }])
+  expect not is_safe(circuit, [Link { from: a, to: c }])
+}
