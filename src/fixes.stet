@@ -1,14 +1,19 @@
 // What to change on the board.
 import ./board { Board }
+import ./bridges
 import ./cuts
-import ./faults { Short }
+import ./faults { Break, Faults, Short }
 
-pub data Fixes { cuts: cuts.Plan }
+pub data Fixes { cuts: cuts.Plan, bridges: bridges.Plan }
 
-pub fn suggest(board: Board, shorts: [Short]) -> Fixes {
+pub fn suggest(board: Board, found: Faults, shorts: [Short], breaks: [Break]) -> Fixes {
   claim cuts.keeps_joins(board.circuit, result.cuts.nodes())
+  claim bridges.adds_no_short(board.circuit, result.bridges.links())
 
-  Fixes { cuts: cuts.suggest(board.circuit, shorts, cut_efforts(board)) }
+  Fixes {
+    cuts: cuts.suggest(board.circuit, shorts, cut_efforts(board)),
+    bridges: bridges.suggest(board, found, breaks),
+  }
 }
 
 // A wire is the easiest to take out, and then a thin track. Copper with a leg or a wire end in it

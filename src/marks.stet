@@ -11,6 +11,7 @@ pub table Sign | symbol: Char | topic: Str | meaning: Str {
   gap          | '?'          | "break"    | "a pin of a broken net"
   short        | '!'          | "short"    | "the path of a short"
   cut          | '%'          | "short"    | "a place to cut"
+  bridge       | '*'          | "break"    | "an end of a new bridge"
 }
 
 // `number` says which short or break it's about, counting from 1.
@@ -39,9 +40,20 @@ pub fn of_breaks(board: Board, breaks: [Break]) -> List<Mark> {
 }
 
 pub fn of_fixes(board: Board, fixes: Fixes) -> List<Mark> {
-  fixes.cuts.cuts.flat_map(cut => {
-    points_of(board, cut.node).map(at => Mark { at, sign: :cut, number: cut.short + 1 })
-  })
+  var marks = List<Mark>()
+  for cut in fixes.cuts.cuts {
+    for at in points_of(board, cut.node) {
+      marks.push(Mark { at, sign: :cut, number: cut.short + 1 })
+    }
+  }
+
+  for bridge in fixes.bridges.bridges {
+    for end in [bridge.from, bridge.to] {
+      marks.push(Mark { at: end.at, sign: :bridge, number: bridge.gap + 1 })
+    }
+  }
+
+  marks
 }
 
 fn points_of(board: Board, node: Node) -> List<Point> {

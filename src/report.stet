@@ -1,5 +1,6 @@
 // Puts what was found into words.
 import ./board { Board }
+import ./bridges { End }
 import ./cuts { Cut }
 import ./drawing { Drawing, Point }
 import ./faults { Break, Faults, Short }
@@ -17,7 +18,12 @@ type Writer { board: read Board, frame: Frame, fixes: Fixes }
 pub fn write(board: Board, found: Faults, side: Side) -> Text {
   shorts = found.list_shorts(board.circuit)
   breaks = found.list_breaks(board.circuit)
-  writer = Writer { board, frame: Frame.around(board), fixes: fixes.suggest(board, shorts) }
+  writer = Writer {
+    board,
+    frame: Frame.around(board),
+    fixes: fixes.suggest(board, found, shorts, breaks),
+  }
+
   marked = marks.of_shorts(board, shorts)
     + marks.of_breaks(board, breaks)
     + marks.of_fixes(board, writer.fixes)
@@ -82,7 +88,34 @@ fn Writer.pieces(self, cut: Cut) -> Text {
 
 fn Writer.gap(self, index: Size, gap: Break) -> Text {
   pieces = gap.pins.map(pins => @pin_names(pins))
-  "Break {index + 1}: {@signal_name(gap.signal)} is in {pieces.size} pieces, {listed(pieces)}."
+  var text =
+    "Break {index + 1}: {@signal_name(gap.signal)} is in {pieces.size} pieces, {listed(pieces)}."
+  for bridge in @fixes.bridges.bridges {
+    if bridge.gap != index { continue }
+    text.add("\n  Add a wire bridge from {@end(bridge.from)}\n    to {@end(bridge.to)}.")
+  }
+
+  for piece in @fixes.bridges.stranded {
+    if piece.gap != index { continue }
+    reason = match piece.obstacle {
+      :shorted => "is in a short. Mend that first, and check again"
+      :no_copper => "has no copper under it. Draw a pad there, and check again"
+    }
+
+    text.add("\n  {@pin_names(piece.pins)} {reason}.")
+  }
+
+  text
+}
+
+fn Writer.end(self, end: End) -> Text {
+  detail = if end.crowding == :soldered {
+    " (sharing that hole)"
+  } else {
+    in_file(@board.above, end.at)
+  }
+
+  "{@place(end.at)}{detail}"
 }
 
 fn verdict(found: Faults) -> Text {

@@ -48,3 +48,24 @@ test "a cut may free several signals, or one of many" {
   expect report_on("PPPP.P", "o-####", "P: a b c d e", "")
     .contains("to separate unused pin e from 4 other signals.")
 }
+
+test "a bridge is given by its places on the board, and in the parts drawing" {
+  report = report_on("P....P", "o...-o", "P: a b", "VCC: a b")
+  expect report.contains("2  P?-*. . . P*  <- break 1\n")
+  expect report.contains("""
+      Add a wire bridge from row 2, column 6 (sharing that hole)
+        to row 2, column 2 (file line 3, column 2).
+    """)
+}
+
+test "a piece that can't be bridged says why" {
+  report = report_on("P.PP.P", "..##.o", "P: a b c d", "VCC: a b d")
+  expect report.contains("\n  (b) is in a short. Mend that first, and check again.\n")
+  expect report.contains("\n  (d) has no copper under it. Draw a pad there, and check again.\n")
+  expect not report.contains("bridge")
+}
+
+test "a place outside the parts drawing has no line or column in the file" {
+  drawn = board.read("[parts]\n@P.P\n[copper]\no.o@\n|\n[key]\nP: a b\n[nets]\nVCC: a b")
+  expect write(drawn, faults.find(drawn.circuit), :above).contains("to row 2, column 4.\n")
+}
