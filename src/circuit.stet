@@ -1,5 +1,7 @@
 // A board with its geometry left out: numbered pieces of metal, the links between them, and the
 // pins that stand on them.
+part proofs/circuit
+
 import graph
 
 // A cell of copper, a leg or a wire bridge.

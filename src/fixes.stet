@@ -1,6 +1,7 @@
 // What to change on the board.
 import ./board { Board }
 import ./bridges
+import ./circuit { Circuit, Link, Node, is_joined, more_metal_keeps_joins }
 import ./cuts
 import ./faults { Break, Faults, Short }
 
@@ -14,6 +15,30 @@ pub fn suggest(board: Board, found: Faults, shorts: [Short], breaks: [Break]) ->
     cuts: cuts.suggest(board.circuit, shorts, cut_efforts(board)),
     bridges: bridges.suggest(board, found, breaks),
   }
+}
+
+// The user may make any of the suggested changes, in any order, and skip the rest. That never
+// separates pins that were correctly joined, and never joins signals that were apart.
+pub proof fn any_choice_is_safe(
+  circuit: Circuit,
+  all_cuts: [Node],
+  all_bridges: [Link],
+  made_cuts: [Node],
+  made_bridges: [Link],
+) {
+  require cuts.keeps_joins(circuit, all_cuts), bridges.adds_no_short(circuit, all_bridges)
+  require every cut in made_cuts { all_cuts.has(cut) }
+  require every bridge in made_bridges { all_bridges.has(bridge) }
+  claim every a in circuit.pins {
+    every b in circuit.pins {
+      before = is_joined(circuit.links, [], a.node, b.node)
+      after = is_joined(circuit.links + made_bridges, made_cuts, a.node, b.node)
+      if a.signal == b.signal { after or not before } else { before or not after }
+    }
+  }
+
+  more_metal_keeps_joins(circuit.links, all_cuts, circuit.links + made_bridges, made_cuts)
+  more_metal_keeps_joins(circuit.links + made_bridges, made_cuts, circuit.links + all_bridges, [])
 }
 
 // A wire is the easiest to take out, and then a thin track. Copper with a leg or a wire end in it
