@@ -1,4 +1,5 @@
 // Puts what was found into words.
+import ./alignment
 import ./board { Board }
 import ./bridges { End }
 import ./cuts { Cut }
@@ -31,6 +32,8 @@ pub fn write(board: Board, found: Faults, side: Side) -> Text {
   var paragraphs: List<Text> = [picture.draw(board, writer.frame, side, marked)]
   for index, short in shorts { paragraphs.push(writer.short(index, short)) }
   for index, gap in breaks { paragraphs.push(writer.gap(index, gap)) }
+  warnings = writer.warnings()
+  if not warnings.is_empty() { paragraphs.push(warnings.join("\n")) }
   paragraphs.push(verdict(found))
   paragraphs.join("\n\n") + "\n"
 }
@@ -116,6 +119,33 @@ fn Writer.end(self, end: End) -> Text {
   }
 
   "{@place(end.at)}{detail}"
+}
+
+// Likely slips that aren't a short or a break in themselves.
+fn Writer.warnings(self) -> List<Text> {
+  var warnings = List<Text>()
+  for pin, leg in @board.parts.legs {
+    if @board.copper.has(leg.at) or @board.signals[@board.circuit.pins[pin].signal].is_unused {
+      continue
+    }
+
+    warnings.push("Warning: {leg.name} has no copper under it, at {@place(leg.at)}.")
+  }
+
+  for wire in @board.parts.wires {
+    for end in wire.ends {
+      if @board.copper.has(end) { continue }
+      warnings.push("Warning: wire {wire.symbol} has no copper under its end at {@place(end)}.")
+    }
+  }
+
+  if alignment.is_symmetric(@board.above.holes()) {
+    warnings.push(
+      "Warning: the mounting holes are symmetric, so they can't confirm that [copper] is drawn from below."
+    )
+  }
+
+  warnings
 }
 
 fn verdict(found: Faults) -> Text {

@@ -69,3 +69,18 @@ test "a place outside the parts drawing has no line or column in the file" {
   drawn = board.read("[parts]\n@P.P\n[copper]\no.o@\n|\n[key]\nP: a b\n[nets]\nVCC: a b")
   expect write(drawn, faults.find(drawn.circuit), :above).contains("to row 2, column 4.\n")
 }
+
+test "a leg or a wire end that misses the copper gets a warning, unless the leg is unused" {
+  report = report_on("PP11", "o...", "P: a b/1: wire", "VCC: b")
+  expect report.contains("""
+    Warning: b has no copper under it, at row 2, column 2.
+    Warning: wire 1 has no copper under its end at row 2, column 3.
+    """)
+  expect report.count("no copper") == 2
+  expect report.ends_with("The board matches its nets.\n")
+}
+
+test "symmetric holes get a warning" {
+  expect report_on("..", "..", "", "").contains("the mounting holes are symmetric")
+  expect not report_on(".@", "@.", "", "").contains("Warning")
+}
