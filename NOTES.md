@@ -17,3 +17,19 @@
 4. A wire bridge connects only at its ends.
 5. A suggested cut never separates pins that were correctly joined.
 6. A suggested bridge never joins different signals, even if I skip the other suggestions.
+
+## Other rules
+- Of the safe cuts, the one that leaves the most pieces is chosen. Then a wire comes before a track,
+  and a track before other copper. A short's cuts are listed in order, and a later one may only help
+  once the earlier ones are made.
+- A bridge is the shortest in rows plus columns, between cells that are clear of parts. If a piece
+  has no such cell, the bridge ends under a part, or else shares a hole with a leg or a wire.
+- A short is marked along the shortest paths between its signals, and not over its whole group.
+- Copper that reaches no pin is never a fault. A mounting hole conducts nothing, and a part conducts
+  nothing between its legs.
+- There's a warning for symmetric mounting holes, and for a wire end or a net's pin with no copper
+  under it. A warning doesn't change the exit code.
+- A line that holds only a comment isn't a row of a drawing, but a blank line is.
+- Tabs, and other characters that aren't one column wide, are refused in a drawing.
+- Names are case-sensitive. No two legs share a name, none is named `wire`, and a pin is listed in
+  [nets] at most once.

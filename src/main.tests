@@ -8,6 +8,18 @@ fn with_tool(scene: fn()) {
   scenarios.run(main, autostart: false, files: [("good", good_board())], scene)
 }
 
+const nightlight: [u8] = embed "../examples/nightlight.txt"
+const nightlight_report: [u8] = embed "../examples/nightlight.out"
+const nightlight_fixed: [u8] = embed "../examples/nightlight-fixed.txt"
+
+test "the README's example, before and after its suggested changes" with scenarios {
+  with_tool(() => {
+    expect run_command("", input: nightlight)
+      == CommandResult { exit_code: 1, stdout: nightlight_report.utf8_lossy() }
+    expect run_command("", input: nightlight_fixed).exit_code == 0
+  })
+}
+
 test "a good board exits with 0, from a file or from standard input" with scenarios {
   with_tool(() => {
     from_file = run_command("good")

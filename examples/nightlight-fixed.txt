@@ -1,0 +1,43 @@
+; The night light, after the suggested cut and bridge.
+
+[parts]  ; seen from above
+@...............@
+.....A.......B...
+.J...|.......|...
+.|...A.......B...
+.|...............
+.|.......Q1-.D...
+.|.......Q..1D...
+.|...S...Q.......
+.J...|...........
+.....S...........
+@................
+
+[copper]  ; seen from below
+@...............@
+...o-------o---+.
+...............o.
+...o.......o.....
+...|.......|.....
+...o..-o...|.....
+...o-..o---+.....
+.......o...o.....
+.......|.......o.
+.......+---o---+.
+................@
+
+[key]
+J: BAT.+ BAT.-
+A: R1.1 R1.2
+B: R2.1 R2.2
+S: LDR.1 LDR.2
+Q: Q1.c Q1.b Q1.e
+D: LED.a LED.k
+1: wire
+
+[nets]
+VCC: BAT.+ R1.1 R2.1
+GND: BAT.- LDR.2 Q1.e
+SENSE: R1.2 LDR.1 Q1.b
+ANODE: R2.2 LED.a
+CATHODE: LED.k Q1.c
