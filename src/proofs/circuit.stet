@@ -60,8 +60,6 @@ pub proof fn more_metal_keeps_joins(
       link_joins_its_ends(more_links, fewer_cuts, last)
     }
   } else {
-    prove every a: Node { is_joined(more_links, fewer_cuts, a, a) } by {
-      joins_itself(more_links, fewer_cuts, a)
-    }
+    prove every a: Node { is_joined(more_links, fewer_cuts, a, a) }
   }
 }
