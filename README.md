@@ -118,7 +118,9 @@ net is unused, and mustn't be joined to any other.
 
 A `:` is a part or a wire over bare board. Rows and columns are numbered as seen from above, so a
 spot has the same numbers with `--side below`, where the columns count down. The file line and column
-say where to edit: put a `.` there in [copper] for a cut, or draw a wire's ends there in [parts].
+say where to edit: put a `.` there in [copper] for a cut, or draw a wire's ends there in [parts]
+and add it to [key]. If a bridge has to share a hole with a leg, solder it to that pad. To draw such a
+bridge, first give the pad a cell of track for the wire to end on.
 
 You can make any of the suggested changes and skip the rest. A piece that's in a short gets no
 bridge until the short is mended, so check again after you edit.
@@ -141,7 +143,8 @@ It's also proved that if all the suggestions pass those checks, then so does any
 
 Only tested, with examples, and with random boards against a separate, simple model:
 - Reading the file, and working out which cells touch, including that a wire connects only at its ends.
-- That each suggestion helps, and that none is missed.
-- The pins and places that the report names.
+- That each suggestion helps, that no safe cut is left after them, and that the bridges join all of a
+  net's pieces that have copper and aren't in a short.
+- That the report lists what was found, with the right pins and places.
 
 The picture, its heading and marks, the warnings and the error messages are tested with examples.
