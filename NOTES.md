@@ -16,7 +16,8 @@
 3. The output says which side I'm looking at, and shows that side.
 4. A wire bridge connects only at its ends.
 5. A suggested cut never separates pins that were correctly joined.
-6. A suggested bridge never joins different signals, even if I skip the other suggestions.
+6. A suggested bridge never joins different signals, even if I skip the other suggestions, and never
+   brings back a short that I've cut.
 
 ## Other rules
 - Of the safe cuts, the one that leaves the most pieces is chosen. Then a wire comes before a track,

@@ -137,7 +137,7 @@ Proved, for every board:
 Checked on every run, by a check that's proved right. If it failed, the program would stop with no
 report:
 - The suggested cuts separate no pins that were correctly joined.
-- The suggested bridges join no signals that were apart.
+- Each suggested bridge reaches the pins of one signal only, even with nothing cut.
 
 It's also proved that if all the suggestions pass those checks, then so does any choice among them.
 

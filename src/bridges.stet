@@ -23,34 +23,35 @@ pub fn Plan.links(self) -> List<Link> {
   @bridges.map(bridge => Link { from: bridge.from.node, to: bridge.to.node })
 }
 
-// Pins of different signals that were apart still are, with the bridges added and nothing cut.
-pub spec fn adds_no_short(circuit: Circuit, bridges: [Link]) -> Bool {
-  every a in circuit.pins {
-    every b in circuit.pins {
-      if a.signal != b.signal and is_joined(circuit.links + bridges, [], a.node, b.node) {
-        is_joined(circuit.links, [], a.node, b.node)
+// With all the bridges added and nothing cut, the pins that a bridge reaches are of one signal. So
+// no bridge touches a short, where it could undo the cut that mends it.
+pub spec fn each_carries_one_signal(circuit: Circuit, bridges: [Link]) -> Bool {
+  links = circuit.links + bridges
+  every bridge in bridges {
+    every a in circuit.pins {
+      every b in circuit.pins {
+        if is_joined(links, [], a.node, bridge.from) and is_joined(links, [], b.node, bridge.from) {
+          a.signal == b.signal
+        }
       }
     }
   }
 }
 
 pub fn suggest(board: Board, found: Faults, breaks: [Break]) -> Plan {
-  claim adds_no_short(board.circuit, result.links())
+  claim each_carries_one_signal(board.circuit, result.links())
 
   plan = propose(board, found, breaks)
   if not is_safe(board.circuit, plan.links()) { panic("a bridge would have joined two signals") }
   plan
 }
 
-// Any group that the bridges have made has to hold just one signal.
 fn is_safe(circuit: Circuit, bridges: [Link]) -> Bool {
-  claim if result { adds_no_short(circuit, bridges) }
+  claim result == each_carries_one_signal(circuit, bridges)
 
-  before = circuit.trace([])
-  after = Circuit { ..circuit, links: circuit.links + bridges }.trace([])
-  merged = keys_that_disagree(circuit.pins.map(pin => (after[pin.node], before[pin.node])))
-  shorted = keys_that_disagree(circuit.pins.map(pin => (after[pin.node], pin.signal)))
-  circuit.pins.all(pin => not (merged.has(after[pin.node]) and shorted.has(after[pin.node])))
+  groups = Circuit { ..circuit, links: circuit.links + bridges }.trace([])
+  shorted = keys_that_disagree(circuit.pins.map(pin => (groups[pin.node], pin.signal)))
+  bridges.all(bridge => not shorted.has(groups[bridge.from]))
 }
 
 // A shorted piece gets no bridge, even if a cut would mend it, since the user may not make that

@@ -49,3 +49,16 @@ test "the check refuses a bridge to another signal, to a short, or by way of spa
   expect not is_safe(circuit, [Link { from: a, to: d }])
   expect not is_safe(circuit, [Link { from: a, to: c }])
 }
+
+test "the check refuses a bridge between signals that are already shorted" {
+  circuit = board.read(sketch("A..B", "o--o", "A: a/B: b", "VCC: a/GND: b")).circuit
+  [vcc, gnd] = circuit.pins.map(pin => pin.node) else panic("there are two legs")
+  expect is_safe(circuit, [])
+  expect not is_safe(circuit, [Link { from: vcc, to: gnd }])
+}
+
+test "the check refuses a bridge from a short to spare copper, which could get round a cut" {
+  circuit = board.read(sketch("A..B..", "o.o--o", "A: a/B: b", "VCC: a/GND: b")).circuit
+  spare = 0
+  expect not is_safe(circuit, [Link { from: spare, to: circuit.pins[0].node }])
+}

@@ -177,11 +177,14 @@ test "the shorts and breaks are the model's" (seed: u64) {
 test "any choice among the printed suggestions does no harm" (seed: u64, skipped: u8) {
   model = random_model(seed)
   text = report_on(model)
-  var changed = copy model
+  var changed = copy model, only_cut = copy model
   for index, line in text.lines().filter(is_suggestion) {
-    if (skipped >> (index % 8)) & 1 == 0 { changed.follow(line, model) }
+    if (skipped >> (index % 8)) & 1 == 1 { continue }
+    changed.follow(line, model)
+    if not line.starts_with("  Add") { only_cut.follow(line, model) }
   }
 
+  expect changed.joins(false) == only_cut.joins(false)
   expect changed.joins(true).has_all(model.joins(true))
   expect model.joins(false).has_all(changed.joins(false))
 }

@@ -2,7 +2,7 @@ part of circuit
 
 proof fn joins_itself(links: [Link], cuts: [Node], a: Int) { claim is_joined(links, cuts, a, a) }
 
-proof fn joins_both_ways(links: [Link], cuts: [Node]) {
+pub proof fn joins_both_ways(links: [Link], cuts: [Node]) {
   claim every a: Node {
     every b: Node { is_joined(links, cuts, a, b) == is_joined(links, cuts, b, a) }
   }
@@ -10,7 +10,7 @@ proof fn joins_both_ways(links: [Link], cuts: [Node]) {
   if links.size > 0 { joins_both_ways(links[..links.size - 1], cuts) }
 }
 
-proof fn joins_chain(links: [Link], cuts: [Node]) {
+pub proof fn joins_chain(links: [Link], cuts: [Node]) {
   claim every a: Node {
     every b: Node {
       every c: Node {
@@ -24,7 +24,7 @@ proof fn joins_chain(links: [Link], cuts: [Node]) {
   if links.size > 0 { joins_chain(links[..links.size - 1], cuts) }
 }
 
-proof fn link_joins_its_ends(links: [Link], cuts: [Node], link: Link) {
+pub proof fn link_joins_its_ends(links: [Link], cuts: [Node], link: Link) {
   require links.has(link), not cuts.has(link.from), not cuts.has(link.to)
   claim is_joined(links, cuts, link.from, link.to)
 
