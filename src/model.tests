@@ -1,67 +1,9 @@
 // Checks the whole report on random boards, against a slow model that shares no code with the
 // program. The model follows the suggestions just as they're printed.
-import random
 import ./board
 import ./faults
+import ./random_board { Model, Spot, cell_count, cell_of, random_model, spot_of, width }
 import ./report
-
-const height = 4
-const width = 6
-const cell_count = height * width
-
-// Cells are numbered in reading order, as seen from above.
-data Model {
-  copper: List<Char>,
-  legs: List<Int>,  // their cells, in order
-  nets: List<Int>,  // the net of each leg. Those from 3 up are unused pins.
-  wires: List<(Int, Int)>,
-  indent: Int,  // of the copper drawing
-}
-
-fn random_model(seed: u64) -> Model {
-  var rng = random.new(seed), cells = List.filled_by(cell_count, cell => cell)
-  shapes = ("#+o--||" + ".".repeat(1 + rng.below(6))).char_list()
-  rng.shuffle(edit cells)
-  legs = cells[4..6 + rng.below(5)].sorted()
-  var copper = List.filled_by(cell_count, _ => shapes[rng.below(shapes.size)])
-  for cell in legs {
-    if rng.below(3) > 0 { copper[cell] = 'o' }
-  }
-
-  nets = List.filled_by(legs.size, leg => if rng.below(6) == 0 { 3 + leg } else { rng.below(3) })
-  wires = List.filled_by(rng.below(3), wire => (cells[2 * wire], cells[2 * wire + 1]))
-  Model { copper, legs, nets, wires, indent: rng.below(3) }
-}
-
-// The holes are in a row below the rest. The parts begin on line 2, and the copper on line 8.
-fn Model.file(self) -> Text {
-  var above: List<Char> = List.filled(cell_count, '.'), key = "", nets = ""
-  for leg, cell in @legs {
-    above[cell] = 'P'
-    key.add("P: p{leg}\n")
-    if @nets[leg] < 3 { nets.add("N{@nets[leg]}: p{leg}\n") }
-  }
-
-  for wire, (a, b) in @wires {
-    above[a] = "01".char_list()[wire]
-    above[b] = above[a]
-    key.add("{wire}: wire\n")
-  }
-
-  var parts = "", copper = ""
-  for row in 0..height {
-    copper.add(" ".repeat(@indent))
-    for column in 0..width {
-      parts.push_char(above[row * width + column])
-      copper.push_char(@copper[row * width + width - 1 - column])
-    }
-
-    parts.add("\n")
-    copper.add("\n")
-  }
-
-  "[parts]\n{parts}@@.@..\n[copper]\n{copper}{" ".repeat(@indent)}..@.@@\n[key]\n{key}[nets]\n{nets}"
-}
 
 // Every pair of characters that join, from left to right and from top to bottom.
 const across = "-- -o o- -+ +- -# #- -| |- ++ ## +# #+ o+ +o o# #o"
@@ -111,7 +53,7 @@ fn mixed(keys: [Int], values: [Int]) -> Set<List<Int>> {
 }
 
 fn report_on(model: Model) -> Text {
-  drawn = board.read(model.file())
+  drawn = board.read(model.file().text())
   report.write(drawn, faults.find(drawn.circuit), :below).replace("\n    to", " to")
 }
 
@@ -128,37 +70,37 @@ fn legs_named(text: Str, heading: Str) -> Set<List<Int>> {
 }
 
 // The cells that a line names as "row R, column C".
-fn cells_named(line: Str) -> List<Int> {
+fn Model.cells_named(self, line: Str) -> List<Int> {
+  (top, left) = @file().corner()
   line.split_text(" row ").list()[1..].map(place => {
     row = place.cut(',').0.to_int() else panic("a row has a number")
-    (row - 1) * width + numbers_after(place, "column ")[0] - 1
+    cell_of((top + row - 1, left + numbers_after(place, "column ")[0] - 1))
+      else panic("the place is off the board")
   })
+}
+
+// What a report calls a cell, and where that's drawn, if it's among the `drawn` spots.
+fn Model.place(self, cell: Int, drawn: Map<Spot, (Int, Int)> = Map()) -> Text {
+  (top, left) = @file().corner()
+  (row, column) = spot_of(cell)
+  name = "row {row - top + 1}, column {column - left + 1}"
+  (line, file_column) = drawn.get(spot_of(cell)) else return name
+  "{name} (file line {line}, column {file_column})"
 }
 
 // Makes the change that a line of the report suggests, if it suggests one.
 fn Model.follow(edit self, line: Str, original: Model) {
   if line.contains("Cut the copper") {
-    cell = cells_named(line)[0]
-    column = @indent + width - cell % width
-    expect line.contains("(file line {8 + cell / width}, column {column})")
+    cell = original.cells_named(line)[0]
     expect @copper[cell] != '.' and not original.is_soldered(cell)
     @copper[cell] = '.'
   } else if line.contains("Take out wire") {
     wire = original.wires[numbers_after(line, "wire ")[0]]
     @wires.remove(@wires.find(wire) else panic("the wire was taken out twice"))
   } else if line.contains("Add a wire bridge") {
-    ends = cells_named(line)
-    for end in ends {
-      free = "(file line {2 + end / width}, column {1 + end % width})"
-      expect not (line.contains(free) and original.is_soldered(end))
-    }
-
+    ends = original.cells_named(line)
     @wires.push((ends[0], ends[1]))
   }
-}
-
-fn Model.is_soldered(self, cell: Int) -> Bool {
-  @legs.has(cell) or @wires.any(((a, b)) => a == cell or b == cell)
 }
 
 fn is_suggestion(line: Str) -> Bool {
@@ -227,6 +169,60 @@ test "each suggestion helps, and together they leave nothing that one more would
   }
 }
 
+test "each cut and bridge is given by just the place in the file where its cell is drawn" (
+  seed: u64,
+) {
+  model = random_model(seed)
+  file = model.file()
+  var bridged = List<Int>()
+  for line in report_on(model).lines().filter(is_suggestion) {
+    cells = model.cells_named(line)
+    if line.starts_with("  Cut") {
+      expect line.starts_with("  Cut the copper at {model.place(cells[0], file.in_copper)}, to ")
+    } else if line.starts_with("  Add") {
+      ends = cells.map(cell => if model.is_soldered(cell) or bridged.has(cell) {
+        "{model.place(cell)} (sharing that hole)"
+      } else {
+        model.place(cell, file.in_parts)
+      })
+
+      expect line == "  Add a wire bridge from {ends[0]} to {ends[1]}."
+      bridged.append(cells)
+    }
+  }
+}
+
+test "the warnings name each leg and wire end that misses the copper, and its place" (seed: u64) {
+  model = random_model(seed)
+  var warnings = List<Text>()
+  for leg, cell in model.legs {
+    if model.copper[cell] != '.' or model.nets[leg] >= 3 { continue }
+    warnings.push("Warning: p{leg} has no copper under it, at {model.place(cell)}.")
+  }
+
+  for wire, (a, b) in model.wires {
+    for end in [a, b].filter(cell => model.copper[cell] == '.') {
+      warnings.push("Warning: wire {wire} has no copper under its end at {model.place(end)}.")
+    }
+  }
+
+  printed =
+    report_on(model).lines().filter(line => line.starts_with("Warning")).map(line => "{line}")
+  expect printed.filter(line => not line.contains("symmetric")).sorted() == warnings.sorted()
+}
+
+test "the random boards are laid out in every way that moves a printed place" {
+  models = List.filled_by(300, seed => random_model(u64(seed)))
+  with_cuts = models.filter(model => report_on(model).contains("Cut the"))
+  expect with_cuts.count(model => model.parts_sheet.top > model.copper_sheet.top) >= 5
+  expect with_cuts.count(model => model.parts_sheet.top < model.copper_sheet.top) >= 5
+  expect with_cuts.count(model => model.file().corner().0 != -model.parts_sheet.top) >= 5
+  expect with_cuts.count(model => model.file().corner().1 != -model.parts_sheet.left) >= 5
+  expect models.count(model => {
+    model.bodies.any((cell, _) => model.copper[cell] != '.') and not model.wires.is_empty()
+  }) >= 50
+}
+
 test "the random boards call for every kind of advice" {
   reports = List.filled_by(300, seed => report_on(random_model(u64(seed))))
   advice =
@@ -239,7 +235,7 @@ test "a damaged file gets a report or a mistake, and no panic" (
   position: u16,
   byte: u8?,
 ) {
-  var file = random_model(seed).file().into_bytes()
+  var file = random_model(seed).file().text().into_bytes()
   index = Int(position) % file.size
   if byte is some(new_byte) { file[index] = new_byte } else { file.remove(index) }
   drawn = board.read(file) catch _ { return }

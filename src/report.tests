@@ -68,6 +68,9 @@ test "a piece that can't be bridged says why" {
 test "a place outside the parts drawing has no line or column in the file" {
   drawn = board.read("[parts]\n@P.P\n[copper]\no.o@\n|\n[key]\nP: a b\n[nets]\nVCC: a b")
   expect write(drawn, faults.find(drawn.circuit), :above).contains("to row 2, column 4.\n")
+  to_the_left = board.read("[parts]\nP.P@\n[copper]\n@o.o-\n[key]\nP: a b\n[nets]\nVCC: a b")
+  expect write(to_the_left, faults.find(to_the_left.circuit), :above)
+    .contains("to row 1, column 1.\n")
 }
 
 test "a leg or a wire end that misses the copper gets a warning, unless the leg is unused" {
