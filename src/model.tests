@@ -1,16 +1,19 @@
 // Checks the whole report on random boards, against a slow model that shares no code with the
 // program. The model follows the suggestions just as they're printed.
+import server/scenarios { run_command }
 import ./board
 import ./faults
+import ./main
 import ./random_board { Model, Spot, cell_count, cell_of, random_model, spot_of, width }
 import ./report
+import ./view { Side }
 
 // Every pair of characters that join, from left to right and from top to bottom.
 const across = "-- -o o- -+ +- -# #- -| |- ++ ## +# #+ o+ +o o# #o"
 const down = "|| |o o| |+ +| |# #| |- -| ++ ## +# #+ o+ +o o# #o"
 
-// Returns the lowest cell that each leg is joined to.
-fn Model.groups(self) -> List<Int> {
+// Returns the lowest cell that each cell is joined to.
+fn Model.cell_groups(self) -> List<Int> {
   var joins = @wires.filter(((a, b)) => @copper[a] != '.' and @copper[b] != '.')
   for a in 0..cell_count {
     if a % width < width - 1 and across.contains("{@copper[a]}{@copper[a + 1]}") {
@@ -28,6 +31,12 @@ fn Model.groups(self) -> List<Int> {
     lowest[b] = lowest[a]
   }
 
+  lowest
+}
+
+// The same for each leg.
+fn Model.groups(self) -> List<Int> {
+  lowest = @cell_groups()
   @legs.map(cell => lowest[cell])
 }
 
@@ -52,9 +61,9 @@ fn mixed(keys: [Int], values: [Int]) -> Set<List<Int>> {
     .filter(some_legs => { some_legs.any(leg => values[leg] != values[some_legs[0]]) }))
 }
 
-fn report_on(model: Model) -> Text {
+fn report_on(model: Model, side: Side = :below) -> Text {
   drawn = board.read(model.file().text())
-  report.write(drawn, faults.find(drawn.circuit), :below).replace("\n    to", " to")
+  report.write(drawn, faults.find(drawn.circuit), side).replace("\n    to", " to")
 }
 
 // The numbers that follow `prefix` in a line.
@@ -209,6 +218,180 @@ test "the warnings name each leg and wire end that misses the copper, and its pl
   printed =
     report_on(model).lines().filter(line => line.starts_with("Warning")).map(line => "{line}")
   expect printed.filter(line => not line.contains("symmetric")).sorted() == warnings.sorted()
+}
+
+// What the picture should show at a spot.
+fn Model.shown(self, spot: Spot) -> Char {
+  cell = cell_of(spot) else return '.'
+  if @holes.has(cell) { return '@' }
+  @label(cell) else if @copper[cell] == '.' and @bodies.has(cell) { ':' } else { @copper[cell] }
+}
+
+// What it should show between a spot and the one on its right, as seen from above.
+fn Model.shown_between(self, spot: Spot) -> Char {
+  a = cell_of(spot) else return ' '
+  b = cell_of((spot.0, spot.1 + 1)) else return ' '
+  pair = "{@copper[a]}{@copper[b]}"
+  if pair == "##" { '#' } else if across.contains(pair) { '-' } else { ' ' }
+}
+
+// A printed picture, read by the numbers along its top and its left edge.
+data Picture {
+  heading: Text,
+  rows: List<Int>,     // as spots have them, from top to bottom
+  columns: List<Int>,  // from left to right
+  cells: Map<Spot, (Char, Char)>,
+  notes: Map<Int, Set<Text>>,  // what follows the arrow in each row
+}
+
+fn Model.read_picture(self, text: Str) -> Picture {
+  (top, left) = @file().corner()
+  [heading, body, ..] = text.split_text("\n\n").list() else panic("there's no picture")
+  lines = body.lines()
+  first_row = lines.find_where(line => line.starts_with("1  ") or line.starts_with(" 1  "))
+    else panic("there's no row 1")
+  margin = "{lines.size - first_row}".size + 2
+  columns = List.filled_by((lines[first_row - 1].size - margin + 1) / 2, right => {
+    at = margin + 2 * right
+    left
+      - 1
+      + number_in(lines[..first_row].map(line => "{line.pad_end(at + 1)[at..at + 1]}").join(""))
+  })
+
+  var picture = Picture { heading, rows: [], columns, cells: Map(), notes: Map() }
+  for line in lines[first_row..] {
+    row = top - 1 + number_in(line[..margin])
+    (drawn, note) = line[margin..].cut_text("  <- ")
+    symbols = drawn.pad_end(2 * columns.size).char_list()
+    expect symbols.size == 2 * columns.size
+    picture.rows.push(row)
+    for right, column in columns {
+      picture.cells[(row, column)] = (symbols[2 * right], symbols[2 * right + 1])
+    }
+
+    if note is some(topics) {
+      picture.notes[row] = Set.of(topics.split_text(", ").map(topic => "{topic}"))
+    }
+  }
+
+  picture
+}
+
+fn number_in(text: Str) -> Int { text.trim().to_int() else panic("there's no number") }
+
+// The cells that are followed by one of the signs.
+fn Picture.marked(self, signs: Str) -> Set<Int> {
+  Set.of(@cells.filter_map((spot, shown) => {
+    if not signs.char_list().has(shown.1) { return none }
+    cell_of(spot) else panic("a mark is off the board")
+  }))
+}
+
+test "the picture says which side it shows, and has each cell where that side has it" (
+  seed: u64,
+  side: Side,
+) {
+  model = random_model(seed)
+  picture = model.read_picture(report_on(model, side))
+  rows = model.file().inked.map(spot => spot.0).sorted()
+  columns = model.file().inked.map(spot => spot.1).sorted()
+  expect picture.rows == counting(rows[0], rows[rows.size - 1])
+  from_above = counting(columns[0], columns[columns.size - 1])
+  if side == :above {
+    expect picture.heading.starts_with("Seen from ABOVE, the parts side")
+    expect picture.columns == from_above
+  } else {
+    expect picture.heading.starts_with("Seen from BELOW, the copper side")
+    expect picture.columns == from_above.reversed()
+  }
+
+  for (row, column), (symbol, next) in picture.cells {
+    expect symbol == model.shown((row, column))
+    between = model.shown_between((row, if side == :above { column } else { column - 1 }))
+    expect next == between or "?!%*".char_list().has(next)
+  }
+}
+
+fn counting(first: Int, last: Int) -> List<Int> { List.filled_by(last - first + 1, n => first + n) }
+
+test "the marks are where the advice says, and the margin names their faults" (
+  seed: u64,
+  side: Side,
+) {
+  model = random_model(seed)
+  text = report_on(model, side)
+  picture = model.read_picture(text)
+  groups = model.cell_groups()
+  on_a_path = picture.marked("!%")
+  var cuts = Set<Int>(), ends = Set<Int>(), broken = Set<Int>()
+  var notes = Map<Int, Set<Text>>(), topic = ""
+  for line in text.lines() {
+    var cells = List<Int>()
+    if line.starts_with("Short ") or line.starts_with("Break ") {
+      topic = line.cut(':').0.lower_ascii()
+      cells = numbers_after(line, "p").map(leg => model.legs[leg])
+      if line.starts_with("Break ") {
+        broken.extend(cells)
+      } else {
+        group = groups[cells[0]]
+        cells = on_a_path.keys().filter(cell => groups[cell] == group)
+      }
+    } else if line.starts_with("  Cut") {
+      cuts.extend(model.cells_named(line))
+    } else if line.starts_with("  Take") {
+      (a, b) = model.wires[numbers_after(line, "wire ")[0]]
+      cuts.extend([a, b])
+    } else if line.starts_with("  Add") {
+      cells = model.cells_named(line)
+      ends.extend(cells)
+    }
+
+    for cell in cells { notes.get_or_insert(spot_of(cell).0, Set()).add(topic) }
+  }
+
+  expect picture.marked("%") == cuts and picture.marked("*") == ends
+  expect picture.marked("?") == broken.difference(on_a_path).difference(ends)
+  expect picture.notes == notes
+}
+
+test "the marked paths alone short every signal of each short, and lead nowhere else" (seed: u64) {
+  model = random_model(seed)
+  on_a_path = model.read_picture(report_on(model)).marked("!%")
+  paths = Model {
+    ..model,
+    copper: List.filled_by(cell_count, cell => if on_a_path.has(cell) {
+      model.copper[cell]
+    } else {
+      '.'
+    }),
+  }
+
+  groups = model.groups()
+  path_groups = paths.cell_groups()
+  shorted = mixed(paths.groups(), model.nets).keys().flat_map(legs => legs)
+  for cell in on_a_path {
+    expect shorted.any(leg => path_groups[model.legs[leg]] == path_groups[cell])
+  }
+
+  for leg in mixed(groups, model.nets).keys().flat_map(legs => legs) {
+    expect shorted.any(
+      other => groups[other] == groups[leg] and model.nets[other] == model.nets[leg]
+    )
+  }
+}
+
+test "the command prints that report, and exits with 0 only for a board that the model passes" (
+  seed: u64,
+  side: Side,
+) with scenarios {
+  model = random_model(seed)
+  passes =
+    mixed(model.groups(), model.nets).is_empty() and mixed(model.nets, model.groups()).is_empty()
+  scenarios.run(main.main, autostart: false, () => {
+    run = run_command("--side {side}", input: model.file().text())
+    expect run.exit_code == (if passes { 0 } else { 1 }) and run.stderr == ""
+    expect run.stdout.replace("\n    to", " to") == report_on(model, side)
+  })
 }
 
 test "the random boards are laid out in every way that moves a printed place" {
