@@ -1,3 +1,4 @@
+import random
 import ./board
 import ./faults
 import ./sketch { sketch }
@@ -61,4 +62,25 @@ test "the check refuses a bridge from a short to spare copper, which could get r
   circuit = board.read(sketch("A..B..", "o.o--o", "A: a/B: b", "VCC: a/GND: b")).circuit
   spare = 0
   expect not is_safe(circuit, [Link { from: spare, to: circuit.pins[0].node }])
+}
+
+test "each bridge is the shortest between its pieces, however those have grown" (seed: u64) {
+  var rng = random.new(seed)
+  ends = List.filled_by(24, node => {
+    End { node, at: Point { row: rng.below(30), column: rng.below(6) }, crowding: :clear }
+  })
+
+  var pieces = ends.chunks(4).map(piece => piece.sorted_by(end => end.at.row))
+  bridges = join_all(0, pieces)
+  expect bridges.size == 5
+  for bridge in bridges {
+    [starts, goals] = [bridge.from, bridge.to].map(end => {
+      pieces.remove(pieces.find_where(piece => piece.has(end)) else panic("the end isn't free"))
+    }) else panic("a bridge has two ends")
+
+    expect starts.all(
+      from => goals.all(to => Bridge { gap: 0, from, to }.length() >= bridge.length())
+    )
+    pieces.push((starts + goals).filter(end => end != bridge.from and end != bridge.to))
+  }
 }

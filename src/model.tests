@@ -178,6 +178,145 @@ test "each suggestion helps, and together they leave nothing that one more would
   }
 }
 
+// How many groups the legs are in.
+fn Model.piece_count(self) -> Int { Set.of(@groups()).size }
+
+fn Model.signal_name(self, leg: Int) -> Text {
+  if @nets[leg] < 3 { "N{@nets[leg]}" } else { "p{leg}" }
+}
+
+// The signals that some words of a report name.
+fn signals_named(words: Str) -> Set<Text> {
+  Set.of(
+    numbers_after(words, "N").map(net => "N{net}") + numbers_after(words, "p").map(leg => "p{leg}")
+  )
+}
+
+test "each cut says just what it separates" (seed: u64) {
+  model = random_model(seed)
+  var changed = copy model
+  for line in report_on(model).lines().filter(is_suggestion) {
+    (_, some(words)) = line.cut_text(" to separate ") else continue
+    before = changed.groups()
+    changed.follow(line, model)
+    after = changed.groups()
+    pieces = mixed(before, after)
+      .keys()[0]
+      .group_by(leg => after[leg])
+      .values()
+      .map(piece => Set.of(piece.map(leg => model.signal_name(leg))))
+    named = if words.starts_with("[") {
+      words.split('[').list()[1..].map(signals_named)
+    } else {
+      words.split_text(" from ").map(signals_named)
+    }
+
+    expect named.size == pieces.size
+    for piece in pieces {
+      expect named.has(piece) or words.contains("{piece.size} other signals")
+    }
+  }
+}
+
+test "a short's first cut leaves the most pieces, and then is the easiest to make" (seed: u64) {
+  model = random_model(seed)
+  groups = model.cell_groups()
+  lines = report_on(model).lines()
+  for at, line in lines {
+    if not line.starts_with("Short ") or not is_suggestion(lines[at + 1]) { continue }
+    group = groups[model.legs[numbers_after(line, "p")[0]]]
+
+    // Each board that one cut in this short would leave, and how hard that cut is.
+    var choices = List<(Model, Int)>()
+    for wire, (a, b) in model.wires {
+      if groups[a] != group or groups[b] != group { continue }
+      choices.push((copy model, 0))
+      choices[choices.size - 1].0.wires.remove(wire)
+    }
+
+    for cell in 0..cell_count {
+      if groups[cell] != group or model.is_soldered(cell) { continue }
+      choices.push((copy model, if model.copper[cell] is '-' | '|' { 1 } else { 2 }))
+      choices[choices.size - 1].0.copper[cell] = '.'
+    }
+
+    var changed = copy model
+    changed.follow(lines[at + 1], model)
+    choices.retain(((tried, _)) => tried.joins(true) == model.joins(true))
+    (_, effort) = choices.first_where(((tried, _)) => tried == changed) else panic("it isn't safe")
+    for (tried, other_effort) in choices {
+      expect (-changed.piece_count(), effort) <= (-tried.piece_count(), other_effort)
+    }
+  }
+}
+
+// Lower is a better place for a bridge to end.
+fn Model.crowding(self, cell: Int) -> Int {
+  if @is_soldered(cell) { 2 } else if @bodies.has(cell) { 1 } else { 0 }
+}
+
+fn distance(a: Int, b: Int) -> Int {
+  (a / width - b / width).abs() + (a % width - b % width).abs()
+}
+
+test "each bridge is the shortest between the clearest cells of its pieces" (seed: u64) {
+  model = random_model(seed)
+  var changed = copy model
+  for line in report_on(model).lines().filter(line => line.starts_with("  Add")) {
+    groups = changed.cell_groups()
+    ends = model.cells_named(line)
+    clearest = ends.map(end => {
+      piece = counting(0, cell_count - 1).filter(cell => groups[cell] == groups[end])
+      expect piece.all(cell => changed.crowding(cell) >= changed.crowding(end))
+      piece.filter(cell => changed.crowding(cell) == changed.crowding(end))
+    })
+
+    expect clearest[0].all(a => clearest[1].all(b => distance(a, b) >= distance(ends[0], ends[1])))
+    changed.follow(line, model)
+  }
+}
+
+test "each fault names its own signals, and lists just what its advice leaves undone" (seed: u64) {
+  model = random_model(seed)
+  text = report_on(model)
+  var changed = copy model
+  for line in text.lines() { changed.follow(line, model) }
+  groups = model.groups()
+  shorts = mixed(groups, model.nets)
+  for paragraph in text.split_text("\n\n") {
+    lines = paragraph.lines()
+    legs = numbers_after(lines[0], "p")
+    if paragraph.starts_with("Short ") {
+      expect signals_named(lines[0])
+        == Set.of(legs.flat_map(leg => [model.signal_name(leg), "p{leg}"]))
+      tangles = mixed(changed.groups(), model.nets).keys().filter(left => legs.has(left[0]))
+      printed = lines.filter(line => line.starts_with("  No single")).map(signals_named)
+      expect printed.size == tangles.size
+      expect tangles.all(left => printed.has(Set.of(left.map(leg => model.signal_name(leg)))))
+    } else if paragraph.starts_with("Break ") {
+      pieces = legs.group_by(leg => groups[leg]).values()
+      expect lines[0].contains(": {model.signal_name(legs[0])} is in {pieces.size} pieces, ")
+      var stranded = List<Text>()
+      for piece in pieces {
+        pins = "({piece.map(leg => "p{leg}").join(" ")})"
+        expect lines[0].contains(pins)
+        if shorts.any(short => short.has(piece[0])) {
+          stranded.push("  {pins} is in a short")
+        } else if model.copper[model.legs[piece[0]]] == '.' {
+          stranded.push("  {pins} has no copper under it")
+        }
+      }
+
+      expect lines.filter(line => line.starts_with("  (")).map(line => "{line.cut('.').0}")
+        == stranded
+    }
+  }
+
+  breaks = mixed(model.nets, groups).size.with_noun("break", "breaks")
+  verdict = "\n{shorts.size.with_noun("short", "shorts")} and {breaks}. Don't etch yet.\n"
+  expect text.ends_with(verdict) == not text.contains("matches its nets")
+}
+
 test "each cut and bridge is given by just the place in the file where its cell is drawn" (
   seed: u64,
 ) {
@@ -356,7 +495,8 @@ test "the marks are where the advice says, and the margin names their faults" (
 
 test "the marked paths alone short every signal of each short, and lead nowhere else" (seed: u64) {
   model = random_model(seed)
-  on_a_path = model.read_picture(report_on(model)).marked("!%")
+  picture = model.read_picture(report_on(model))
+  on_a_path = picture.marked("!%")
   paths = Model {
     ..model,
     copper: List.filled_by(cell_count, cell => if on_a_path.has(cell) {
@@ -369,7 +509,9 @@ test "the marked paths alone short every signal of each short, and lead nowhere 
   groups = model.groups()
   path_groups = paths.cell_groups()
   shorted = mixed(paths.groups(), model.nets).keys().flat_map(legs => legs)
-  for cell in on_a_path {
+
+  // A later cut may be on a longer way round, which isn't marked, so this leaves the cuts out.
+  for cell in picture.marked("!") {
     expect shorted.any(leg => path_groups[model.legs[leg]] == path_groups[cell])
   }
 
