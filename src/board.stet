@@ -1,7 +1,11 @@
 // Both drawings laid over each other, and the circuit that they make.
+part proofs/board
+
 import ./alignment
 import ./alignment { Alignment }
-import ./circuit { Circuit, Link, Node, Pin }
+import ./circuit {
+  Circuit, Link, Node, Pin, is_joined, joins_both_ways, joins_chain, link_joins_its_ends,
+}
 import ./copper
 import ./copper { Shape }
 import ./drawing
@@ -14,14 +18,54 @@ import ./source
 
 // The circuit's nodes are the cells of copper, then the wires, and then one for each leg, which it
 // uses if it has no copper under it. Its pins are in the order of the legs.
-pub data Board {
-  above: Drawing,
-  below: Drawing,
-  alignment: Alignment,
-  copper: Map<Point, Shape>,
-  parts: Parts,
-  signals: List<Signal>,
-  circuit: Circuit,
+pub type Board {
+  pub readonly above: Drawing,
+  pub readonly below: Drawing,
+  pub readonly alignment: Alignment,
+  pub readonly copper: Map<Point, Shape>,
+  pub readonly parts: Parts,
+  pub readonly signals: List<Signal>,
+  pub readonly circuit: Circuit,
+}
+  claim is_circuit_of(@circuit, @copper, @parts)
+
+// Whether node `from` touches the cell of copper `to`. A wire only does at its ends.
+pub spec fn is_contact(cells: Map<Point, Shape>, wires: [Wire], from: Int, to: Int) -> Bool {
+  if from < 0 or not 0 <= to < cells.size { return false }
+  if from < cells.size {
+    return copper.are_joined(
+      cells.key_at(from),
+      cells.value_at(from),
+      cells.key_at(to),
+      cells.value_at(to),
+    )
+  }
+
+  wires.get(from - cells.size) is some(wire)
+    and (wire.ends[0] == cells.key_at(to) or wire.ends[1] == cells.key_at(to))
+}
+
+spec fn has_link(links: [Link], from: Int, to: Int) -> Bool {
+  any link in links { link.from == from and link.to == to }
+}
+
+// There's a link for each contact and for nothing else, and each pin is on the copper under its
+// leg, or else on a node of its own.
+pub spec fn is_circuit_of(circuit: Circuit, cells: Map<Point, Shape>, placed: Parts) -> Bool {
+  first_leg = cells.size + placed.wires.size
+  circuit.node_count == first_leg + placed.legs.size
+    and circuit.pins.size == placed.legs.size
+    and (every link in circuit.links { is_contact(cells, placed.wires, link.from, link.to) })
+    and (every a in 0..first_leg {
+      every b in 0..cells.size {
+        if is_contact(cells, placed.wires, a, b) {
+          has_link(circuit.links, a, b) or has_link(circuit.links, b, a)
+        }
+      }
+    })
+    and (every index, leg in placed.legs {
+      circuit.pins[index].node == (cells.position(leg.at) else (first_leg + index))
+    })
 }
 
 // What a node stands for.
@@ -47,6 +91,12 @@ pub fn read(file: [u8]) -> Board {
 }
 
 pub fn Board.metal(self, node: Node) -> Metal {
+  claim match result {
+    :copper(at) => @copper.position(at) == node
+    :wire(wire) => @parts.wires.get(node - @copper.size) == wire
+    :loose_leg(leg) => @parts.legs.get(node - @copper.size - @parts.wires.size) == leg
+  }
+
   if node < @copper.size { return :copper(@copper.key_at(node)) }
   wire = node - @copper.size
   if wire < @parts.wires.size { return :wire(@parts.wires[wire]) }
@@ -54,8 +104,18 @@ pub fn Board.metal(self, node: Node) -> Metal {
 }
 
 fn circuit_of(cells: Map<Point, Shape>, placed: Parts, leg_signals: [Size]) -> Circuit {
+  claim is_circuit_of(result, cells, placed)
+  claim every index in 0..placed.legs.size { result.pins[index].signal == leg_signals[index] }
+
   var links = copper_links(cells)
   for index, wire in placed.wires {
+    invariant every link in links { is_contact(cells, placed.wires, link.from, link.to) }
+    invariant every a in 0..cells.size + index {
+      every b in 0..cells.size {
+        if is_contact(cells, placed.wires, a, b) { has_link(links, a, b) or has_link(links, b, a) }
+      }
+    }
+
     for end in wire.ends {
       if cells.position(end) is some(to) { links.push(Link { from: cells.size + index, to }) }
     }
@@ -71,8 +131,32 @@ fn circuit_of(cells: Map<Point, Shape>, placed: Parts, leg_signals: [Size]) -> C
 }
 
 fn copper_links(cells: Map<Point, Shape>) -> List<Link> {
+  claim every link in result {
+    link.from < cells.size and is_contact(cells, [], link.from, link.to)
+  }
+
+  claim every a in 0..cells.size {
+    every b in 0..cells.size {
+      if is_contact(cells, [], a, b) { has_link(result, a, b) or has_link(result, b, a) }
+    }
+  }
+
   var links = List<Link>()
   for from in 0..cells.size {
+    invariant every link in links {
+      link.from < cells.size and is_contact(cells, [], link.from, link.to)
+    }
+
+    invariant every a in 0..from {
+      every b in 0..cells.size {
+        if is_contact(cells, [], a, b)
+            and cells.key_at(a).row <= cells.key_at(b).row
+            and cells.key_at(a).column <= cells.key_at(b).column {
+          has_link(links, a, b)
+        }
+      }
+    }
+
     point = cells.key_at(from)
     for (next, along) in [
       (point.moved(0, 1), Shape.horizontal),

@@ -50,6 +50,23 @@ pub fn read(below: Drawing, alignment: Alignment) -> Map<Point, Shape> {
 
 fn shape_of(symbol: Char) -> Shape? { Shape.all.first_where(shape => shape.symbol == symbol) }
 
+// Whether two cells of copper are joined, by the table in README.md.
+pub spec fn are_joined(a: Point, a_shape: Shape, b: Point, b_shape: Shape) -> Bool {
+  in_row = a.row == b.row and (a.column == b.column + 1 or b.column == a.column + 1)
+  in_column = a.column == b.column and (a.row == b.row + 1 or b.row == a.row + 1)
+  (in_row or in_column) and (reaches(a_shape, b_shape, in_row) or reaches(b_shape, a_shape, in_row))
+}
+
+spec fn reaches(shape: Shape, neighbor: Shape, in_row: Bool) -> Bool {
+  is_side_of_track = if in_row { neighbor == :vertical } else { neighbor == :horizontal }
+  match shape {
+    :horizontal => in_row
+    :vertical => not in_row
+    :junction | :area => not is_side_of_track
+    :pad => not is_side_of_track and neighbor != :pad
+  }
+}
+
 // Whether two cells that share an edge are joined. `along` is the track that would run from one to
 // the other. A track joins whatever its ends meet, and nothing by its sides.
 pub fn touches(a: Shape, b: Shape, along: Shape) -> Bool {
