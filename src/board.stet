@@ -27,6 +27,7 @@ pub type Board {
   pub readonly signals: List<Signal>,
   pub readonly circuit: Circuit,
 }
+  claim @parts.are_drawn_in(@above)
   claim is_circuit_of(@circuit, @copper, @parts)
 
 // Whether node `from` touches the cell of copper `to`. A wire only does at its ends.

@@ -24,10 +24,49 @@ pub fn Parts.soldered(self) -> Set<Point> {
 
 const wire_word = "wire"
 
+// A wire's ends are the two cells that have its letter or digit, and no other cell has that.
+pub spec fn Wire.is_drawn_in(self, above: Drawing) -> Bool {
+  above.cells.get(@ends[0]) == @symbol
+    and above.cells.get(@ends[1]) == @symbol
+    and every point, symbol in above.cells {
+      if symbol == @symbol { point == @ends[0] or point == @ends[1] }
+    }
+}
+
+// Whether a leg or a wire end goes through the board at the point.
+pub spec fn Parts.is_soldered_at(self, point: Point) -> Bool {
+  (any leg in @legs { leg.at == point })
+    or any wire in @wires { wire.ends[0] == point or wire.ends[1] == point }
+}
+
+// The legs and the wire ends are just the letters and digits of the drawing.
+pub spec fn Parts.are_drawn_in(self, above: Drawing) -> Bool {
+  (every leg in @legs {
+    above.cells.get(leg.at) == leg.symbol and is_letter_or_digit(leg.symbol)
+  })
+    and (every wire in @wires { wire.is_drawn_in(above) and is_letter_or_digit(wire.symbol) })
+    and every point, symbol in above.cells {
+      if is_letter_or_digit(symbol) { @is_soldered_at(point) }
+    }
+}
+
 pub fn read(above: Drawing, key_lines: [Line]) -> Parts {
+  claim if succeeds { result.are_drawn_in(above) }
+
   key = read_key(key_lines)
   var parts = Parts {}, places = Map<Char, List<Point>>()
   for point, symbol in above.cells {
+    invariant parts.legs.is_empty() and parts.wires.is_empty()
+    invariant every seen, points in places {
+      every at in points { above.cells.get(at) == seen }
+    }
+
+    invariant every done, seen in above.cells {
+      if not _rest.has(done) and is_letter_or_digit(seen) {
+        key.has(seen) and places.get(seen) is some(points) and points.has(done)
+      }
+    }
+
     if key.has(symbol) {
       places.get_or_insert(symbol, []).push(point)
     } else if is_letter_or_digit(symbol) {
@@ -37,12 +76,53 @@ pub fn read(above: Drawing, key_lines: [Line]) -> Parts {
     }
   }
 
-  for symbol, entry in key { parts.add(symbol, entry, places.get_or_insert(symbol, [])) }
+  for symbol, entry in key {
+    invariant every seen, points in places {
+      every at in points { above.cells.get(at) == seen }
+    }
+
+    invariant every done, seen in above.cells {
+      if is_letter_or_digit(seen) {
+        key.has(seen) and places.get(seen) is some(points) and points.has(done)
+      }
+    }
+
+    invariant every leg in parts.legs {
+      above.cells.get(leg.at) == leg.symbol and is_letter_or_digit(leg.symbol)
+    }
+
+    invariant every wire in parts.wires {
+      wire.is_drawn_in(above) and is_letter_or_digit(wire.symbol)
+    }
+
+    invariant every point, seen in above.cells {
+      if is_letter_or_digit(seen) and not _rest.has(seen) { parts.is_soldered_at(point) }
+    }
+
+    parts.add(symbol, entry, places.get_or_insert(symbol, []))
+  }
+
   parts
 }
 
 // `points` are where the symbol is drawn, in reading order.
 fn Parts.add(edit self, symbol: Char, entry: Entry, points: [Point]) {
+  claim if succeeds {
+    if entry.words.has(wire_word) {
+      points.size == 2
+        and @legs == old @legs
+        and @wires == old @wires + [Wire { symbol, ends: [points[0], points[1]] }]
+    } else {
+      entry.words.size == points.size
+        and @wires == old @wires
+        and @legs.size == (old @legs).size + points.size
+        and @legs[..(old @legs).size] == old @legs
+        and every index, at in points {
+          @legs[(old @legs).size + index] == Leg { name: entry.words[index], symbol, at }
+        }
+    }
+  }
+
   drawn = "{symbol} is drawn {points.size.with_noun("time", "times")} in [parts]"
   if entry.words.has(wire_word) {
     if entry.words.size > 1 {
@@ -63,6 +143,10 @@ fn Parts.add(edit self, symbol: Char, entry: Entry, points: [Point]) {
 
 // Lines for the same symbol are put together, so that each row of a chip's pins can have its own.
 fn read_key(lines: [Line]) -> Map<Char, Entry> {
+  claim if succeeds {
+    every symbol, _ in result { is_letter_or_digit(symbol) }
+  }
+
   var key = Map<Char, Entry>(), pin_names = Set<Text>()
   for entry in source.entries(lines, "R: R1.1 R1.2") {
     symbols = entry.name.char_list()
