@@ -6,14 +6,21 @@ import ./source { Mistake }
 // The board is turned over from left to right, so rows keep their order and columns are reversed.
 pub data Alignment { row_shift: Int, column_sum: Int }
 
+// Whether a point of the copper drawing and a point of the board are the two faces of one cell.
+pub spec fn Alignment.pairs(self, drawn: Point, point: Point) -> Bool {
+  point.row - drawn.row == @row_shift and point.column + drawn.column == @column_sum
+}
+
 // Where a point of the copper drawing lies, seen from above.
 pub fn Alignment.from_above(self, drawn: Point) -> Point {
+  claim @pairs(drawn, result)
+
   Point { row: drawn.row + @row_shift, column: @column_sum - drawn.column }
 }
 
 // Where a point of the board is in the copper drawing.
 pub fn Alignment.as_drawn(self, point: Point) -> Point {
-  claim @from_above(result) == point
+  claim @from_above(result) == point, @pairs(result, point)
 
   Point { row: point.row - @row_shift, column: @column_sum - point.column }
 }
@@ -26,6 +33,7 @@ pub proof fn mirrors_once(alignment: Alignment, a: Point, b: Point) {
 
 pub fn align(parts_holes: [Point], copper_holes: [Point]) -> Alignment {
   claim if succeeds { holes_meet(result, parts_holes, copper_holes) }
+  claim if succeeds { not parts_holes.is_empty() }
 
   if fit(parts_holes, copper_holes) is some(alignment) { return alignment }
   fail Mistake { message: why_no_fit(parts_holes, copper_holes) }

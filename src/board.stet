@@ -9,7 +9,7 @@ import ./circuit {
 import ./copper
 import ./copper { Shape }
 import ./drawing
-import ./drawing { Drawing, Point }
+import ./drawing { Drawing, Point, hole }
 import ./nets
 import ./nets { Signal }
 import ./parts
@@ -27,8 +27,29 @@ pub type Board {
   pub readonly signals: List<Signal>,
   pub readonly circuit: Circuit,
 }
+  claim is_mirrored_once(@above, @below, @alignment, @copper)
   claim @parts.are_drawn_in(@above)
   claim is_circuit_of(@circuit, @copper, @parts)
+
+// Each cell has a hole in both drawings or in neither, and has just the copper that's drawn on its
+// other face. There's a hole, so that no other alignment would do.
+pub spec fn is_mirrored_once(
+  above: Drawing,
+  below: Drawing,
+  lined_up: Alignment,
+  cells: Map<Point, Shape>,
+) -> Bool {
+  (any _, symbol in above.cells { symbol == hole }) and every drawn: Point {
+    every point: Point {
+      if lined_up.pairs(drawn, point) {
+        (above.cells.get(point) == hole) == (below.cells.get(drawn) == hole)
+          and every shape: Shape {
+            (cells.get(point) == shape) == (below.cells.get(drawn) == shape.symbol)
+          }
+      }
+    }
+  }
+}
 
 // Whether node `from` touches the cell of copper `to`. A wire only does at its ends.
 pub spec fn is_contact(cells: Map<Point, Shape>, wires: [Wire], from: Int, to: Int) -> Bool {
@@ -73,6 +94,12 @@ pub spec fn is_circuit_of(circuit: Circuit, cells: Map<Point, Shape>, placed: Pa
 pub type Metal = copper(Point) | wire(Wire) | loose_leg(Leg)
 
 pub fn read(file: [u8]) -> Board {
+  claim if succeeds {
+    source.split(file) returns written
+      and result.above.is_read_from(written.parts)
+      and result.below.is_read_from(written.copper)
+  }
+
   sections = source.split(file)
   above = drawing.read(sections.parts)
   below = drawing.read(sections.copper)

@@ -16,10 +16,32 @@ pub data Drawing {
 pub const hole: Char = '@'
 pub const bare: Char = '.'
 
+// What's written at a point of the lines. A space is nothing.
+pub spec fn symbol_at(lines: [Line], point: Point) -> Char? {
+  symbol = try (try lines.get(point.row)).text.chars.remaining().get(point.column)
+  if symbol == ' ' { none } else { symbol }
+}
+
+pub spec fn Drawing.is_read_from(self, lines: [Line]) -> Bool {
+  @line_numbers == lines.map(line => line.number)
+    and every point: Point { @cells.get(point) == symbol_at(lines, point) }
+}
+
 pub fn read(lines: [Line]) -> Drawing {
+  claim if succeeds { result.is_read_from(lines) }
+
   var drawing = Drawing { cells: Map(), line_numbers: lines.map(line => line.number) }
   for row, line in lines {
+    invariant every point: Point {
+      drawing.cells.get(point) == if point.row < row { symbol_at(lines, point) } else { none }
+    }
+
     for column, symbol in line.text.char_list() {
+      invariant every at: Point {
+        is_done = at.row < row or (at.row == row and at.column < column)
+        drawing.cells.get(at) == if is_done { symbol_at(lines, at) } else { none }
+      }
+
       point = Point { row, column }
 
       // Otherwise the columns that the user sees wouldn't be the ones that are checked.
@@ -36,6 +58,8 @@ pub fn read(lines: [Line]) -> Drawing {
 }
 
 pub fn Drawing.holes(self) -> List<Point> {
+  claim every point: Point { result.has(point) == (@cells.get(point) == hole) }
+
   @cells.filter_map((point, symbol) => if symbol == hole { point } else { none })
 }
 
