@@ -100,6 +100,18 @@ pub fn read(file: [u8]) -> Board {
       and result.below.is_read_from(written.copper)
   }
 
+  // Two pins have one signal just if [nets] lists them together.
+  claim if succeeds {
+    source.split(file) returns written
+      and nets.entries(written.nets) returns listed
+      and every a, a_leg in result.parts.legs {
+        every b, b_leg in result.parts.legs {
+          (result.circuit.pins[a].signal == result.circuit.pins[b].signal)
+            == (a_leg.name == b_leg.name or nets.share_a_net(listed, a_leg.name, b_leg.name))
+        }
+      }
+  }
+
   sections = source.split(file)
   above = drawing.read(sections.parts)
   below = drawing.read(sections.copper)

@@ -1,7 +1,7 @@
 // The intended connections.
 import ./parts { Leg }
 import ./source
-import ./source { Line }
+import ./source { Entry, Line }
 
 // A net, or a pin that's in none. Such a pin is meant to be joined to nothing.
 pub data Signal { name: Text, is_unused: Bool = false }
@@ -11,13 +11,54 @@ pub data Nets {
   leg_signals: List<Size>,  // the signal of each leg
 }
 
+pub fn entries(lines: [Line]) -> List<Entry> { source.entries(lines, "GND: J1.2 R1.1") }
+
+// Whether two pins are listed under the same name, on one line or on two.
+pub spec fn share_a_net(listed: [Entry], a: Str, b: Str) -> Bool {
+  any first in listed {
+    any second in listed {
+      first.name == second.name and first.words.has(a) and second.words.has(b)
+    }
+  }
+}
+
 // Lines with the same name are one net.
 pub fn read(lines: [Line], legs: [Leg]) -> Nets {
+  claim if succeeds {
+    entries(lines) returns listed and every a, a_leg in legs {
+      every b, b_leg in legs {
+        (result.leg_signals[a] == result.leg_signals[b])
+          == (a_leg.name == b_leg.name or share_a_net(listed, a_leg.name, b_leg.name))
+      }
+    }
+  }
+
   leg_names = Set.of(legs.map(leg => leg.name))
+  listed = entries(lines)
   var numbers = Map<Text, Size>(), pin_signals = Map<Text, Size>()
-  for entry in source.entries(lines, "GND: J1.2 R1.1") {
+  for at, entry in listed {
+    invariant every name, number in numbers { numbers.position(name) == number }
+    invariant every done in listed[..at] {
+      numbers.get(done.name) is some(number)
+        and every pin in done.words { pin_signals.get(pin) == number }
+    }
+
+    invariant every pin, number in pin_signals {
+      number < numbers.size and any done in listed[..at] { done.words.has(pin) }
+    }
+
     signal = numbers.get_or_insert(entry.name, numbers.size)
-    for pin in entry.words {
+    for word, pin in entry.words {
+      invariant every done in listed[..at] {
+        numbers.get(done.name) is some(number)
+          and every name in done.words { pin_signals.get(name) == number }
+      }
+
+      invariant every name in entry.words[..word] { pin_signals.get(name) == signal }
+      invariant every name, number in pin_signals {
+        number < numbers.size and any done in listed[..at + 1] { done.words.has(name) }
+      }
+
       if not leg_names.has(pin) { fail entry.mistake("there's no pin {pin} in [key]") }
       if pin_signals.get(pin) is some(earlier) {
         fail entry.mistake("{pin} is already in the net {numbers.key_at(earlier)}")
@@ -27,8 +68,23 @@ pub fn read(lines: [Line], legs: [Leg]) -> Nets {
     }
   }
 
+  prove every a, a_signal in pin_signals {
+    every b, b_signal in pin_signals { (a_signal == b_signal) == share_a_net(listed, a, b) }
+  }
+
   var signals = numbers.map((name, _) => Signal { name })
   for leg in legs {
+    invariant every _, number in pin_signals { number < signals.size }
+    invariant every done in listed {
+      every pin in done.words { pin_signals.has(pin) }
+    }
+
+    invariant every a, a_signal in pin_signals {
+      every b, b_signal in pin_signals {
+        (a_signal == b_signal) == (a == b or share_a_net(listed, a, b))
+      }
+    }
+
     if pin_signals.has(leg.name) { continue }
     pin_signals[leg.name] = signals.size
     signals.push(Signal { name: leg.name, is_unused: true })
