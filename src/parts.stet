@@ -166,4 +166,4 @@ fn read_key(lines: [Line]) -> Map<Char, Entry> {
   key
 }
 
-fn is_letter_or_digit(symbol: Char) -> Bool { unicode.is_letter(symbol) or symbol.is_digit() }
+pub fn is_letter_or_digit(symbol: Char) -> Bool { unicode.is_letter(symbol) or symbol.is_digit() }

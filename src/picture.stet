@@ -1,31 +1,71 @@
 // Draws the parts and the copper over each other. Each cell takes two characters: the first is
 // what's there, and the second is its mark, or else carries copper on to the next cell.
+part proofs/picture
+
 import ./board { Board }
 import ./copper
+import ./copper { Shape }
 import ./drawing { Point, bare, hole }
 import ./marks { Mark, Sign }
+import ./parts
 import ./view { Frame, Side }
 
 const body: Char = ':'
 
+// Whether `symbol` is what belongs at a point: a hole, a leg or a wire end as it's drawn, or else
+// the copper there, or else nothing that looks like either.
+pub spec fn is_shown(board: Board, point: Point, symbol: Char) -> Bool {
+  if board.parts.is_soldered_at(point) or board.above.cells.get(point) == hole {
+    return board.above.cells.get(point) == symbol
+  }
+
+  if board.copper.get(point) is some(shape) {
+    symbol == shape.symbol
+  } else {
+    symbol == bare or symbol == body
+  }
+}
+
+// Whether every other character of `row` is the cell that belongs there, as seen from `side`.
+pub spec fn is_row(row: Str, board: Board, frame: Frame, side: Side, down: Int) -> Bool {
+  every right in 0..frame.width {
+    every point: Point {
+      if frame.puts(side, down, right, point) {
+        row.chars.remaining().get(2 * right) is some(symbol) and is_shown(board, point, symbol)
+      }
+    }
+  }
+}
+
 pub fn draw(board: Board, frame: Frame, side: Side, marks: [Mark]) -> Text {
+  claim result == "{side.title}\n\n{trimmed(lines_of(board, frame, side, marks))}"
+
+  "{side.title}\n\n{trimmed(lines_of(board, frame, side, marks))}"
+}
+
+fn trimmed(lines: [Text]) -> Text { lines.map(line => line.trim_end()).join("\n") }
+
+// The ruler, then each row after its number, and then what the signs mean.
+fn lines_of(board: Board, frame: Frame, side: Side, marks: [Mark]) -> List<Text> {
+  spec top = "{frame.width}".size
+  claim result.size >= top + frame.height
+  claim every down in 0..frame.height {
+    number = "{down + 1}".pad_start("{frame.height}".size)
+    row = row_of(board, symbols_of(board), signs_of(marks), frame, side, down)
+    result[top + down].starts_with("{number}  {row}") and is_row(row, board, frame, side, down)
+  }
+
   symbols = symbols_of(board)
-  signs = Map.of(marks.sorted_by(mark => Int(mark.sign)), mark => (mark.at, mark.sign))
+  signs = signs_of(marks)
   marks_by_row = marks.group_by(mark => mark.at.row)
   margin = "{frame.height}".size
-  var lines: List<Text> = [side.title, ""]
+  var lines = List<Text>()
   for digits in ruler(frame, side) { lines.push("{" ".repeat(margin)}  {digits}") }
 
   for down in 0..frame.height {
     first = frame.shown_at(side, down, 0)
     var line = "{frame.row_number(first)}".pad_start(margin) + "  "
-    for right in 0..frame.width {
-      point = frame.shown_at(side, down, right)
-      line.push_char(symbols.get(point) else bare)
-      next = frame.shown_at(side, down, right + 1)
-      line.push_char(signs.get(point)?.symbol else copper_between(board, point, next))
-    }
-
+    line.add(row_of(board, symbols, signs, frame, side, down))
     if marks_by_row.get(first.row) is some(in_row) { line.add("  <- {topics(in_row)}") }
     lines.push(line)
   }
@@ -36,7 +76,43 @@ pub fn draw(board: Board, frame: Frame, side: Side, marks: [Mark]) -> Text {
     lines.push("{" ".repeat(margin)}  {sign.symbol} follows {sign.meaning}")
   }
 
-  lines.map(line => line.trim_end()).join("\n")
+  lines
+}
+
+fn row_of(
+  board: Board,
+  symbols: Map<Point, Char>,
+  signs: Map<Point, Sign>,
+  frame: Frame,
+  side: Side,
+  down: Int,
+) -> Text {
+  claim if every point: Point { is_shown(board, point, symbols.get(point) else bare) } {
+    is_row(result, board, frame, side, down)
+  }
+
+  var row = ""
+  for right in 0..frame.width {
+    invariant row.chars.remaining().size == 2 * right
+    invariant every done in 0..right {
+      every at: Point {
+        if frame.puts(side, down, done, at) {
+          row.chars.remaining()[2 * done] == (symbols.get(at) else bare)
+        }
+      }
+    }
+
+    point = frame.shown_at(side, down, right)
+    row.push_char(symbols.get(point) else bare)
+    next = frame.shown_at(side, down, right + 1)
+    row.push_char(signs.get(point)?.symbol else copper_between(board, point, next))
+  }
+
+  row
+}
+
+fn signs_of(marks: [Mark]) -> Map<Point, Sign> {
+  Map.of(marks.sorted_by(mark => Int(mark.sign)), mark => (mark.at, mark.sign))
 }
 
 // Names the shorts and breaks that the marks belong to, in case one sign hides another.
@@ -46,12 +122,52 @@ fn topics(marks: [Mark]) -> Text {
 
 // Each layer hides those before it.
 fn symbols_of(board: Board) -> Map<Point, Char> {
+  claim every point: Point { is_shown(board, point, result.get(point) else bare) }
+
   var symbols = Map<Point, Char>()
-  for point in board.parts.bodies { symbols[point] = body }
-  for point, shape in board.copper { symbols[point] = shape.symbol }
-  for point in board.above.holes() { symbols[point] = hole }
-  for leg in board.parts.legs { symbols[leg.at] = leg.symbol }
-  for wire in board.parts.wires {
+  for point in board.parts.bodies {
+    invariant every _, symbol in symbols { symbol == body }
+
+    symbols[point] = body
+  }
+
+  for point, shape in board.copper {
+    invariant every at, symbol in symbols { symbol == body or board.copper.has(at) }
+    invariant every at, done in board.copper { _rest.has(at) or symbols.get(at) == done.symbol }
+
+    symbols[point] = shape.symbol
+  }
+
+  holes = board.above.holes()
+  for index, point in holes {
+    invariant every at: Point { is_layered(board, at, symbols.get(at)) }
+    invariant every at in holes[..index] { symbols.get(at) == board.above.cells.get(at) }
+
+    symbols[point] = hole
+  }
+
+  for index, leg in board.parts.legs {
+    invariant every at: Point { is_layered(board, at, symbols.get(at)) }
+    invariant every at in holes { symbols.get(at) == board.above.cells.get(at) }
+    invariant every done in board.parts.legs[..index] {
+      symbols.get(done.at) == board.above.cells.get(done.at)
+    }
+
+    symbols[leg.at] = leg.symbol
+  }
+
+  for index, wire in board.parts.wires {
+    invariant every at: Point { is_layered(board, at, symbols.get(at)) }
+    invariant every at in holes { symbols.get(at) == board.above.cells.get(at) }
+    invariant every done in board.parts.legs {
+      symbols.get(done.at) == board.above.cells.get(done.at)
+    }
+
+    invariant every done in board.parts.wires[..index] {
+      symbols.get(done.ends[0]) == board.above.cells.get(done.ends[0])
+        and symbols.get(done.ends[1]) == board.above.cells.get(done.ends[1])
+    }
+
     for end in wire.ends { symbols[end] = wire.symbol }
   }
 
@@ -72,6 +188,8 @@ fn copper_between(board: Board, point: Point, next: Point) -> Char {
 
 // The columns' numbers, written downward with a line for each digit.
 fn ruler(frame: Frame, side: Side) -> List<Text> {
+  claim result.size == "{frame.width}".size
+
   digits = "{frame.width}".size
   numbers = List.filled_by(frame.width, right => {
     "{frame.column_number(frame.shown_at(side, 0, right))}".pad_start(digits)

@@ -8,14 +8,28 @@ pub table Side | title: Str {
   below        | "Seen from BELOW, the copper side, with the legs showing through."
 }
 
+claim Side.above.title.starts_with("Seen from ABOVE"),
+  Side.below.title.starts_with("Seen from BELOW")
+
 // The smallest rectangle that holds both drawings.
 pub data Frame { corner: Point, height: Int, width: Int }
 
+pub spec fn Frame.has(self, point: Point) -> Bool {
+  0 <= point.row - @corner.row < @height and 0 <= point.column - @corner.column < @width
+}
+
 pub fn Frame.around(board: Board) -> Frame {
+  claim every point, _ in board.above.cells { result.has(point) }
+  claim every drawn, _ in board.below.cells { result.has(board.alignment.from_above(drawn)) }
+
   points = board.above.cells.keys()
     + board.below.cells.map((drawn, _) => board.alignment.from_above(drawn))
   var first = points[0], last = points[0]  // There's always a mounting hole.
-  for point in points {
+  for at, point in points {
+    invariant every seen in points[..at] {
+      first.row <= seen.row <= last.row and first.column <= seen.column <= last.column
+    }
+
     first = Point { row: min(first.row, point.row), column: min(first.column, point.column) }
     last = Point { row: max(last.row, point.row), column: max(last.column, point.column) }
   }
@@ -23,8 +37,17 @@ pub fn Frame.around(board: Board) -> Frame {
   Frame { corner: first, height: last.row - first.row + 1, width: last.column - first.column + 1 }
 }
 
+// Whether the picture has `point` that many rows and cells from its top left corner.
+pub spec fn Frame.puts(self, side: Side, down: Int, right: Int, point: Point) -> Bool {
+  from_left = point.column - @corner.column
+  point.row - @corner.row == down
+    and right == if side == :above { from_left } else { @width - 1 - from_left }
+}
+
 // The point that's shown `down` rows and `right` cells from the picture's top left corner.
 pub fn Frame.shown_at(self, side: Side, down: Int, right: Int) -> Point {
+  claim @puts(side, down, right, result)
+
   match side {
     :above => @corner.moved(down, right)
     :below => @corner.moved(down, @width - 1 - right)
