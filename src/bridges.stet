@@ -38,13 +38,28 @@ pub spec fn each_carries_one_signal(circuit: Circuit, bridges: [Link]) -> Bool {
   }
 }
 
+// Each end is printed by its point and checked by its node, so those have to be the same copper.
+pub spec fn Plan.ends_are_on_copper(self, board: Board) -> Bool {
+  every bridge in @bridges {
+    board.copper.position(bridge.from.at) == bridge.from.node
+      and board.copper.position(bridge.to.at) == bridge.to.node
+  }
+}
+
 pub fn suggest(board: Board, found: Faults, breaks: [Break]) -> Plan {
   claim each_carries_one_signal(board.circuit, result.links())
+  claim result.ends_are_on_copper(board)
 
   plan = propose(board, found, breaks)
+  if not plan.bridges.all(bridge => bridge.from.is_on(board) and bridge.to.is_on(board)) {
+    panic("a bridge would have ended in the wrong place")
+  }
+
   if not is_safe(board.circuit, plan.links()) { panic("a bridge would have joined two signals") }
   plan
 }
+
+fn End.is_on(self, board: Board) -> Bool { board.copper.position(@at) == @node }
 
 fn is_safe(circuit: Circuit, bridges: [Link]) -> Bool {
   claim result == each_carries_one_signal(circuit, bridges)

@@ -8,10 +8,11 @@ pub fn Point.moved(self, down: Int, right: Int) -> Point {
   Point { row: @row + down, column: @column + right }
 }
 
-pub data Drawing {
-  cells: Map<Point, Char>,  // all but the spaces, in reading order, from row 0 and column 0
-  line_numbers: List<Int>,  // the line of the file that each row is on
+pub type Drawing {
+  pub readonly cells: Map<Point, Char>,  // all but the spaces, in reading order, from (0, 0)
+  pub readonly line_numbers: List<Int>,  // the line of the file that each row is on
 }
+  claim every point, _ in @cells { 0 <= point.row < @line_numbers.size and point.column >= 0 }
 
 pub const hole: Char = '@'
 pub const bare: Char = '.'

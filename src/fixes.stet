@@ -10,9 +10,14 @@ import ./faults { Break, Faults, Short }
 
 pub data Fixes { cuts: cuts.Plan, bridges: bridges.Plan }
 
+pub spec fn Fixes.are_safe_on(self, board: Board) -> Bool {
+  cuts.keeps_joins(board.circuit, @cuts.nodes())
+    and bridges.each_carries_one_signal(board.circuit, @bridges.links())
+    and @bridges.ends_are_on_copper(board)
+}
+
 pub fn suggest(board: Board, found: Faults, shorts: [Short], breaks: [Break]) -> Fixes {
-  claim cuts.keeps_joins(board.circuit, result.cuts.nodes())
-  claim bridges.each_carries_one_signal(board.circuit, result.bridges.links())
+  claim result.are_safe_on(board)
 
   Fixes {
     cuts: cuts.suggest(board.circuit, shorts, cut_efforts(board)),

@@ -15,8 +15,11 @@ import ./view { Frame, Side }
 const most_signals_named = 3
 
 type Writer { board: read Board, frame: Frame, fixes: Fixes }
+  claim @fixes.are_safe_on(@board)
 
 pub fn write(board: Board, found: Faults, side: Side) -> Text {
+  claim result.starts_with(side.title)
+
   shorts = found.list_shorts(board.circuit)
   breaks = found.list_breaks(board.circuit)
   writer = Writer {
@@ -63,6 +66,19 @@ fn Writer.short(self, index: Size, short: Short) -> Text {
 }
 
 fn Writer.action(self, cut: Cut) -> Text {
+  // The place in the file is where that very cell of copper was drawn, from below.
+  claim if cut.node < @board.copper.size {
+    at = @board.copper.key_at(cut.node)
+    drawn = @board.alignment.as_drawn(at)
+    @board.below.cells.get(drawn) == @board.copper[at].symbol
+      and result
+        == "Cut the copper at {@place(at)} (file line {@board.below.line_numbers[drawn.row]}, column {drawn.column + 1})"
+  }
+
+  claim if @board.parts.wires.get(cut.node - @board.copper.size) is some(wire) {
+    result == "Take out wire {wire.symbol}"
+  }
+
   match @board.metal(cut.node) {
     :copper(at) =>
       "Cut the copper at {@place(at)}{in_file(@board.below, @board.alignment.as_drawn(at))}"
@@ -112,6 +128,13 @@ fn Writer.gap(self, index: Size, gap: Break) -> Text {
 }
 
 fn Writer.end(self, end: End) -> Text {
+  claim result.starts_with(@place(end.at))
+  claim if end.crowding != :soldered
+      and end.at.column >= 0
+      and @board.above.line_numbers.get(end.at.row) is some(line) {
+    result == "{@place(end.at)} (file line {line}, column {end.at.column + 1})"
+  }
+
   detail = if end.crowding == :soldered {
     " (sharing that hole)"
   } else {
@@ -159,6 +182,11 @@ fn verdict(found: Faults) -> Text {
 }
 
 fn Writer.place(self, point: Point) -> Text {
+  // The picture from above has the point in that row and that column, counting from 1.
+  spec down = point.row - @frame.corner.row
+  spec right = point.column - @frame.corner.column
+  claim @frame.puts(:above, down, right, point) and result == "row {down + 1}, column {right + 1}"
+
   "row {@frame.row_number(point)}, column {@frame.column_number(point)}"
 }
 
