@@ -9,6 +9,15 @@ pub data Faults {
 
 pub fn Faults.is_empty(self) -> Bool { @shorts.is_empty() and @breaks.is_empty() }
 
+// Whether the circuit joins the pins that it should, and no others.
+pub spec fn matches_its_nets(circuit: Circuit) -> Bool {
+  every a in circuit.pins {
+    every b in circuit.pins {
+      is_joined(circuit.links, [], a.node, b.node) == (a.signal == b.signal)
+    }
+  }
+}
+
 pub fn find(circuit: Circuit) -> Faults {
   claim result.groups == circuit.trace([])
 
@@ -26,12 +35,7 @@ pub fn find(circuit: Circuit) -> Faults {
     }
   }
 
-  // A board passes exactly if it joins the pins that it should, and no others.
-  claim result.is_empty() == every a in circuit.pins {
-    every b in circuit.pins {
-      is_joined(circuit.links, [], a.node, b.node) == (a.signal == b.signal)
-    }
-  }
+  claim result.is_empty() == matches_its_nets(circuit)
 
   groups = circuit.trace([])
   shorts = keys_that_disagree(circuit.pins.map(pin => (groups[pin.node], pin.signal)))

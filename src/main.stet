@@ -23,6 +23,16 @@ fn complain(exit_code: u8, message: Str) -> u8 {
 }
 
 fn main() -> u8 {
+  // Unless the report is lost, the exit code is the verdict on the board that was read.
+  claim every board.read(_) returned drawn {
+    result == 3 or result == if faults.matches_its_nets(drawn.circuit) { 0 } else { 1 }
+  }
+
+  claim if board.read failed _ { result == 2 }
+  claim before report.write(_, _, side) {
+    any cli.read<Options>(_, _, _, _, _) returned options { side == options.side }
+  }
+
   options = cli.read<Options>("boardcheck") catch e { return cli.report(e) }
   file = io.reader_or_stdin(options.file?.path()).read_all() catch e { return complain(2, "{e}") }
   drawn = board.read(file) catch mistake { return complain(2, mistake.text()) }

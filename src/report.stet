@@ -19,6 +19,11 @@ type Writer { board: read Board, frame: Frame, fixes: Fixes }
 
 pub fn write(board: Board, found: Faults, side: Side) -> Text {
   claim result.starts_with(side.title)
+  claim any picture.draw(_, frame, shown, _) returned text {
+    (any Frame.around(_) returned around { frame == around })
+      and shown == side
+      and result.starts_with(text)
+  }
 
   shorts = found.list_shorts(board.circuit)
   breaks = found.list_breaks(board.circuit)
@@ -32,13 +37,14 @@ pub fn write(board: Board, found: Faults, side: Side) -> Text {
     + marks.of_breaks(board, breaks)
     + marks.of_fixes(board, writer.fixes)
 
-  var paragraphs: List<Text> = [picture.draw(board, writer.frame, side, marked)]
+  overlay = picture.draw(board, writer.frame, side, marked)
+  var paragraphs = List<Text>()
   for index, short in shorts { paragraphs.push(writer.short(index, short)) }
   for index, gap in breaks { paragraphs.push(writer.gap(index, gap)) }
   warnings = writer.warnings()
   if not warnings.is_empty() { paragraphs.push(warnings.join("\n")) }
   paragraphs.push(verdict(found))
-  paragraphs.join("\n\n") + "\n"
+  "{overlay}\n\n{paragraphs.join("\n\n")}\n"
 }
 
 fn Writer.short(self, index: Size, short: Short) -> Text {

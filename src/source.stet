@@ -18,10 +18,25 @@ pub data Sections { parts: List<Line>, copper: List<Line>, key: List<Line>, nets
 
 const headings: List<Text> = ["[parts]", "[copper]", "[key]", "[nets]"]
 
+// Whether the line of the text that has this one's number begins with it, so that their columns
+// agree.
+pub spec fn Line.is_in(self, text: Str) -> Bool {
+  text.lines().get(@number - 1) is some(whole) and whole.starts_with(@text)
+}
+
 pub fn split(file: [u8]) -> Sections {
+  claim if succeeds {
+    file.utf8() is some(all)
+      and every line in result.parts + result.copper { line.is_in(all.trim_prefix("\u{feff}")) }
+  }
+
   text = file.utf8() else fail Mistake { message: "the file isn't UTF-8 text" }
   var sections = Map<Text, List<Line>>()
   for line in lines_without_comments(text.trim_prefix("\u{feff}")) {
+    invariant every _, lines in sections {
+      every kept in lines { kept.is_in(text.trim_prefix("\u{feff}")) }
+    }
+
     content = line.text.trim()
     if headings.has(content) {
       if sections.has(content) {
@@ -50,8 +65,12 @@ pub fn split(file: [u8]) -> Sections {
 
 // A line that holds only a comment is left out, so that it doesn't become a row of a drawing.
 fn lines_without_comments(text: Str) -> List<Line> {
+  claim every line in result { line.is_in(text) }
+
   var lines = List<Line>()
   for index, whole in text.lines() {
+    invariant every line in lines { line.is_in(text) }
+
     (content, comment) = whole.cut(';')
     if comment is not none and content.is_blank() { continue }
     lines.push(Line { number: index + 1, text: content.trim_end() })
