@@ -26,6 +26,12 @@ expect_text out 'Short 1: unused pin a and unused pin b are joined.'
 expect_exit 0 "$PROGRAM" good
 expect_text out 'No shorts and no breaks.'
 
+# A good board mustn't exit with 0 if its report was lost.
+if [ -w /dev/full ]; then
+  expect_exit 3 sh -c '"$PROGRAM" good > /dev/full'
+  expect_text err 'the report is incomplete'
+fi
+
 expect_exit 2 "$PROGRAM" missing
 expect_text err 'no such file or folder'
 
