@@ -150,6 +150,8 @@ fn circuit_of(cells: Map<Point, Shape>, placed: Parts, leg_signals: [Size]) -> C
   var links = copper_links(cells)
   for index, wire in placed.wires {
     invariant every link in links { is_contact(cells, placed.wires, link.from, link.to) }
+
+    // The contacts of all the copper, and of the wires so far, have their links.
     invariant every a in 0..cells.size + index {
       every b in 0..cells.size {
         if is_contact(cells, placed.wires, a, b) { has_link(links, a, b) or has_link(links, b, a) }
@@ -183,10 +185,6 @@ fn copper_links(cells: Map<Point, Shape>) -> List<Link> {
 
   var links = List<Link>()
   for from in 0..cells.size {
-    invariant every link in links {
-      link.from < cells.size and is_contact(cells, [], link.from, link.to)
-    }
-
     invariant every a in 0..from {
       every b in 0..cells.size {
         if is_contact(cells, [], a, b)

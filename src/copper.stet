@@ -32,12 +32,6 @@ pub fn read(below: Drawing, alignment: Alignment) -> Map<Point, Shape> {
       below.cells.get(alignment.as_drawn(point)) is some(seen) and shape_of(seen) == shape
     }
 
-    invariant every done, seen in below.cells {
-      if not _rest.has(done) and shape_of(seen) is not none {
-        copper.has(alignment.from_above(done))
-      }
-    }
-
     if shape_of(symbol) is some(shape) {
       copper[alignment.from_above(drawn)] = shape
     } else if symbol != bare and symbol != hole {

@@ -33,10 +33,6 @@ pub fn read(lines: [Line]) -> Drawing {
 
   var drawing = Drawing { cells: Map(), line_numbers: lines.map(line => line.number) }
   for row, line in lines {
-    invariant every point: Point {
-      drawing.cells.get(point) == if point.row < row { symbol_at(lines, point) } else { none }
-    }
-
     for column, symbol in line.text.char_list() {
       invariant every at: Point {
         is_done = at.row < row or (at.row == row and at.column < column)

@@ -38,6 +38,7 @@ pub spec fn is_row(row: Str, board: Board, frame: Frame, side: Side, down: Int) 
 }
 
 pub fn draw(board: Board, frame: Frame, side: Side, marks: [Mark]) -> Text {
+  // This only ties the output to lines_of, whose claims say what's in it.
   claim result == "{side.title}\n\n{trimmed(lines_of(board, frame, side, marks))}"
 
   "{side.title}\n\n{trimmed(lines_of(board, frame, side, marks))}"

@@ -69,8 +69,6 @@ fn lines_without_comments(text: Str) -> List<Line> {
 
   var lines = List<Line>()
   for index, whole in text.lines() {
-    invariant every line in lines { line.is_in(text) }
-
     (content, comment) = whole.cut(';')
     if comment is not none and content.is_blank() { continue }
     lines.push(Line { number: index + 1, text: content.trim_end() })

@@ -18,14 +18,7 @@ pub proof fn only_ends_connect(board: Board, inside: Set<Point>) {
     }
   }
 
-  prove every link in board.circuit.links {
-    is_inside(board, inside, link.from) == is_inside(board, inside, link.to)
-  }
-
   joins_stay_inside(board, inside, board.circuit.links)
-  prove every index, leg in board.parts.legs {
-    is_inside(board, inside, board.circuit.pins[index].node) == inside.has(leg.at)
-  }
 }
 
 pub spec fn is_border(board: Board, inside: Set<Point>) -> Bool {
@@ -81,6 +74,8 @@ pub proof fn ends_connect(board: Board, index: Size) {
 
   wire = board.copper.size + index
   if board.copper.position(ends[0]) is some(to) { contact_joins(board, wire, to) }
+
+  // The wire's node is joined to the other end too, and joins chain.
   if board.copper.position(ends[1]) is some(to) { contact_joins(board, wire, to) }
   joins_both_ways(board.circuit.links, [])
   joins_chain(board.circuit.links, [])
@@ -91,7 +86,6 @@ proof fn contact_joins(board: Board, from: Node, to: Node) {
   claim is_joined(board.circuit.links, [], from, to)
 
   links = board.circuit.links
-  prove has_link(links, from, to) or has_link(links, to, from)
   joins_both_ways(links, [])
   if links.has(Link { from, to }) {
     link_joins_its_ends(links, [], Link { from, to })

@@ -13,8 +13,6 @@ pub proof fn above_is_as_drawn(row: Str, board: Board, frame: Frame, down: Int, 
       row.chars.remaining().get(2 * right) == symbol
     }
   }
-
-  prove frame.puts(:above, down, right, point)
 }
 
 // From below, it has the copper just where [copper] has it, unless a leg or a wire end is there.
@@ -40,8 +38,6 @@ pub proof fn below_is_as_drawn(
         == (board.below.cells.get(drawn) == shape.symbol)
     }
   }
-
-  prove frame.puts(:below, down, right, point)
 }
 
 // Whether a point has its finished symbol, or is one that a later layer will cover.
