@@ -29,6 +29,10 @@ fn main() -> u8 {
   }
 
   claim if board.read failed _ { result == 2 }
+  claim if result < 2 {
+    after cli.read<Options>(_, _, _, _, _) returned _ { board.read returned _ }
+  }
+
   claim before report.write(_, _, side) {
     any cli.read<Options>(_, _, _, _, _) returned options { side == options.side }
   }
