@@ -3,6 +3,8 @@
 ## Open questions
 - **Which way is the board turned over?** The spec says only that the copper is mirrored. It's taken
   to be left to right, like the page of a book. Copper whose holes only fit another way is refused.
+  But if the holes look the same after a half turn, as two in opposite corners do, copper that was
+  turned over from top to bottom fits too, and gets no warning.
 - **What is a single cut?** It's taken to be scraping away one cell of copper that has no leg or
   wire end in it, or taking out one wire bridge. A short that needs more is reported with no cut.
 - **What about a pin that no net lists?** It's taken to be unused, so joining it to any other pin is
@@ -18,6 +20,8 @@
 5. A suggested cut never separates pins that were correctly joined.
 6. A suggested bridge never joins different signals, even if I skip the other suggestions, and never
    brings back a short that I've cut.
+7. The place that's printed for a cut or a bridge is the one that was checked, both on the picture
+   and in my file.
 
 ## Other rules
 - Of the safe cuts, the one that leaves the most pieces is chosen. Then a wire comes before a track,
@@ -25,7 +29,8 @@
   once the earlier ones are made.
 - A bridge is the shortest in rows plus columns, between cells that are clear of parts. If a piece
   has no such cell, the bridge ends under a part, or else shares a hole with a leg or a wire.
-- A short is marked along the shortest paths between its signals, and not over its whole group.
+- A short is marked along the shortest paths between its signals, and not over its whole group. So a
+  later cut may lie off the marked path.
 - Copper that reaches no pin is never a fault. A mounting hole conducts nothing, and a part conducts
   nothing between its legs.
 - There's a warning for symmetric mounting holes, and for a wire end or a net's pin with no copper

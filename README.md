@@ -127,24 +127,47 @@ bridge until the short is mended, so check again after you edit.
 
 ## What's proved, and what's tested
 
-Proved, for every board:
-- Given which cells and wires touch, a board passes exactly if each net's pins are all joined and no
-  pin is joined to another signal. No short or break is missed or made up.
-- If the drawings are accepted, their mounting holes meet. Each cell of copper lies at its place
-  mirrored once, from left to right, and there's no other copper.
-- The view from above orders its cells as [parts] does, and the view from below as [copper] does.
+The proofs start from the lines of each section, and from the words on each line of [nets]. They
+cover every file that's accepted and gets a report. They don't show that a good file is accepted, or
+that the program finishes.
+
+Proved:
+- The mounting holes meet. Each cell of [copper] lies on the board mirrored once, from left to right,
+  and there's no other copper.
+- The legs and the wire ends are just the letters and digits of [parts], where they're drawn.
+- Copper joins as the table above says, and a leg joins the copper under it. A wire joins the copper
+  under its two ends, and nothing that it passes. Nothing else conducts.
+- A board passes exactly if, by those joins, each net's pins are all joined and no pin is joined to
+  another signal. The exit code is then 0, and otherwise 1, unless the report couldn't be written.
+- The report begins with the heading of the side that you asked for. Its picture takes in both
+  drawings, and each row follows its number. From above, the legs, wire ends and holes are laid out as
+  in [parts]. From below, the copper is laid out as in [copper], wherever no leg or wire end hides it.
+- The words for a cut or a bridge's end give the row and column where the picture from above has
+  that cell. Their file line and column are where that cell is in [copper] for a cut, and in [parts]
+  for a bridge.
 
 Checked on every run, by a check that's proved right. If it failed, the program would stop with no
 report:
 - The suggested cuts separate no pins that were correctly joined.
-- Each suggested bridge reaches the pins of one signal only, even with nothing cut.
+- Each suggested bridge reaches the pins of one signal only, even with nothing cut, and ends on the
+  copper that it was checked with.
 
-It's also proved that if all the suggestions pass those checks, then so does any choice among them.
+It's also proved that any choice among suggestions that pass those checks is safe. No choice of cuts
+separates pins that were correctly joined. Whatever you cut, no choice of bridges joins signals that
+the cuts left apart, so a bridge never brings a short back.
 
-Only tested, with examples, and with random boards against a separate, simple model:
-- Reading the file, and working out which cells touch, including that a wire connects only at its ends.
+Only tested, with examples, and with random boards against a separate, simple model. Those boards
+have random holes, margins and comments, and parts and wires that are drawn across the copper:
+- That a good file is accepted, which lines belong to which section, how [key] and [nets] are split
+  into words, and which leg gets which name.
 - That each suggestion helps, that no safe cut is left after them, and that the bridges join all of a
   net's pieces that have copper and aren't in a short.
-- That the report lists what was found, with the right pins and places.
+- That a short's first cut is the best one, and that each bridge is the shortest between its pieces.
+- That the report lists each fault and each checked suggestion, with the right pins and signals, and
+  that the command prints it.
+- The picture's column numbers, its marks, the copper that's drawn between cells, and how its lines
+  are trimmed and joined.
+- The warnings of a leg or a wire end with no copper.
 
-The picture, its heading and marks, the warnings and the error messages are tested with examples.
+The error messages, the refusal of a bad file (such as one with two legs of the same name), the
+warning of symmetric holes and exit code 3 are only tested with examples.
