@@ -35,3 +35,7 @@ test "symmetric holes can't tell one side from the other" {
   expect is_symmetric(holes("@..@/@..@")) and is_symmetric(holes("@"))
   expect not is_symmetric(holes("@..@/@..."))
 }
+
+test "holes in one row may have been turned over from top to bottom" {
+  expect refusal("@@.@/....", "..../@@.@").contains("top to bottom")
+}

@@ -87,3 +87,7 @@ test "symmetric holes get a warning" {
   expect report_on("..", "..", "", "").contains("the mounting holes are symmetric")
   expect not report_on(".@", "@.", "", "").contains("Warning")
 }
+
+test "holes in two opposite corners get a warning, since they fit either way of turning over" {
+  expect report_on("P.P/..@", "o-o/@..", "P: a b", "GND: a b").contains("Warning: the mounting")
+}
