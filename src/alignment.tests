@@ -39,3 +39,30 @@ test "symmetric holes can't tell one side from the other" {
 test "holes in one row may have been turned over from top to bottom" {
   expect refusal("@@.@/....", "..../@@.@").contains("top to bottom")
 }
+
+// The holes of a 3 by 4 board, which has one wherever `pattern` has a bit set, as they'd be drawn.
+fn drawn(pattern: Int, flips_rows: Bool, flips_columns: Bool) -> Text {
+  var rows = List.filled_by(3, row => {
+    List.filled_by(4, column => if (pattern >> (4 * row + column)) & 1 == 1 { "@" } else { "." })
+  })
+
+  if flips_rows { rows.reverse() }
+  rows.map(row => if flips_columns { row.reversed().join("") } else { row.join("") }).join("/")
+}
+
+test "any holes either catch and name each wrong way to draw the copper, or count as symmetric" {
+  for pattern in 1..1 << 12 {
+    parts = drawn(pattern, false, false)
+    var misses_one = false
+    for (copper, hint) in [
+      (drawn(pattern, false, false), "drawn from above"),
+      (drawn(pattern, true, false), "top to bottom"),
+      (drawn(pattern, true, true), "upside down"),
+    ] {
+      message = refusal(parts, copper)
+      if message == "they line up" { misses_one = true } else { expect message.contains(hint) }
+    }
+
+    expect is_symmetric(holes(parts)) == misses_one
+  }
+}

@@ -359,6 +359,19 @@ test "the warnings name each leg and wire end that misses the copper, and its pl
   expect printed.filter(line => not line.contains("symmetric")).sorted() == warnings.sorted()
 }
 
+// Where the holes are from the first of them, once their rows and columns are multiplied by these.
+fn Model.hole_pattern(self, row_sign: Int, column_sign: Int) -> List<Spot> {
+  spots = @holes.map(cell => (row_sign * spot_of(cell).0, column_sign * spot_of(cell).1)).sorted()
+  spots.map(((row, column)) => (row - spots[0].0, column - spots[0].1))
+}
+
+test "there's a warning just if the holes look the same after a flip or a half turn" (seed: u64) {
+  model = random_model(seed)
+  turned = [model.hole_pattern(1, -1), model.hole_pattern(-1, 1), model.hole_pattern(-1, -1)]
+  expect report_on(model).contains("Warning: the mounting holes are symmetric")
+    == turned.has(model.hole_pattern(1, 1))
+}
+
 // What the picture should show at a spot.
 fn Model.shown(self, spot: Spot) -> Char {
   cell = cell_of(spot) else return '.'
