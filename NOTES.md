@@ -4,7 +4,7 @@
 - **Which way is the board turned over?** The spec says only that the copper is mirrored. It's taken
   to be left to right, like the page of a book. Copper whose holes only fit another way is refused.
   But if the holes look the same after a half turn, as two in opposite corners do, copper that was
-  turned over from top to bottom fits too, and gets no warning.
+  turned over from top to bottom fits too, so such holes get a warning.
 - **What is a single cut?** It's taken to be scraping away one cell of copper that has no leg or
   wire end in it, or taking out one wire bridge. A short that needs more is reported with no cut.
 - **What about a pin that no net lists?** It's taken to be unused, so joining it to any other pin is

@@ -60,8 +60,9 @@ This is examples/nightlight.txt. A file has these four sections, and `;` starts 
     CATHODE: LED.k Q1.c
 
 **Mounting holes** are `@`. Draw the same ones, at least one, on both sides. They line the drawings
-up, so the margins needn't match. If you place them unevenly, they also catch copper that was drawn
-from the wrong side. A space or a `.` is bare board.
+up, so the margins needn't match. If you place them unevenly, such as in three corners, they also
+catch copper that was drawn from the wrong side, or turned over the wrong way. Holes that look the
+same after a flip or a half turn can't, and get a warning. A space or a `.` is bare board.
 
 **[parts]** is seen from above. Each letter or digit is a leg or the end of a wire, and joins the
 copper under it. Any other character is only a picture of a part or a wire, and conducts nothing.
@@ -167,7 +168,7 @@ have random holes, margins and comments, and parts and wires that are drawn acro
   that the command prints it.
 - The picture's column numbers, its marks, the copper that's drawn between cells, and how its lines
   are trimmed and joined.
-- The warnings of a leg or a wire end with no copper.
+- The warnings of a leg or a wire end with no copper, and of symmetric holes.
 
-The error messages, the refusal of a bad file (such as one with two legs of the same name), the
-warning of symmetric holes and exit code 3 are only tested with examples.
+The error messages, the refusal of a bad file (such as one with two legs of the same name) and exit
+code 3 are only tested with examples.

@@ -39,8 +39,31 @@ pub fn align(parts_holes: [Point], copper_holes: [Point]) -> Alignment {
   fail Mistake { message: why_no_fit(parts_holes, copper_holes) }
 }
 
-// Whether the holes would also line up if the copper had been drawn from above by mistake.
-pub fn is_symmetric(holes: [Point]) -> Bool { fit(holes, holes) is not none }
+// The wrong ways to draw the copper.
+table Slip    | looks: Str {
+  unturned    | "[copper] is drawn from above, and it has to be drawn from below"
+  tumbled     | "the board was turned over from top to bottom, and not from left to right"
+  upside_down | "the rows of [copper] are upside down"
+}
+
+// Makes the slip in a drawing that was right, or undoes it.
+fn Slip.applied_to(self, holes: [Point]) -> List<Point> {
+  holes.map(hole => match self {
+    :unturned => Point { row: hole.row, column: -hole.column }
+    :tumbled => Point { row: -hole.row, column: -hole.column }
+    :upside_down => Point { row: -hole.row, column: hole.column }
+  })
+}
+
+// Whether the holes would also line up if the copper had been drawn in one of the wrong ways.
+pub fn is_symmetric(holes: [Point]) -> Bool {
+  from_below = Slip.unturned.applied_to(holes)
+  not slips_that_fit(holes, from_below).is_empty()
+}
+
+fn slips_that_fit(parts_holes: [Point], copper_holes: [Point]) -> List<Slip> {
+  Slip.all.filter(slip => fit(parts_holes, slip.applied_to(copper_holes)) is not none)
+}
 
 spec fn holes_meet(alignment: Alignment, parts_holes: [Point], copper_holes: [Point]) -> Bool {
   (every hole in copper_holes { parts_holes.has(alignment.from_above(hole)) })
@@ -75,14 +98,11 @@ fn why_no_fit(parts_holes: [Point], copper_holes: [Point]) -> Text {
     return "[parts] has {holes}, but [copper] has {copper_holes.size}"
   }
 
-  mirrored = copper_holes.map(hole => Point { row: hole.row, column: -hole.column })
-  turned = copper_holes.map(hole => Point { row: -hole.row, column: -hole.column })
-  hint = if fit(parts_holes, mirrored) is not none {
-    "it looks as if [copper] is drawn from above, and it has to be drawn from below"
-  } else if fit(parts_holes, turned) is not none {
-    "it looks as if the board was turned over from top to bottom, and not from left to right"
-  } else {
+  slips = slips_that_fit(parts_holes, copper_holes)
+  hint = if slips.is_empty() {
     "their spacing in [copper] has to be the mirror image of that in [parts]"
+  } else {
+    "it looks as if {slips.map(slip => slip.looks).join(". Or else ")}"
   }
 
   "the mounting holes don't line up: {hint}"

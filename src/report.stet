@@ -170,7 +170,8 @@ fn Writer.warnings(self) -> List<Text> {
 
   if alignment.is_symmetric(@board.above.holes()) {
     warnings.push(
-      "Warning: the mounting holes are symmetric, so they can't confirm that [copper] is drawn from below."
+      "Warning: the mounting holes are symmetric, so they can't confirm that [copper] is drawn from below,\n"
+        + "  with the board turned over from left to right."
     )
   }
 

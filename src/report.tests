@@ -85,7 +85,7 @@ test "a leg or a wire end that misses the copper gets a warning, unless the leg 
 
 test "symmetric holes get a warning" {
   expect report_on("..", "..", "", "").contains("the mounting holes are symmetric")
-  expect not report_on(".@", "@.", "", "").contains("Warning")
+  expect not report_on("@@", "@@", "", "").contains("Warning")
 }
 
 test "holes in two opposite corners get a warning, since they fit either way of turning over" {
