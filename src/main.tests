@@ -61,3 +61,10 @@ test "a reader that goes away ends the tool with 141" with scenarios {
     expect process.wait_for_exit(1m) == 141
   })
 }
+
+test "a net is still broken if one of its lines has a no-break space" with scenarios {
+  with_tool(() => {
+    file = sketch("P.PP.P", "o-oo-o", "P: a b c d", "GND : a b/GND\u{a0}: c d")
+    expect run_command("", input: file).exit_code == 1
+  })
+}
