@@ -1,3 +1,4 @@
+import unicode
 import ./drawing { Point }
 import ./source { Mistake }
 
@@ -21,4 +22,26 @@ test "each pin that no net lists is a signal of its own, even if a net has its n
 test "a net lists known pins, and a pin is listed once" {
   expect nets_of(["GND: e"]) fails Mistake { message: "there's no pin e in [key]", .. }
   expect nets_of(["GND: a", "VCC: a"]) fails Mistake { message: "a is already in the net GND", .. }
+}
+
+test "no space or invisible character beside a net's name makes it another net" {
+  for code in 0..0x11_0000 {
+    unseen = Char.of(u32(code)) else continue
+    if not unseen.is_space() and not unicode.is_default_ignorable(unseen) { continue }
+    lines = ["GND: a b", "{unseen}GND: c", "GND{unseen}: d"]
+    if unseen != '\t' and unseen.is_unsafe_to_print() {
+      expect nets_of(lines) fails Mistake { message: "a name has a control character in it", .. }
+    } else {
+      expect nets_of(lines).signals == [Signal { name: "GND" }]
+    }
+  }
+}
+
+test "an accented letter is the same in a net's name, however it was typed" {
+  for code in 0xc0..0x500 {
+    letter = Char.of(u32(code)) else panic("these are all characters")
+    expect nets_of(["V{letter}: a b", "{unicode.nfd("V{letter}")}: c d"]).signals.size == 1
+  }
+
+  expect nets_of(["É: a", "E: b", "é: c", "e: d"]).signals.size == 4
 }
