@@ -39,3 +39,4 @@
 - Tabs, and other characters that aren't one column wide, are refused in a drawing.
 - Names are case-sensitive. No two legs share a name, none is named `wire`, and a pin is listed in
   [nets] at most once.
+- In a net's name, invisible characters, the kind of space and how an accent was typed don't count.

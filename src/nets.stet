@@ -1,4 +1,5 @@
 // The intended connections.
+import unicode
 import ./parts { Leg }
 import ./source
 import ./source { Entry, Line }
@@ -11,7 +12,15 @@ pub data Nets {
   leg_signals: List<Size>,  // the signal of each leg
 }
 
-pub fn entries(lines: [Line]) -> List<Entry> { source.entries(lines, "GND: J1.2 R1.1") }
+pub fn entries(lines: [Line]) -> List<Entry> {
+  source.entries(lines, "GND: J1.2 R1.1").map(entry => Entry { ..entry, name: as_seen(entry.name) })
+}
+
+// Leaves out differences that don't show, which would split a net in two and so hide its break.
+fn as_seen(name: Str) -> Text {
+  visible = unicode.split_where(name, unicode.is_default_ignorable).join("")
+  unicode.nfc(unicode.words(visible).join(" "))
+}
 
 // Whether two pins are listed under the same name, on one line or on two.
 pub spec fn share_a_net(listed: [Entry], a: Str, b: Str) -> Bool {
