@@ -49,6 +49,20 @@ test "a cut may free several signals, or one of many" {
     .contains("to separate unused pin e from 4 other signals.")
 }
 
+test "a ring isn't opened where a stub could be cut, if its other side has to be cut" {
+  above = "..P../...../P...P/...../...../..P.."
+  below = "..o../+-+-+/o...o/+---+/..|../..o.."
+  report = report_on(above, below, "P: a b c d", "IN: a/GND: b c/OUT: d")
+  expect report.count("Cut the copper") == 2 and not report.contains("Redraw")
+}
+
+test "if only one side of a ring can be cut, the report doesn't say that the other never could" {
+  above = "..P../...../P...P/...../..P.."
+  below = "..o../+-+-+/o...o/+-+-+/..o.."
+  expect report_on(above, below, "P: a b c d", "IN: a/GND: b c/OUT: d")
+    .contains("from GND and OUT.\n  No single safe cut separates GND and OUT after that. Redraw")
+}
+
 test "a bridge is given by its places on the board, and in the parts drawing" {
   report = report_on("P....P", "o...-o", "P: a b", "VCC: a b")
   expect report.contains("2  P?-*. . . P*  <- break 1\n")
