@@ -69,3 +69,28 @@ test "each cut helps, and trying every node finds no safe cut that's left" (
     expect not is_safe(circuit, tried) or wrong_joins(circuit, tried) == wrong_joins(circuit, cuts)
   }
 }
+
+type OnRing = Int where 0 <= it < 6
+
+test "signals that hang from another's ring are all freed, if any set of safe cuts would do it" (
+  roots: [OnRing; 3],
+  ring_efforts: [Few; 6],
+  stub_efforts: [Few?; 3],
+) {
+  // Nodes 0 to 5 are the ring, 6 to 8 are the stubs, and 9 to 11 are the pins at their ends.
+  links = List.filled_by(6, node => (node, (node + 1) % 6))
+    + [0, 1, 2].flat_map(stub => [(Int(roots[stub]), 6 + stub), (6 + stub, 9 + stub)])
+  circuit = circuit_of(12, links, [(0, 0), (3, 0), (9, 1), (10, 2), (11, 3)])
+  var effort: List<Int?> = List.filled(12, none)
+  for node in [1, 2, 4, 5] { effort[node] = ring_efforts[node] }
+  for stub in 0..3 { effort[6 + stub] = stub_efforts[stub].map(few => Int(few)) }
+
+  var sets: List<List<Node>> = [[]]
+  for node in 0..12 {
+    if effort[node] is not none { sets.append(sets.map(cuts => cuts + [node])) }
+  }
+
+  plan = suggest(circuit, faults.find(circuit).list_shorts(circuit), effort)
+  expect plan.tangles.is_empty()
+    == sets.any(cuts => is_safe(circuit, cuts) and wrong_joins(circuit, cuts) == 0)
+}

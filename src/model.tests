@@ -178,6 +178,14 @@ test "each suggestion helps, and together they leave nothing that one more would
   }
 }
 
+test "signals are only called inseparable of the board with their short's cuts made" (seed: u64) {
+  for paragraph in report_on(random_model(seed)).split_text("\n\n") {
+    for line in paragraph.lines().filter(line => line.starts_with("  No single")) {
+      expect line.contains(" after that.") == paragraph.lines().any(is_suggestion)
+    }
+  }
+}
+
 // How many groups the legs are in.
 fn Model.piece_count(self) -> Int { Set.of(@groups()).size }
 
