@@ -25,8 +25,10 @@
 
 ## Other rules
 - Of the safe cuts, the one that leaves the most pieces is chosen. Then a wire comes before a track,
-  and a track before other copper. A short's cuts are listed in order, and a later one may only help
-  once the earlier ones are made.
+  and a track before other copper. If that leaves signals joined, the short is tried again with
+  stray copper cut first, which is on no route between two pins of one signal. That plan is given if
+  it frees more. No other orders are tried.
+- A short's cuts are listed in order, and a later one may only help once the earlier ones are made.
 - A bridge is the shortest in rows plus columns, between cells that are clear of parts. If a piece
   has no such cell, the bridge ends under a part, or else shares a hole with a leg or a wire.
 - A short is marked along the shortest paths between its signals, and not over its whole group. So a

@@ -163,7 +163,8 @@ have random holes, margins and comments, and parts and wires that are drawn acro
   into words, and which leg gets which name.
 - That each suggestion helps, that no safe cut is left after them, and that the bridges join all of a
   net's pieces that have copper and aren't in a short.
-- That a short's first cut is the best one, and that each bridge is the shortest between its pieces.
+- That a short's first cut frees the most signals, unless another order frees more in the end, and
+  that each bridge is the shortest between its pieces. The search doesn't try every set of cuts.
 - That the report lists each fault and each checked suggestion, with the right pins and signals, and
   that the command prints it.
 - The picture's column numbers, its marks, the copper that's drawn between cells, and how its lines

@@ -6,6 +6,9 @@ import ./circuit { Node }
 // A safe cut, and the pieces that it leaves. A piece lists indexes into the signals.
 pub data Split { node: Node, pieces: List<List<Size>> }
 
+// Stray copper is on no route between two pins of one signal.
+pub type Priority = most_pieces | stray_copper
+
 // The first and last of some positions in the order of the search.
 data Span { first: Size, last: Size }
 
@@ -24,13 +27,14 @@ data Visit {
 }
 
 // `signals` has the pins of each signal in one group, once the nodes in `gone` are cut. `effort` is
-// none for a node that can't be cut. Of the safe cuts, it returns the one that leaves the most
-// pieces, and then takes the least effort.
+// none for a node that can't be cut. Of the safe cuts, it returns the one that `priority` puts
+// first, then leaves the most pieces, and then takes the least effort.
 pub fn best(
   neighbors: graph.Graph,
   gone: Set<Node>,
   signals: [List<Node>],
   effort: [Int?],
+  priority: Priority,
 ) -> Split? {
   var visits = search(neighbors, gone, signals[0][0])
   spans = signals.map(pins => span_of(visits, pins))
@@ -54,17 +58,37 @@ pub fn best(
     visits.value_at(child.parent).take_in(child)
   }
 
+  spared = if priority == :stray_copper { own_routes(visits) } else { Set<Size>() }
   choices = branches.filter_map((at, falling) => {
     if ruled_out.has(at) { return none }
     node = visits.key_at(at)
-    (-falling.size, try effort[node], node)
+    (spared.has(at), -falling.size, try effort[node], node)
   })
 
-  (_, _, node) = try choices.min()
+  (_, _, _, node) = try choices.min()
   falling = branches[position(visits, node)]
   indexes: List<Size> = List.filled_by(signals.size, signal => signal)
   pieces = indexes.group_by(signal => falling.find_where(branch => branch.has(spans[signal])))
   Split { node, pieces: pieces.values() }
+}
+
+// The positions that are on some route between two pins of one signal.
+fn own_routes(visits: Map<Node, Visit>) -> Set<Size> {
+  // The links from each position to its parent form blocks. Links on one loop share a block.
+  var blocks: List<Size> = [0], crossed = Set<Size>()
+  for at in 1..visits.size {
+    visit = visits.value_at(at)
+    blocks.push(if visit.earliest_neighbor >= visit.parent { at } else { blocks[visit.parent] })
+    if visit.pins is some(pins) and not visit.subtree.has(pins) { crossed.add(blocks[at]) }
+  }
+
+  // A signal that crosses a block can take a route through any part of it.
+  var routes = Set<Size>()
+  for at in 1..visits.size {
+    if crossed.has(blocks[at]) { routes.extend([at, visits.value_at(at).parent]) }
+  }
+
+  routes
 }
 
 fn Visit.take_in(edit self, child: Visit) {

@@ -1,4 +1,5 @@
 // Suggests cuts for shorts.
+import graph
 import ./circuit { Circuit, Node, is_joined }
 import ./cut_search
 import ./faults { Short, keys_that_disagree }
@@ -42,26 +43,47 @@ fn is_safe(circuit: Circuit, cuts: [Node]) -> Bool {
     .is_empty()
 }
 
-// Each cut is chosen with the earlier ones made, since two that are safe alone could open a ring.
+// Opening a signal's ring can make a later cut enough, but it can also make one unsafe. So if the
+// first plan for a short leaves signals joined, it's compared with one that opens rings last.
 fn propose(circuit: Circuit, shorts: [Short], effort: [Int?]) -> Plan {
-  neighbors = circuit.neighbors()
-  var plan = Plan {}, gone = Set<Node>()
-  for short, found in shorts {
-    var pending = Deque.of([copy found.pins])
-    while pending.pop_front() is some(piece) {
-      signals = piece.map(pins => circuit.pins[pins[0]].signal)
-      nodes = piece.map(pins => pins.map(pin => circuit.pins[pin].node))
-      split = cut_search.best(neighbors, gone, nodes, effort) else {
-        plan.tangles.push(Tangle { short, signals })
-        continue
-      }
+  planner = Planner { circuit, neighbors: circuit.neighbors(), shorts, effort }
+  var plan = Plan {}
+  for short in 0..shorts.size {
+    var best = planner.plan(short, :most_pieces)
+    if not best.tangles.is_empty() {
+      other = planner.plan(short, :stray_copper)
+      if other.joins_left() < best.joins_left() { best = other }
+    }
 
-      gone.add(split.node)
-      pieces = split.pieces.map(indexes => indexes.map(index => signals[index]))
-      plan.cuts.push(Cut { short, node: split.node, pieces })
-      for indexes in split.pieces {
-        if indexes.size > 1 { pending.push_back(indexes.map(index => piece[index])) }
-      }
+    plan.cuts.append(best.cuts)
+    plan.tangles.append(best.tangles)
+  }
+
+  plan
+}
+
+// How many more times a signal would have to be parted from the others.
+fn Plan.joins_left(self) -> Int { @tangles.sum(tangle => tangle.signals.size - 1) }
+
+type Planner { circuit: read Circuit, neighbors: graph.Graph, shorts: [Short], effort: [Int?] }
+
+// Each cut is chosen with the earlier ones made, since two that are safe alone could open a ring.
+fn Planner.plan(self, short: Size, priority: cut_search.Priority) -> Plan {
+  var plan = Plan {}, gone = Set<Node>()
+  var pending = Deque.of([copy @shorts[short].pins])
+  while pending.pop_front() is some(piece) {
+    signals = piece.map(pins => @circuit.pins[pins[0]].signal)
+    nodes = piece.map(pins => pins.map(pin => @circuit.pins[pin].node))
+    split = cut_search.best(@neighbors, gone, nodes, @effort, priority) else {
+      plan.tangles.push(Tangle { short, signals })
+      continue
+    }
+
+    gone.add(split.node)
+    pieces = split.pieces.map(indexes => indexes.map(index => signals[index]))
+    plan.cuts.push(Cut { short, node: split.node, pieces })
+    for indexes in split.pieces {
+      if indexes.size > 1 { pending.push_back(indexes.map(index => piece[index])) }
     }
   }
 

@@ -178,7 +178,9 @@ test "each suggestion helps, and together they leave nothing that one more would
   }
 }
 
-test "signals are only called inseparable of the board with their short's cuts made" (seed: u64) {
+test "where a short has cuts, it's only after those that no safe cut is said to be left" (
+  seed: u64,
+) {
   for paragraph in report_on(random_model(seed)).split_text("\n\n") {
     for line in paragraph.lines().filter(line => line.starts_with("  No single")) {
       expect line.contains(" after that.") == paragraph.lines().any(is_suggestion)
@@ -226,35 +228,50 @@ test "each cut says just what it separates" (seed: u64) {
   }
 }
 
-test "a short's first cut leaves the most pieces, and then is the easiest to make" (seed: u64) {
+// The boards that one more safe cut in a group of `original` could leave, if that cut has to leave
+// the most pieces, and then be the easiest to make.
+fn Model.best_cuts(self, original: Model, group: Int) -> List<Model> {
+  groups = original.cell_groups()
+  var choices = List<(Model, Int)>()
+  for wire, (a, b) in @wires {
+    if groups[a] != group or groups[b] != group { continue }
+    choices.push((copy self, 0))
+    choices[choices.size - 1].0.wires.remove(wire)
+  }
+
+  for cell in 0..cell_count {
+    if groups[cell] != group or original.is_soldered(cell) { continue }
+    choices.push((copy self, if @copper[cell] is '-' | '|' { 1 } else { 2 }))
+    choices[choices.size - 1].0.copper[cell] = '.'
+  }
+
+  choices.retain(((tried, _)) => {
+    tried.joins(true) == @joins(true) and tried.piece_count() > @piece_count()
+  })
+
+  best = choices.map(((tried, effort)) => (-tried.piece_count(), effort)).min()
+  choices
+    .filter(((tried, effort)) => (-tried.piece_count(), effort) == best)
+    .map(choice => choice.0)
+}
+
+// The fewest pieces that a run of such cuts can end with.
+fn Model.pieces_by_best_cuts(self, original: Model, group: Int) -> Int {
+  @best_cuts(original, group).map(next => next.pieces_by_best_cuts(original, group)).min()
+    else @piece_count()
+}
+
+test "a short's first cut is one of the best, unless the best would leave more joined" (seed: u64) {
   model = random_model(seed)
-  groups = model.cell_groups()
-  lines = report_on(model).lines()
-  for at, line in lines {
-    if not line.starts_with("Short ") or not is_suggestion(lines[at + 1]) { continue }
-    group = groups[model.legs[numbers_after(line, "p")[0]]]
-
-    // Each board that one cut in this short would leave, and how hard that cut is.
-    var choices = List<(Model, Int)>()
-    for wire, (a, b) in model.wires {
-      if groups[a] != group or groups[b] != group { continue }
-      choices.push((copy model, 0))
-      choices[choices.size - 1].0.wires.remove(wire)
-    }
-
-    for cell in 0..cell_count {
-      if groups[cell] != group or model.is_soldered(cell) { continue }
-      choices.push((copy model, if model.copper[cell] is '-' | '|' { 1 } else { 2 }))
-      choices[choices.size - 1].0.copper[cell] = '.'
-    }
-
+  for paragraph in report_on(model).split_text("\n\n") {
+    lines = paragraph.lines()
+    if not paragraph.starts_with("Short ") or not is_suggestion(lines[1]) { continue }
+    group = model.groups()[numbers_after(lines[0], "p")[0]]
     var changed = copy model
-    changed.follow(lines[at + 1], model)
-    choices.retain(((tried, _)) => tried.joins(true) == model.joins(true))
-    (_, effort) = choices.first_where(((tried, _)) => tried == changed) else panic("it isn't safe")
-    for (tried, other_effort) in choices {
-      expect (-changed.piece_count(), effort) <= (-tried.piece_count(), other_effort)
-    }
+    changed.follow(lines[1], model)
+    is_best = model.best_cuts(model, group).has(changed)
+    for line in lines[2..] { changed.follow(line, model) }
+    expect is_best or changed.piece_count() > model.pieces_by_best_cuts(model, group)
   }
 }
 

@@ -55,17 +55,17 @@ fn Writer.short(self, index: Size, short: Short) -> Text {
   })
 
   var text = "Short {index + 1}: {listed(signals)} are joined."
-  for cut in @fixes.cuts.cuts {
-    if cut.short == index {
-      text.add("\n  {@action(cut)},\n    to separate {@pieces(cut)}.")
-    }
+  cuts = @fixes.cuts.cuts.filter(cut => cut.short == index)
+  for cut in cuts {
+    text.add("\n  {@action(cut)},\n    to separate {@pieces(cut)}.")
   }
 
+  // A cut that was safe on the board as it's drawn may not be once these are made.
+  when = if cuts.is_empty() { "" } else { " after that" }
   for tangle in @fixes.cuts.tangles {
     if tangle.short != index { continue }
-    text.add(
-      "\n  No single safe cut separates {@signal_names(tangle.signals)}. Redraw the copper there."
-    )
+    names = @signal_names(tangle.signals)
+    text.add("\n  No single safe cut separates {names}{when}. Redraw the copper there.")
   }
 
   text
