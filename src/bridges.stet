@@ -20,6 +20,11 @@ pub data Stranded { gap: Size, pins: List<Size>, obstacle: Obstacle }
 pub data Plan { bridges: List<Bridge> = [], stranded: List<Stranded> = [] }
 
 pub fn Plan.links(self) -> List<Link> {
+  // The check and its claim both go by this list, so no bridge may be missing from it.
+  claim every bridge in @bridges {
+    result.has(Link { from: bridge.from.node, to: bridge.to.node })
+  }
+
   @bridges.map(bridge => Link { from: bridge.from.node, to: bridge.to.node })
 }
 

@@ -12,7 +12,12 @@ pub data Tangle { short: Size, signals: List<Size> }
 
 pub data Plan { cuts: List<Cut> = [], tangles: List<Tangle> = [] }
 
-pub fn Plan.nodes(self) -> List<Node> { @cuts.map(cut => cut.node) }
+pub fn Plan.nodes(self) -> List<Node> {
+  // The check and its claim both go by this list, so no cut may be missing from it.
+  claim every cut in @cuts { result.has(cut.node) }
+
+  @cuts.map(cut => cut.node)
+}
 
 // Pins that were correctly joined still are, after the cuts.
 pub spec fn keeps_joins(circuit: Circuit, cuts: [Node]) -> Bool {
