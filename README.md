@@ -140,6 +140,7 @@ Proved:
   under its two ends, and nothing that it passes. Nothing else conducts.
 - A board passes exactly if, by those joins, each net's pins are all joined and no pin is joined to
   another signal. The exit code is then 0, and otherwise 1, unless the report couldn't be written.
+  The report that's printed is of that board, and its last words give the same verdict.
 - The report begins with the heading of the side that you asked for. Its picture takes in both
   drawings, and each row follows its number. From above, the legs, wire ends and holes are laid out as
   in [parts]. From below, the copper is laid out as in [copper], wherever no leg or wire end hides it.
@@ -165,8 +166,7 @@ have random holes, margins and comments, and parts and wires that are drawn acro
   net's pieces that have copper and aren't in a short.
 - That a short's first cut frees the most signals, unless another order frees more in the end, and
   that each bridge is the shortest between its pieces. The search doesn't try every set of cuts.
-- That the report lists each fault and each checked suggestion, with the right pins and signals, and
-  that the command prints it.
+- That the report lists each fault and each checked suggestion, with the right pins and signals.
 - The picture's column numbers, its marks, the copper that's drawn between cells, and how its lines
   are trimmed and joined.
 - The warnings of a leg or a wire end with no copper, and of symmetric holes.

@@ -28,6 +28,7 @@ fn main() -> u8 {
     result == 3 or result == if faults.matches_its_nets(drawn.circuit) { 0 } else { 1 }
   }
 
+  claim cli.read<Options>(_, _, _, _, _) called
   claim if board.read failed _ { result == 2 }
   claim if result < 2 {
     after cli.read<Options>(_, _, _, _, _) returned _ { board.read returned _ }
@@ -36,6 +37,22 @@ fn main() -> u8 {
   claim before report.write(_, _, side) {
     any cli.read<Options>(_, _, _, _, _) returned options { side == options.side }
   }
+
+  // The board is the one in the input, and the report that's printed has that board's verdict.
+  claim before board.read(bytes) {
+    any io.Reader.read_all returned input { bytes == input }
+  }
+
+  claim before report.write(shown, listed, _) {
+    (any board.read(_) returned checked { identical(shown, checked) })
+      and listed.is_empty() == faults.matches_its_nets(shown.circuit)
+  }
+
+  claim if result != 3 {
+    after board.read(_) returned _ { report.write returned _ }
+  }
+
+  claim every report.write(_, _, _) returned text { result == 3 or io.printed() == text.bytes }
 
   options = cli.read<Options>("boardcheck") catch e { return cli.report(e) }
   file = io.reader_or_stdin(options.file?.path()).read_all() catch e { return complain(2, "{e}") }

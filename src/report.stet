@@ -25,6 +25,17 @@ pub fn write(board: Board, found: Faults, side: Side) -> Text {
       and result.starts_with(text)
   }
 
+  // Places are counted from the corner of the picture that's shown.
+  claim before Writer.place(words, _) {
+    any picture.draw(_, frame, _, _) returned _ { frame == words.frame }
+  }
+
+  claim if found.is_empty() {
+    result.ends_with("The board matches its nets.\n")
+  } else {
+    result.ends_with("Don't etch yet.\n")
+  }
+
   shorts = found.list_shorts(board.circuit)
   breaks = found.list_breaks(board.circuit)
   writer = Writer {
