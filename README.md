@@ -166,6 +166,7 @@ have random holes, margins and comments, and parts and wires that are drawn acro
   net's pieces that have copper and aren't in a short.
 - That a short's first cut frees the most signals, unless another order frees more in the end, and
   that each bridge is the shortest between its pieces. The search doesn't try every set of cuts.
+  The search for a bridge is proved to find the nearest two of the cells that it's given.
 - That the report lists each fault and each checked suggestion, with the right pins and signals.
 - The picture's column numbers, its marks, the copper that's drawn between cells, and how its lines
   are trimmed and joined.

@@ -146,10 +146,33 @@ fn least_crowded(piece: [End]) -> List<End> {
 
 // `goals` are in order of rows, so only the rows that could beat the best so far are tried.
 fn shortest_bridge(gap: Size, starts: [End], goals: [End]) -> Bridge {
+  require goals.map(to => to.at.row).is_sorted()
+  claim starts.has(result.from) and goals.has(result.to)
+  claim every from in starts {
+    every to in goals { result.length() <= distance(from.at, to.at) }
+  }
+
   var best = Bridge { gap, from: starts[0], to: goals[0] }
-  for from in starts {
+  for index, from in starts {
+    invariant every done in starts[..index] {
+      every to in goals {
+        distance(best.from.at, best.to.at) <= distance(done.at, to.at)
+      }
+    }
+
     first = goals.partition_point(to => from.at.row - to.at.row >= best.length())
-    for to in goals[first..] {
+    for at in first..goals.size {
+      invariant every done in starts[..index] {
+        every to in goals {
+          distance(best.from.at, best.to.at) <= distance(done.at, to.at)
+        }
+      }
+
+      invariant every to in goals[..at] {
+        distance(best.from.at, best.to.at) <= distance(from.at, to.at)
+      }
+
+      to = goals[at]
       if to.at.row - from.at.row >= best.length() { break }
       bridge = Bridge { gap, from, to }
       if bridge.length() < best.length() { best = bridge }
@@ -163,3 +186,5 @@ fn shortest_bridge(gap: Size, starts: [End], goals: [End]) -> Bridge {
 fn Bridge.length(self) -> Int {
   (@from.at.row - @to.at.row).abs() + (@from.at.column - @to.at.column).abs()
 }
+
+spec fn distance(a: Point, b: Point) -> Int { (a.row - b.row).abs() + (a.column - b.column).abs() }
