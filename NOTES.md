@@ -8,7 +8,18 @@
 - **What is a single cut?** It's taken to be scraping away one cell of copper that has no leg or
   wire end in it, or taking out one wire bridge. A short that needs more is reported with no cut.
 - **What about a pin that no net lists?** It's taken to be unused, so joining it to any other pin is
-  a short.
+  a short. If it's joined to nothing, there's no warning, so a connection that's left out of both
+  [nets] and [copper] passes. The alternative is to have every unused pin listed as such.
+- **Is a line of spaces and a comment a row of a drawing?** It's taken not to be. If the user meant a
+  bare row on both sides, with no holes beyond it, a gap in a track closes and a broken board passes.
+  The alternative is to refuse an indented comment that has a line of a drawing to itself.
+- **Are `GND` and `Gnd` one net?** They're taken to be two, so a board that leaves them apart passes.
+  The alternative is to refuse names that differ only in case.
+- **Does a mounting hole conduct?** It's taken not to, though a metal screw could join the copper
+  around it. The alternative is a warning when two signals border one hole.
+- **How much of a short should be marked?** Just the shortest paths between its signals are. So a
+  second place where two of them touch isn't shown until the first is mended, and a later cut may lie
+  off the marked path. The alternative is to mark every path, which could cover a whole plane.
 
 ## What must always hold
 1. My board passes only if the pins of each net are all joined, and no pin is joined to another
@@ -31,13 +42,9 @@
 - A short's cuts are listed in order, and a later one may only help once the earlier ones are made.
 - A bridge is the shortest in rows plus columns, between cells that are clear of parts. If a piece
   has no such cell, the bridge ends under a part, or else shares a hole with a leg or a wire.
-- A short is marked along the shortest paths between its signals, and not over its whole group. So a
-  later cut may lie off the marked path.
-- Copper that reaches no pin is never a fault. A mounting hole conducts nothing, and a part conducts
-  nothing between its legs.
+- Copper that reaches no pin is never a fault. A part conducts nothing between its legs.
 - There's a warning for symmetric mounting holes, and for a wire end or a net's pin with no copper
   under it. A warning doesn't change the exit code.
-- A line that holds only a comment isn't a row of a drawing, but a blank line is.
 - Tabs, and other characters that aren't one column wide, are refused in a drawing.
 - Names are case-sensitive. No two legs share a name, none is named `wire`, and a pin is listed in
   [nets] at most once.

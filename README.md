@@ -10,7 +10,8 @@ marks shorts and breaks, and suggests cuts and wire bridges that would fix them.
     tmp/main < examples/nightlight-fixed.txt
 
 It exits with 0 if the board matches its nets, 1 if it has a short or a break, 2 if the file or the
-command line has a mistake, and 3 if the report couldn't be written.
+command line has a mistake, and 3 if the report couldn't be written. A closed pipe, as after
+`| head`, ends it quietly with 141.
 
 ## Drawing a board
 
@@ -64,6 +65,9 @@ up, so the margins needn't match. If you place them unevenly, such as in three c
 catch copper that was drawn from the wrong side, or turned over the wrong way. Holes that look the
 same after a flip or a half turn can't, and get a warning. A space or a `.` is bare board.
 
+A line with only a comment isn't a row of a drawing, but a blank line is. So if a row of bare board
+has a comment, give it at least one `.`, or the copper above and below it will be taken to touch.
+
 **[parts]** is seen from above. Each letter or digit is a leg or the end of a wire, and joins the
 copper under it. Any other character is only a picture of a part or a wire, and conducts nothing.
 
@@ -81,8 +85,8 @@ left to right. Parts can share a letter, and a letter can have several lines, su
 row of a chip's pins. `1: wire` makes the two `1`s the ends of a wire bridge, which connects only
 there and may pass over anything.
 
-**[nets]** lists the pins of each signal. Lines with the same name are one net. A pin that's in no
-net is unused, and mustn't be joined to any other.
+**[nets]** lists the pins of each signal. Lines with the same name are one net, but `GND` and `Gnd`
+are two. A pin that's in no net is unused, and mustn't be joined to any other.
 
 ## Reading the report
 
@@ -120,11 +124,13 @@ net is unused, and mustn't be joined to any other.
 A `:` is a part or a wire over bare board. Rows and columns are numbered as seen from above, so a
 spot has the same numbers with `--side below`, where the columns count down. The file line and column
 say where to edit: put a `.` there in [copper] for a cut, or draw a wire's ends there in [parts]
-and add it to [key]. If a bridge has to share a hole with a leg, solder it to that pad. To draw such a
-bridge, first give the pad a cell of track for the wire to end on.
+and add it to [key]. If a comment is in the way, move it to the right. If a bridge has to share a
+hole with a leg, solder it to that pad. To draw such a bridge, first give the pad a cell of track for
+the wire to end on.
 
-You can make any of the suggested changes and skip the rest. A piece that's in a short gets no
-bridge until the short is mended, so check again after you edit.
+It's safe to make any of the suggested changes and skip the rest, though a short's later cut may only
+help once its earlier ones are made. A piece that's in a short gets no bridge until the short is
+mended, so check again after you edit.
 
 ## What's proved, and what's tested
 
