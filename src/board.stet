@@ -149,6 +149,7 @@ fn circuit_of(cells: Map<Point, Shape>, placed: Parts, leg_signals: [Size]) -> C
 
   var links = copper_links(cells)
   for index, wire in placed.wires {
+    // Nothing is linked but the contacts.
     invariant every link in links { is_contact(cells, placed.wires, link.from, link.to) }
 
     // The contacts of all the copper, and of the wires so far, have their links.
