@@ -68,3 +68,24 @@ test "a net is still broken if one of its lines has a no-break space" with scena
     expect run_command("", input: file).exit_code == 1
   })
 }
+
+// A track with a gap of one row, which is drawn as `gap` on both sides.
+fn board_with_gap(gap: Str, nets: Str) -> Text {
+  parts = "[parts]\n@@..\n@.A.\n..|.\n{gap}\n..|.\n..A.\n"
+  copper = "[copper]\n..@@\n.o.@\n.|..\n{gap}\n.|..\n.o..\n"
+  "{parts}{copper}[key]\nA: P.1 P.2\n[nets]\n{nets}\n"
+}
+
+fn refusal(message: Str) -> CommandResult {
+  CommandResult { exit_code: 2, stderr: "boardcheck: {message}\n" }
+}
+
+const row_or_comment =
+  "is this a row or a comment? Give a bare row a dot, or start the comment in column 1"
+
+test "a row of spaces with a comment is refused, and its gap isn't closed" with scenarios {
+  with_tool(() => {
+    file = board_with_gap("      ; the track is still to be drawn", "SIG: P.1 P.2")
+    expect run_command("", input: file) == refusal("line 5: {row_or_comment}")
+  })
+}
