@@ -24,10 +24,37 @@ pub spec fn Line.is_in(self, text: Str) -> Bool {
   text.lines().get(@number - 1) is some(whole) and whole.starts_with(@text)
 }
 
+// From the first row that has something drawn to the last, each line of the text is a row, in the
+// same order, unless it's a comment in column 1. So no gap that was drawn is closed.
+spec fn loses_no_row(rows: [Line], text: Str) -> Bool {
+  are_in_order(rows) and every above in rows {
+    every below in rows {
+      if not above.text.is_blank() and not below.text.is_blank() {
+        every number in above.number..below.number {
+          (any row in rows { row.number == number })
+            or (text.lines().get(number - 1) is some(whole) and whole.starts_with(";"))
+        }
+      }
+    }
+  }
+}
+
+spec fn are_in_order(lines: [Line]) -> Bool {
+  every j in 0..lines.size {
+    every i in 0..j { lines[i].number < lines[j].number }
+  }
+}
+
 pub fn split(file: [u8]) -> Sections {
   claim if succeeds {
     file.utf8() is some(all)
       and every line in result.parts + result.copper { line.is_in(all.trim_prefix("\u{feff}")) }
+  }
+
+  claim if succeeds {
+    file.utf8() is some(all)
+      and loses_no_row(result.parts, all.trim_prefix("\u{feff}"))
+      and loses_no_row(result.copper, all.trim_prefix("\u{feff}"))
   }
 
   text = file.utf8() else fail Mistake { message: "the file isn't UTF-8 text" }

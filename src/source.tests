@@ -16,6 +16,47 @@ test "a comment isn't part of a drawing, and takes up no row" {
   expect sections.parts == [Line { number: 3, text: "@." }, Line { number: 5, text: ".." }]
 }
 
+table Kind     | text: Str {
+  drawn        | " ."
+  remarked     | ".  ; aside"
+  blank        | "  "
+  in_column_1  | "; aside"
+  indented     | " ; aside"
+  next_drawing | "[parts]"
+}
+
+// Every list of that many kinds of line.
+fn every_order(size: Int) -> List<List<Kind>> {
+  if size == 0 { return [[]] }
+  every_order(size - 1).flat_map(kinds => Kind.all.map(kind => kinds + [kind]))
+}
+
+// Whether the lines have something drawn before they reach another drawing.
+fn reaches_something_drawn(kinds: [Kind]) -> Bool {
+  kinds.first_where(kind => kind is :drawn | :remarked | :next_drawing) is some(:drawn | :remarked)
+}
+
+test "in every two small drawings, a row is kept or the first comment in doubt is refused" {
+  for kinds in every_order(each(1..=7)) {
+    if kinds.count(kind => kind == :next_drawing) != 1 { continue }
+    file = "[copper]\n{kinds.map(kind => kind.text).join("\n")}\n[key]\n[nets]"
+    places = List.filled_by(kinds.size, at => at)
+    in_doubt = places.first_where(at => {
+      kinds[at] == :indented
+        and reaches_something_drawn(kinds[..at].reversed())
+        and reaches_something_drawn(kinds[at..])
+    })
+
+    if in_doubt is some(at) {
+      expect mistake_in(file).starts_with("line {at + 2}: is this a row or a comment?")
+    } else {
+      sections = split(file)
+      expect (sections.copper + sections.parts).map(row => row.number - 2)
+        == places.filter(at => kinds[at] is :drawn | :remarked | :blank)
+    }
+  }
+}
+
 test "a file from Windows reads the same" {
   expect split("\u{feff}[parts]\r\n@\r\n[copper]\r\n[key]\r\n[nets]\r\n")
     == split("[parts]\n@\n[copper]\n[key]\n[nets]\n")
