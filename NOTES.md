@@ -10,9 +10,6 @@
 - **What about a pin that no net lists?** It's taken to be unused, so joining it to any other pin is
   a short. If it's joined to nothing, there's no warning, so a connection that's left out of both
   [nets] and [copper] passes. The alternative is to have every unused pin listed as such.
-- **Is a line of spaces and a comment a row of a drawing?** It's taken not to be. If the user meant a
-  bare row on both sides, with no holes beyond it, a gap in a track closes and a broken board passes.
-  The alternative is to refuse an indented comment that has a line of a drawing to itself.
 - **Are `GND` and `Gnd` one net?** They're taken to be two, so a board that leaves them apart passes.
   The alternative is to refuse names that differ only in case.
 - **Does a mounting hole conduct?** It's taken not to, though a metal screw could join the copper
@@ -33,6 +30,7 @@
    brings back a short that I've cut.
 7. The place that's printed for a cut or a bridge is the one that was checked, both on the picture
    and in my file.
+8. An indented comment never closes a gap that I drew.
 
 ## Other rules
 - Of the safe cuts, the one that leaves the most pieces is chosen. Then a wire comes before a track,
@@ -45,6 +43,7 @@
 - Copper that reaches no pin is never a fault. A part conducts nothing between its legs.
 - There's a warning for symmetric mounting holes, and for a wire end or a net's pin with no copper
   under it. A warning doesn't change the exit code.
+- Any white space before a comment indents it, even a no-break or a zero-width space.
 - Tabs, and other characters that aren't one column wide, are refused in a drawing.
 - Names are case-sensitive. No two legs share a name, none is named `wire`, and a pin is listed in
   [nets] at most once.

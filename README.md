@@ -65,8 +65,11 @@ up, so the margins needn't match. If you place them unevenly, such as in three c
 catch copper that was drawn from the wrong side, or turned over the wrong way. Holes that look the
 same after a flip or a half turn can't, and get a warning. A space or a `.` is bare board.
 
-A line with only a comment isn't a row of a drawing, but a blank line is. So if a row of bare board
-has a comment, give it at least one `.`, or the copper above and below it will be taken to touch.
+**Comments in a drawing.** A blank line is a row, and so is a line with anything drawn before its
+comment, even one `.`. An indented comment with a line to itself could be meant as a bare row, so
+it's refused if that drawing has something drawn both above and below it. Give a bare row a dot, or
+start the comment in column 1. A comment in column 1 is never a row, whatever you meant, so the
+copper above and below it is taken to touch.
 
 **[parts]** is seen from above. Each letter or digit is a leg or the end of a wire, and joins the
 copper under it. Any other character is only a picture of a part or a wire, and conducts nothing.
@@ -139,6 +142,8 @@ cover every file that's accepted and gets a report. They don't show that a good 
 that the program finishes.
 
 Proved:
+- From a drawing's first drawn line to its last, each line of the file is a row, in the same order,
+  unless it's a comment in column 1. So an indented comment never closes a gap.
 - The mounting holes meet. Each cell of [copper] lies on the board mirrored once, from left to right,
   and there's no other copper.
 - The legs and the wire ends are just the letters and digits of [parts], where they're drawn.
@@ -178,5 +183,7 @@ have random holes, margins and comments, and parts and wires that are drawn acro
   are trimmed and joined.
 - The warnings of a leg or a wire end with no copper, and of symmetric holes.
 
-The error messages, the refusal of a bad file (such as one with two legs of the same name) and exit
-code 3 are only tested with examples.
+Which comments are refused, and at which line, is tested on every order of up to six lines.
+
+The error messages, the refusal of other bad files (such as one with two legs of the same name) and
+exit code 3 are only tested with examples.

@@ -89,3 +89,72 @@ test "a row of spaces with a comment is refused, and its gap isn't closed" with 
     expect run_command("", input: file) == refusal("line 5: {row_or_comment}")
   })
 }
+
+// The report of a good board, around the lines of its picture.
+fn pass(picture: [Str]) -> CommandResult {
+  heading = "Seen from ABOVE, the parts side, with the copper showing through."
+  verdict = "No shorts and no breaks. The board matches its nets."
+  CommandResult { exit_code: 0, stdout: "{heading}\n\n{picture.join("\n")}\n\n{verdict}\n" }
+}
+
+test "a bare row with a dot and a comment keeps its gap" with scenarios {
+  with_tool(() => {
+    file = board_with_gap(".     ; this gap is meant", "IN: P.1\nOUT: P.2")
+    expect run_command("", input: file) == pass([
+      "   1 2 3 4",
+      "1  @ @ . .",
+      "2  @ . A .",
+      "3  . . | .",
+      "4  . . . .",
+      "5  . . | .",
+      "6  . . A .",
+    ])
+  })
+}
+
+test "an indented comment is refused after a blank line and another comment" with scenarios {
+  with_tool(() => {
+    parts = "[parts]\n@@..\n@.A.\n....\n....\n..A.\n"
+    comments = "\n; one comment in column 1\n ; and one that isn't\n"
+    file =
+      "{parts}[copper]\n..@@\n.o.@\n.|..\n{comments}.o..\n[key]\nA: P.1 P.2\n[nets]\nSIG: P.1 P.2\n"
+    expect run_command("", input: file) == refusal("line 13: {row_or_comment}")
+  })
+}
+
+test "every other kind of comment is accepted, and takes up no row" with scenarios {
+  file = """
+      ; before any section
+    [parts]
+       ; before the first drawn line
+    @@..
+    @.A.  ; after something drawn
+    ; in column 1, so not a row
+    ..|.
+    ..A.
+       ; after the last drawn line
+
+    [copper]
+
+       ; before the first drawn line
+    ..@@
+    .o.@
+    .|..
+    ; in column 1, so not a row
+    .o..
+       ; after the last drawn line
+    [key]
+    A: P.1
+       ; in a list
+    A: P.2
+    [nets]
+    SIG: P.1
+       ; in a list
+    SIG: P.2
+
+    """
+  with_tool(() => {
+    expect run_command("", input: file)
+      == pass(["   1 2 3 4", "1  @ @ . .", "2  @ . A .", "3  . . | .", "4  . . A ."])
+  })
+}

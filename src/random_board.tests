@@ -156,9 +156,15 @@ pub fn Model.file(self) -> File {
 }
 
 fn File.draw(edit self, model: Model, sheet: Sheet) {
-  for spots in sheet.rows() {
+  rows = sheet.rows()
+  are_drawn = rows.map(spots => spots.any(spot => model.symbol(sheet, spot) != ' '))
+  for down, spots in rows {
     has_remark = spots[0].0 == sheet.remark_row
-    if has_remark { @lines.push("  ; o-@-o") }
+    is_inside = are_drawn[..down].has(true) and are_drawn[down..].has(true)
+    if has_remark {
+      @lines.push(if is_inside { "; o-@-o" } else { "  ; o-@-o" })
+    }
+
     var line = ""
     for right, spot in spots {
       symbol = model.symbol(sheet, spot)

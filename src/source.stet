@@ -57,11 +57,19 @@ pub fn split(file: [u8]) -> Sections {
       and loses_no_row(result.copper, all.trim_prefix("\u{feff}"))
   }
 
-  text = file.utf8() else fail Mistake { message: "the file isn't UTF-8 text" }
+  marked = file.utf8() else fail Mistake { message: "the file isn't UTF-8 text" }
+  text = marked.trim_prefix("\u{feff}")
+  listed = lines_without_comments(text)
   var sections = Map<Text, List<Line>>()
-  for line in lines_without_comments(text.trim_prefix("\u{feff}")) {
+  for at, line in listed {
     invariant every _, lines in sections {
-      every kept in lines { kept.is_in(text.trim_prefix("\u{feff}")) }
+      every kept in lines { kept.is_in(text) }
+    }
+
+    invariant every _, lines in sections { are_in_order(lines) and skip_only_comments(lines, text) }
+    invariant if not sections.is_empty()
+        and sections.value_at(sections.size - 1).last() is some(last) {
+      at > 0 and last.number == listed[at - 1].number
     }
 
     content = line.text.trim()
@@ -82,26 +90,63 @@ pub fn split(file: [u8]) -> Sections {
     fail Mistake { message: "there's no {missing} section" }
   }
 
-  Sections {
-    parts: sections["[parts]"],
-    copper: sections["[copper]"],
-    key: sections["[key]"],
-    nets: sections["[nets]"],
+  parts = sections["[parts]"]
+  copper = sections["[copper]"]
+  doubts = [doubtful_comment(parts, text), doubtful_comment(copper, text)]
+  if doubts.filter_map(line => line).min() is some(line) {
+    advice = "Give a bare row a dot, or start the comment in column 1"
+    fail Mistake { message: "is this a row or a comment? {advice}", line }
+  }
+
+  Sections { parts, copper, key: sections["[key]"], nets: sections["[nets]"] }
+}
+
+fn is_only_a_comment(whole: Str) -> Bool {
+  (content, comment) = whole.cut(';')
+  comment is not none and content.is_blank()
+}
+
+// Each line of the text that lies between two of these is one of them, or holds only a comment.
+spec fn skip_only_comments(lines: [Line], text: Str) -> Bool {
+  every above in lines {
+    every below in lines {
+      every number in above.number..below.number {
+        (any line in lines { line.number == number })
+          or (text.lines().get(number - 1) is some(whole) and is_only_a_comment(whole))
+      }
+    }
   }
 }
 
 // A line that holds only a comment is left out, so that it doesn't become a row of a drawing.
 fn lines_without_comments(text: Str) -> List<Line> {
   claim every line in result { line.is_in(text) }
+  claim are_in_order(result) and skip_only_comments(result, text)
 
   var lines = List<Line>()
   for index, whole in text.lines() {
-    (content, comment) = whole.cut(';')
-    if comment is not none and content.is_blank() { continue }
-    lines.push(Line { number: index + 1, text: content.trim_end() })
+    if is_only_a_comment(whole) { continue }
+    lines.push(Line { number: index + 1, text: whole.cut(';').0.trim_end() })
   }
 
   lines
+}
+
+// The line of the first indented comment that has something drawn both above and below it. It may
+// be meant as a bare row, and then leaving it out would close a gap.
+fn doubtful_comment(rows: [Line], text: Str) -> Int? {
+  proved require are_in_order(rows) and skip_only_comments(rows, text)
+  claim if result is none { loses_no_row(rows, text) }
+
+  top = try rows.find_where(row => not row.text.is_blank())
+  bottom = try rows.find_last_where(row => not row.text.is_blank())
+  lines = text.lines()
+  for number in rows[top].number..rows[bottom].number {
+    whole = lines[number - 1]
+    if is_only_a_comment(whole) and not whole.starts_with(";") { return number }
+  }
+
+  none
 }
 
 // A line of [key] or [nets], such as "GND: J1.2 D1.k".

@@ -12,8 +12,15 @@ test "sections come in any order, and keep their line numbers, blank lines and i
 }
 
 test "a comment isn't part of a drawing, and takes up no row" {
-  sections = split("; title\n[parts] ; above\n@. ; a hole\n  ; aside\n..\n[copper]\n[key]\n[nets]")
+  sections = split("; title\n[parts] ; above\n@. ; a hole\n; aside\n..\n[copper]\n[key]\n[nets]")
   expect sections.parts == [Line { number: 3, text: "@." }, Line { number: 5, text: ".." }]
+}
+
+test "any white space indents a comment, and none is something drawn" {
+  space = each("\t", "\u{a0}", "\u{3000}", "\u{200b}")
+  lists = "[copper]\r\n[key]\r\n[nets]"
+  expect mistake_in("[parts]\r\n@\r\n{space};\r\n.\r\n{lists}").starts_with("line 3: is this a row")
+  expect mistake_in("[parts]\r\n@\r\n ;\r\n{space}\r\n{lists}") == "no mistake"
 }
 
 table Kind     | text: Str {
