@@ -158,3 +158,19 @@ test "every other kind of comment is accepted, and takes up no row" with scenari
       == pass(["   1 2 3 4", "1  @ @ . .", "2  @ . A .", "3  . . | .", "4  . . A ."])
   })
 }
+
+// Two parts, whose pins are J.1, J.2, K.1 and K.2. [nets] is on line 10.
+fn two_parts(copper: Str, nets: Str) -> Text {
+  drawings = "[parts]\n@@.......\n@A.A.B.B.\n[copper]\n.......@@\n{copper}\n"
+  "{drawings}[key]\nA: J.1 J.2\nB: K.1 K.2\n[nets]\n{nets}\n"
+}
+
+const spell_alike = "Spell them alike, or rename one"
+
+test "GND and Gnd are refused, whether they're apart or joined" with scenarios {
+  file = two_parts(each(".o-o.o-o@", ".o-o-o-o@"), "GND: J.1 J.2\nGnd: K.1 K.2")
+  with_tool(() => {
+    expect run_command("", input: file)
+      == refusal("line 12: Gnd differs only in case from GND on line 11. {spell_alike}")
+  })
+}
