@@ -6,7 +6,7 @@ import ./source { Mistake }
 fn nets_of(lines: [Str]) -> Nets {
   at = Point { row: 0, column: 0 }
   legs = ["a", "b", "c", "d"].map(name => Leg { name, symbol: 'R', at })
-  read(lines.map(text => Line { number: 1, text }), legs)
+  read(List.filled_by(lines.size, index => Line { number: index + 1, text: lines[index] }), legs)
 }
 
 test "a net may go on over several lines" {
@@ -44,4 +44,63 @@ test "an accented letter is the same in a net's name, however it was typed" {
   }
 
   expect nets_of(["É: a", "E: b", "é: c", "e: d"]).signals.size == 4
+}
+
+// Whether the two names are refused for their case.
+fn clash(a: Str, b: Str) -> Bool {
+  _ = nets_of(["{a}: a", "{b}: b"]) catch mistake {
+    return mistake.message.contains("differs only in case")
+  }
+
+  false
+}
+
+test "two cases of any letter clash, however they're typed and whatever accent follows" {
+  accent = each("", "\u{301}", "\u{307}", "\u{30c}", "\u{345}")
+  for code in 0..0x2_0000 {
+    letter = Char.of(u32(code)) else continue
+    if not unicode.is_upper(letter) and not unicode.is_lower(letter) { continue }
+
+    // The dotted capital I and the dotless small i are only cases of i and I in Turkish. The iota
+    // that's written under a letter is an accent.
+    if letter is 'İ' | 'ı' | '\u{345}' { continue }
+    for other in [unicode.lower_char(letter), unicode.upper_char(letter)] {
+      (a, b) = ("V{letter}{accent}", "V{other}{accent}")
+      if a == b { continue }
+      expect clash(a, b) and clash(unicode.nfd(a), b) and clash(a, unicode.nfd(b))
+      expect clash("\u{a0}{a}", "{b}\u{200b}")
+    }
+  }
+}
+
+// Those with the same `word` differ at most in case, and with the same `seen`, not even in that.
+table Spelling  | typed: Str        | seen: Str | word: Int {
+  upper         | "ÉA"              | "ÉA"      | 1
+  upper_in_bits | "E\u{ad}\u{301}A" | "ÉA"      | 1
+  mixed         | "Éa"              | "Éa"      | 1
+  lower         | "e\u{301}a"       | "éa"      | 1
+  plain_upper   | "EA"              | "EA"      | 2
+  plain_lower   | "ea\u{a0}"        | "ea"      | 2
+}
+
+test "of any four names, the first that clashes is refused, with the first line that it clashes with" {
+  all = Spelling.all
+  names = [each(all), each(all), each(all), each(all)]
+  lines = List.filled_by(4, at => "{names[at].typed}: {"abcd"[at..at + 1]}")
+  for later, name in names {
+    earlier = names[..later].find_where(
+      other => other.word == name.word and other.seen != name.seen
+    ) else continue
+    said = "{name.seen} differs only in case from {names[earlier].seen} on line {earlier + 1}"
+    expect nets_of(lines.map(line => line[..])) fails Mistake {
+      message: "{said}. Spell them alike, or rename one",
+      line: later + 1,
+      ..,
+    }
+
+    return
+  }
+
+  expect nets_of(lines.map(line => line[..])).signals.size
+    == Set.of(names.map(name => name.word)).size
 }
