@@ -10,8 +10,9 @@
 - **What about a pin that no net lists?** It's taken to be unused, so joining it to any other pin is
   a short. If it's joined to nothing, there's no warning, so a connection that's left out of both
   [nets] and [copper] passes. The alternative is to have every unused pin listed as such.
-- **Are `GND` and `Gnd` one net?** They're taken to be two, so a board that leaves them apart passes.
-  The alternative is to refuse names that differ only in case.
+- **Are the Turkish `İ` and `ı` cases of `i` and `I`?** They're taken not to be, as in Unicode's
+  default rules: the dot counts as an accent. So `GİRİŞ` and `giriş` are two nets, and that slip
+  gets a verdict. The alternative is to take all four for one letter, and refuse `İ` beside `I` too.
 - **Does a mounting hole conduct?** It's taken not to, though a metal screw could join the copper
   around it. The alternative is a warning when two signals border one hole.
 - **How much of a short should be marked?** Just the shortest paths between its signals are. So a
@@ -31,6 +32,7 @@
 7. The place that's printed for a cut or a bridge is the one that was checked, both on the picture
    and in my file.
 8. An indented comment never closes a gap that I drew.
+9. A slip of case in a net's name never gets a verdict or a suggested cut.
 
 ## Other rules
 - Of the safe cuts, the one that leaves the most pieces is chosen. Then a wire comes before a track,
@@ -45,6 +47,7 @@
   under it. A warning doesn't change the exit code.
 - Any white space before a comment indents it, even a no-break or a zero-width space.
 - Tabs, and other characters that aren't one column wide, are refused in a drawing.
-- Names are case-sensitive. No two legs share a name, none is named `wire`, and a pin is listed in
-  [nets] at most once.
+- No two legs share a name, none is named `wire`, and a pin is listed in [nets] at most once.
 - In a net's name, invisible characters, the kind of space and how an accent was typed don't count.
+  A message shows the name without them.
+- Two small forms of one capital, such as `σ` and `ς`, or the micro sign and `μ`, differ only in case.

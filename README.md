@@ -88,8 +88,13 @@ left to right. Parts can share a letter, and a letter can have several lines, su
 row of a chip's pins. `1: wire` makes the two `1`s the ends of a wire bridge, which connects only
 there and may pass over anything.
 
-**[nets]** lists the pins of each signal. Lines with the same name are one net, but `GND` and `Gnd`
-are two. A pin that's in no net is unused, and mustn't be joined to any other.
+**[nets]** lists the pins of each signal. Lines with the same name are one net. Two names that
+differ only in case, such as `GND` and `Gnd` or `ENTRÉE` and `entrée`, are refused. That goes letter
+for letter, so `ß` isn't `SS`. An accent counts, so `ENTREE` and `ENTRÉE` are two nets, and so does
+the dot that tells the Turkish `İ` from `I`, and `i` from `ı`. Pins' names and the letters of [key]
+are case-sensitive, so `Q.b` and `Q.B` may be two pins.
+
+A pin that's in no net is unused, and mustn't be joined to any other.
 
 ## Reading the report
 
@@ -144,6 +149,8 @@ that the program finishes.
 Proved:
 - From a drawing's first drawn line to its last, each line of the file is a row, in the same order,
   unless it's a comment in column 1. So an indented comment never closes a gap.
+- No two names in [nets] are spelled differently, yet are the same once their case is taken away.
+  Taking it away is only tested, with both cases of every letter but the Turkish `İ` and `ı`.
 - The mounting holes meet. Each cell of [copper] lies on the board mirrored once, from left to right,
   and there's no other copper.
 - The legs and the wire ends are just the letters and digits of [parts], where they're drawn.
@@ -183,7 +190,8 @@ have random holes, margins and comments, and parts and wires that are drawn acro
   are trimmed and joined.
 - The warnings of a leg or a wire end with no copper, and of symmetric holes.
 
-Which comments are refused, and at which line, is tested on every order of up to six lines.
+Which comment is refused is tested on every order of up to six lines of the drawings, and which
+name on every order of four, from six spellings.
 
 The error messages, the refusal of other bad files (such as one with two legs of the same name) and
 exit code 3 are only tested with examples.

@@ -174,3 +174,21 @@ test "GND and Gnd are refused, whether they're apart or joined" with scenarios {
       == refusal("line 12: Gnd differs only in case from GND on line 11. {spell_alike}")
   })
 }
+
+test "a slip of case is refused in an accented name, some lines later" with scenarios {
+  file = two_parts(".o-o.o-o@", "ENTRÉE: J.1\nENTRÉE: J.2\nOUT: K.1\nentrée: K.2")
+  with_tool(() => {
+    expect run_command("", input: file)
+      == refusal("line 14: entrée differs only in case from ENTRÉE on line 11. {spell_alike}")
+  })
+}
+
+test "an accent tells two nets apart, and case tells pins and the key's letters apart"
+    with scenarios {
+  drawings = "[parts]\n@@.......\n@A.A.a.a.\n[copper]\n.......@@\n.o-o.o-o@\n"
+  lists = "[key]\nA: Q.b Q.c\na: Q.B Q.C\n[nets]\nENTREE: Q.b Q.c\nENTRÉE: Q.B\nENTRÉE: Q.C\n"
+  with_tool(() => {
+    expect run_command("", input: drawings + lists)
+      == pass(["   1 2 3 4 5 6 7 8 9", "1  @ @ . . . . . . .", "2  @ A---A . a---a ."])
+  })
+}

@@ -13,13 +13,46 @@ pub data Nets {
 }
 
 pub fn entries(lines: [Line]) -> List<Entry> {
-  source.entries(lines, "GND: J1.2 R1.1").map(entry => Entry { ..entry, name: as_seen(entry.name) })
+  // Names that are alike but for their case are spelled alike, and so are one net.
+  claim if succeeds {
+    every a in result {
+      every b in result {
+        if without_case(a.name) == without_case(b.name) { a.name == b.name }
+      }
+    }
+  }
+
+  typed = source.entries(lines, "GND: J1.2 R1.1")
+  listed = typed.map(entry => Entry { ..entry, name: as_seen(entry.name) })
+  var firsts = Map<Text, Size>()
+  for at, entry in listed {
+    invariant every _, first in firsts { first < at }
+    invariant every done in listed[..at] {
+      firsts.get(without_case(done.name)) is some(first) and listed[first].name == done.name
+    }
+
+    first = listed[firsts.get_or_insert(without_case(entry.name), at)]
+    if entry.name != first.name {
+      clash = "{entry.name} differs only in case from {first.name} on line {first.line}"
+      fail entry.mistake("{clash}. Spell them alike, or rename one")
+    }
+  }
+
+  listed
 }
 
 // Leaves out differences that don't show, which would split a net in two and so hide its break.
 fn as_seen(name: Str) -> Text {
   visible = unicode.split_where(name, unicode.is_default_ignorable).join("")
   unicode.nfc(unicode.words(visible).join(" "))
+}
+
+// It goes letter for letter, so ß isn't ss. Accents are taken off their letters first, since some
+// only combine with one case. They're kept as they are, though Unicode folds one to an iota.
+fn without_case(name: Str) -> Text {
+  Text.from_chars(unicode.nfd(name).char_list().map(symbol => {
+    if unicode.category(symbol) == :nonspacing_mark { symbol } else { unicode.fold_char(symbol) }
+  }))
 }
 
 // Whether two pins are listed under the same name, on one line or on two.

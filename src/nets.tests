@@ -43,7 +43,17 @@ test "an accented letter is the same in a net's name, however it was typed" {
     expect nets_of(["V{letter}: a b", "{unicode.nfd("V{letter}")}: c d"]).signals.size == 1
   }
 
-  expect nets_of(["É: a", "E: b", "é: c", "e: d"]).signals.size == 4
+  expect nets_of(["É: a b", "E: c d"]).signals.size == 2
+  expect nets_of(["É: a", "E: b", "é: c", "e: d"]) fails Mistake { line: 3, .. }
+}
+
+test "names that differ in more than the case of each letter are two nets" {
+  (a, b) = each(("É", "e"), ("Straße", "STRASSE"), ("ﬁ", "FI"), ("ᾳ", "ΑΙ"), ("İ", "i"), ("I", "ı"))
+  expect nets_of(["{a}: a b", "{b}: c d"]).signals.size == 2
+}
+
+test "a net's name may differ only in case from an unused pin's" {
+  expect nets_of(["A: b c"]).signals.size == 3
 }
 
 // Whether the two names are refused for their case.
