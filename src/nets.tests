@@ -48,7 +48,7 @@ test "an accented letter is the same in a net's name, however it was typed" {
 }
 
 test "names that differ in more than the case of each letter are two nets" {
-  (a, b) = each(("É", "e"), ("Straße", "STRASSE"), ("ﬁ", "FI"), ("ᾳ", "ΑΙ"), ("İ", "i"), ("I", "ı"))
+  (a, b) = each(("É", "e"), ("Straße", "STRASSE"), ("ﬁ", "FI"), ("ᾳ", "ΑΙ"), ("İ", "I"), ("i", "ı"))
   expect nets_of(["{a}: a b", "{b}: c d"]).signals.size == 2
 }
 
@@ -71,9 +71,7 @@ test "two cases of any letter clash, however they're typed and whatever accent f
     letter = Char.of(u32(code)) else continue
     if not unicode.is_upper(letter) and not unicode.is_lower(letter) { continue }
 
-    // The dotted capital I and the dotless small i are only cases of i and I in Turkish. The iota
-    // that's written under a letter is an accent.
-    if letter is 'İ' | 'ı' | '\u{345}' { continue }
+    if letter == '\u{345}' { continue }  // The iota that's written under a letter is an accent.
     for other in [unicode.lower_char(letter), unicode.upper_char(letter)] {
       (a, b) = ("V{letter}{accent}", "V{other}{accent}")
       if a == b { continue }
@@ -113,4 +111,8 @@ test "of any four names, the first that clashes is refused, with the first line 
 
   expect nets_of(lines.map(line => line[..])).signals.size
     == Set.of(names.map(name => name.word)).size
+}
+
+test "a Turkish name clashes with its Turkish capitals" {
+  expect clash("GİRİŞ", "giriş") and clash("KIRMIZI", "Kırmızı") and clash("çıkış_iki", "ÇIKIŞ_İKİ")
 }
