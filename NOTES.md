@@ -10,9 +10,10 @@
 - **What about a pin that no net lists?** It's taken to be unused, so joining it to any other pin is
   a short. If it's joined to nothing, there's no warning, so a connection that's left out of both
   [nets] and [copper] passes. The alternative is to have every unused pin listed as such.
-- **Are the Turkish `İ` and `ı` cases of `i` and `I`?** They're taken not to be, as in Unicode's
-  default rules: the dot counts as an accent. So `GİRİŞ` and `giriş` are two nets, and that slip
-  gets a verdict. The alternative is to take all four for one letter, and refuse `İ` beside `I` too.
+- **Can one name mix Turkish capitals with the usual ones?** It's taken not to. A pair is refused if
+  it differs only in case with `i` as the small `I`, or else with `i` as the small `İ` and `ı` as the
+  small `I`. So `PIN_GİRİŞ` and `pin_giriş` are two nets. The alternative is to take all four for one
+  letter, which would refuse `İ` beside `I` too, though an accent counts.
 - **Does a mounting hole conduct?** It's taken not to, though a metal screw could join the copper
   around it. The alternative is a warning when two signals border one hole.
 - **How much of a short should be marked?** Just the shortest paths between its signals are. So a

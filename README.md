@@ -90,9 +90,9 @@ there and may pass over anything.
 
 **[nets]** lists the pins of each signal. Lines with the same name are one net. Two names that
 differ only in case, such as `GND` and `Gnd` or `ENTRÉE` and `entrée`, are refused. That goes letter
-for letter, so `ß` isn't `SS`. An accent counts, so `ENTREE` and `ENTRÉE` are two nets, and so does
-the dot that tells the Turkish `İ` from `I`, and `i` from `ı`. Pins' names and the letters of [key]
-are case-sensitive, so `Q.b` and `Q.B` may be two pins.
+for letter, so `ß` isn't `SS`. Turkish capitals count, as in `GİRİŞ` and `giriş`, unless one name
+mixes them with the usual `I` for `i`. An accent is a real difference, so `ENTREE` and `ENTRÉE` are
+two nets. Pins' names and the letters of [key] are case-sensitive, so `Q.b` and `Q.B` may be two pins.
 
 A pin that's in no net is unused, and mustn't be joined to any other.
 
@@ -150,7 +150,7 @@ Proved:
 - From a drawing's first drawn line to its last, each line of the file is a row, in the same order,
   unless it's a comment in column 1. So an indented comment never closes a gap.
 - No two names in [nets] are spelled differently, yet are the same once their case is taken away.
-  Taking it away is only tested, with both cases of every letter but the Turkish `İ` and `ı`.
+  Taking it away is only tested, with both cases of every letter.
 - The mounting holes meet. Each cell of [copper] lies on the board mirrored once, from left to right,
   and there's no other copper.
 - The legs and the wire ends are just the letters and digits of [parts], where they're drawn.

@@ -12,29 +12,39 @@ pub data Nets {
   leg_signals: List<Size>,  // the signal of each leg
 }
 
+// In Turkish, the capital of i is İ, and I is the capital of ı.
+type Alphabet = usual | turkish
+
 pub fn entries(lines: [Line]) -> List<Entry> {
   // Names that are alike but for their case are spelled alike, and so are one net.
   claim if succeeds {
     every a in result {
       every b in result {
-        if without_case(a.name) == without_case(b.name) { a.name == b.name }
+        every alphabet: Alphabet {
+          if without_case(a.name, alphabet) == without_case(b.name, alphabet) { a.name == b.name }
+        }
       }
     }
   }
 
   typed = source.entries(lines, "GND: J1.2 R1.1")
   listed = typed.map(entry => Entry { ..entry, name: as_seen(entry.name) })
-  var firsts = Map<Text, Size>()
+  var firsts = Map<(Alphabet, Text), Size>()
   for at, entry in listed {
     invariant every _, first in firsts { first < at }
     invariant every done in listed[..at] {
-      firsts.get(without_case(done.name)) is some(first) and listed[first].name == done.name
+      every alphabet: Alphabet {
+        firsts.get((alphabet, without_case(done.name, alphabet))) is some(first)
+          and listed[first].name == done.name
+      }
     }
 
-    first = listed[firsts.get_or_insert(without_case(entry.name), at)]
-    if entry.name != first.name {
-      clash = "{entry.name} differs only in case from {first.name} on line {first.line}"
-      fail entry.mistake("{clash}. Spell them alike, or rename one")
+    for alphabet in [Alphabet.usual, Alphabet.turkish] {
+      first = listed[firsts.get_or_insert((alphabet, without_case(entry.name, alphabet)), at)]
+      if entry.name != first.name {
+        clash = "{entry.name} differs only in case from {first.name} on line {first.line}"
+        fail entry.mistake("{clash}. Spell them alike, or rename one")
+      }
     }
   }
 
@@ -49,8 +59,10 @@ fn as_seen(name: Str) -> Text {
 
 // It goes letter for letter, so ß isn't ss. Accents are taken off their letters first, since some
 // only combine with one case. They're kept as they are, though Unicode folds one to an iota.
-fn without_case(name: Str) -> Text {
-  Text.from_chars(unicode.nfd(name).char_list().map(symbol => {
+fn without_case(name: Str, alphabet: Alphabet) -> Text {
+  var letters = unicode.nfd(name)
+  if alphabet == :turkish { letters = letters.replace("I", "ı").replace("ı\u{307}", "i") }
+  Text.from_chars(letters.char_list().map(symbol => {
     if unicode.category(symbol) == :nonspacing_mark { symbol } else { unicode.fold_char(symbol) }
   }))
 }
