@@ -1,24 +1,10 @@
 # Notes
 
 ## Open questions
-- **Which way is the board turned over?** The spec says only that the copper is mirrored. It's taken
-  to be left to right, like the page of a book. Copper whose holes only fit another way is refused.
-  But if the holes look the same after a half turn, as two in opposite corners do, copper that was
-  turned over from top to bottom fits too, so such holes get a warning.
-- **What is a single cut?** It's taken to be scraping away one cell of copper that has no leg or
-  wire end in it, or taking out one wire bridge. A short that needs more is reported with no cut.
-- **What about a pin that no net lists?** It's taken to be unused, so joining it to any other pin is
-  a short. If it's joined to nothing, there's no warning, so a connection that's left out of both
-  [nets] and [copper] passes. The alternative is to have every unused pin listed as such.
 - **Can one name mix Turkish capitals with the usual ones?** It's taken not to. A pair is refused if
   it differs only in case with `i` as the small `I`, or else with `i` as the small `İ` and `ı` as the
   small `I`. So `PIN_GİRİŞ` and `pin_giriş` are two nets. The alternative is to take all four for one
   letter, which would refuse `İ` beside `I` too, though an accent counts.
-- **Does a mounting hole conduct?** It's taken not to, though a metal screw could join the copper
-  around it. The alternative is a warning when two signals border one hole.
-- **How much of a short should be marked?** Just the shortest paths between its signals are. So a
-  second place where two of them touch isn't shown until the first is mended, and a later cut may lie
-  off the marked path. The alternative is to mark every path, which could cover a whole plane.
 
 ## What must always hold
 1. My board passes only if the pins of each net are all joined, and no pin is joined to another
@@ -36,6 +22,14 @@
 9. A slip of case in a net's name never gets a verdict or a suggested cut.
 
 ## Other rules
+- The board turns over from left to right. Copper whose holes only fit another way is refused, and
+  holes that can't confirm it get a warning.
+- A single cut is one cell of copper with no leg or wire end in it, or one wire. A short that needs
+  more is reported with no cut.
+- A pin in no net is unused. Joining it to another pin is a short, and it gets no warning when it's
+  joined to nothing.
+- A mounting hole conducts nothing.
+- Only a short's shortest paths are marked.
 - Of the safe cuts, the one that leaves the most pieces is chosen. Then a wire comes before a track,
   and a track before other copper. If that leaves signals joined, the short is tried again with
   stray copper cut first, which is on no route between two pins of one signal. That plan is given if
@@ -44,8 +38,8 @@
 - A bridge is the shortest in rows plus columns, between cells that are clear of parts. If a piece
   has no such cell, the bridge ends under a part, or else shares a hole with a leg or a wire.
 - Copper that reaches no pin is never a fault. A part conducts nothing between its legs.
-- There's a warning for symmetric mounting holes, and for a wire end or a net's pin with no copper
-  under it. A warning doesn't change the exit code.
+- There's a warning for a wire end or a net's pin with no copper under it. No warning changes the
+  exit code.
 - Any white space before a comment indents it, even a no-break or a zero-width space.
 - Tabs, and other characters that aren't one column wide, are refused in a drawing.
 - No two legs share a name, none is named `wire`, and a pin is listed in [nets] at most once.

@@ -63,7 +63,8 @@ This is examples/nightlight.txt. A file has these four sections, and `;` starts 
 **Mounting holes** are `@`. Draw the same ones, at least one, on both sides. They line the drawings
 up, so the margins needn't match. If you place them unevenly, such as in three corners, they also
 catch copper that was drawn from the wrong side, or turned over the wrong way. Holes that look the
-same after a flip or a half turn can't, and get a warning. A space or a `.` is bare board.
+same after a flip or a half turn can't, and get a warning. A hole conducts nothing, so keep copper
+clear of a metal screw yourself. A space or a `.` is bare board.
 
 **Comments in a drawing.** A blank line is a row, and so is a line with anything drawn before its
 comment, even one `.`. An indented comment with a line to itself could be meant as a bare row, so
@@ -94,7 +95,8 @@ for letter, so `ß` isn't `SS`. Turkish capitals count, as in `GİRİŞ` and `gi
 mixes them with the usual `I` for `i`. An accent is a real difference, so `ENTREE` and `ENTRÉE` are
 two nets. Pins' names and the letters of [key] are case-sensitive, so `Q.b` and `Q.B` may be two pins.
 
-A pin that's in no net is unused, and mustn't be joined to any other.
+A pin that's in no net is unused, and mustn't be joined to any other. It gets no warning when it's
+joined to nothing, so a connection that you leave out of both [nets] and [copper] passes.
 
 ## Reading the report
 
@@ -135,6 +137,11 @@ say where to edit: put a `.` there in [copper] for a cut, or draw a wire's ends 
 and add it to [key]. If a comment is in the way, move it to the right. If a bridge has to share a
 hole with a leg, solder it to that pad. To draw such a bridge, first give the pad a cell of track for
 the wire to end on.
+
+A single cut is one cell of copper with no leg or wire end in it, or one wire to take out. A short
+that no such cut helps is reported with none. Only a short's shortest paths are marked, so a second
+place where its signals touch may not show until the first is mended, and a later cut may lie off the
+marked path.
 
 It's safe to make any of the suggested changes and skip the rest, though a short's later cut may only
 help once its earlier ones are made. A piece that's in a short gets no bridge until the short is
