@@ -93,7 +93,8 @@ there and may pass over anything.
 differ only in case, such as `GND` and `Gnd` or `ENTRÉE` and `entrée`, are refused. That goes letter
 for letter, so `ß` isn't `SS`. Turkish capitals count, as in `GİRİŞ` and `giriş`, unless one name
 mixes them with the usual `I` for `i`. An accent is a real difference, so `ENTREE` and `ENTRÉE` are
-two nets. Pins' names and the letters of [key] are case-sensitive, so `Q.b` and `Q.B` may be two pins.
+two nets. Pins' names and the letters of [key] are case-sensitive, so `Q.b` and `Q.B` may be two
+pins.
 
 A pin that's in no net is unused, and mustn't be joined to any other. It gets no warning when it's
 joined to nothing, so a connection that you leave out of both [nets] and [copper] passes.
@@ -140,8 +141,8 @@ the wire to end on.
 
 A single cut is one cell of copper with no leg or wire end in it, or one wire to take out. A short
 that no such cut helps is reported with none. Only a short's shortest paths are marked, so a second
-place where its signals touch may not show until the first is mended, and a later cut may lie off the
-marked path.
+place where its signals touch may not show until the first is mended, and a later cut may lie off
+the marked path.
 
 It's safe to make any of the suggested changes and skip the rest, though a short's later cut may only
 help once its earlier ones are made. A piece that's in a short gets no bridge until the short is
@@ -154,8 +155,9 @@ cover every file that's accepted and gets a report. They don't show that a good 
 that the program finishes.
 
 Proved:
-- From a drawing's first drawn line to its last, each line of the file is a row, in the same order,
-  unless it's a comment in column 1. So an indented comment never closes a gap.
+- Between two rows of a drawing that have something drawn, each line of the file is a row too, in
+  the same order, unless it's a comment in column 1. So an indented comment never closes a gap.
+  Where a drawing begins and ends, and where a row's comment begins, are only tested.
 - No two names in [nets] are spelled differently, yet are the same once their case is taken away.
   Taking it away is only tested, with both cases of every letter.
 - The mounting holes meet. Each cell of [copper] lies on the board mirrored once, from left to right,
