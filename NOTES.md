@@ -1,10 +1,12 @@
 # Notes
 
 ## Open questions
-- **Can one name mix Turkish capitals with the usual ones?** It's taken not to. A pair is refused if
-  it differs only in case with `i` as the small `I`, or else with `i` as the small `İ` and `ı` as the
-  small `I`. So `PIN_GİRİŞ` and `pin_giriş` are two nets. The alternative is to take all four for one
-  letter, which would refuse `İ` beside `I` too, though an accent counts.
+- **Is a net whose turn has passed "still to be joined"?** It's taken to be, for as long as a wire
+  could still join two of its pieces. That's so if it was held back by another net's last place, and
+  it then gets another turn. So two nets that each need the other's last place both stay faults. The
+  alternative is to protect only the nets that come later in [nets], which would join the later one.
+- **Is a comment in the way if a row only grows up to its `;`?** It's taken not to be, so it stays
+  where it is, with no space before it.
 
 ## What must always hold
 1. My board passes only if the pins of each net are all joined, and no pin is joined to another
@@ -20,6 +22,11 @@
    and in my file.
 8. An indented comment never closes a gap that I drew.
 9. A slip of case in a net's name never gets a verdict or a suggested cut.
+10. A mended file is always accepted, keeps every correct join, and joins no signals that the cuts
+    left apart.
+11. `--mend` exits with 0 only if the printed file passes the check.
+12. Nothing in my file changes but what `--mend` lists.
+13. A board that passes comes back from `--mend` unchanged, and so does one that has just been mended.
 
 ## Other rules
 - The board turns over from left to right. Copper whose holes only fit another way is refused, and
@@ -46,3 +53,20 @@
 - In a net's name, invisible characters, the kind of space and how an accent was typed don't count.
   A message shows the name without them.
 - Two small forms of one capital, such as `σ` and `ς`, or the micro sign and `μ`, differ only in case.
+- One name can't mix Turkish capitals with the usual ones. A pair is refused if it differs only in
+  case with `i` as the small `I`, or else with `i` as the small `İ` and `ı` as the small `I`. So
+  `PIN_GİRİŞ` and `pin_giriş` are two nets.
+- `--mend` draws pads in the order of [nets], and leaves out one that would join another signal or a
+  short. A pad may lie beside a mounting hole, and may take a last place for a wire's end.
+- `--mend` goes through the nets again until nothing changes, since joining one can free another.
+- A track's turns are its new `+` cells. It never crosses itself.
+- A place for a wire's end is a free cell of the piece's copper, or else a cell where a `-` or a `|`
+  would join the piece. It has to be within both drawings. An end under a part replaces that
+  character of the part's picture.
+- Of all the wires between a net's pieces, the next has the fewest ends under parts, and then is the
+  shortest in rows plus columns. Once the 61 letters and digits are used up, no more are added.
+- A net with only one piece that has copper and isn't in a short isn't "still to be joined".
+- White space of any kind doesn't widen a drawing's rectangle. A tab after a row counts as one
+  column, and becomes a space if the row grows past it.
+- A wire's line of [key] is taken out with its comment. A new line ends like the entry above it, and
+  a file that ends there with no line ending still ends with none.
