@@ -26,8 +26,8 @@ pub fn write(board: Board, found: Faults, side: Side) -> Text {
   }
 
   // Places are counted from the corner of the picture that's shown.
-  claim before Writer.place(words, _) {
-    any picture.draw(_, frame, _, _) returned _ { frame == words.frame }
+  claim before Frame.place(counted_in, _) {
+    any picture.draw(_, frame, _, _) returned _ { frame == counted_in }
   }
 
   claim if found.is_empty() {
@@ -52,8 +52,8 @@ pub fn write(board: Board, found: Faults, side: Side) -> Text {
   var paragraphs = List<Text>()
   for index, short in shorts { paragraphs.push(writer.short(index, short)) }
   for index, gap in breaks { paragraphs.push(writer.gap(index, gap)) }
-  warnings = writer.warnings()
-  if not warnings.is_empty() { paragraphs.push(warnings.join("\n")) }
+  slips = warnings(board, writer.frame)
+  if not slips.is_empty() { paragraphs.push(slips.join("\n")) }
   paragraphs.push(verdict(found))
   "{overlay}\n\n{paragraphs.join("\n\n")}\n"
 }
@@ -89,7 +89,7 @@ fn Writer.action(self, cut: Cut) -> Text {
     drawn = @board.alignment.as_drawn(at)
     @board.below.cells.get(drawn) == @board.copper[at].symbol
       and result
-        == "Cut the copper at {@place(at)} (file line {@board.below.line_numbers[drawn.row]}, column {drawn.column + 1})"
+        == "Cut the copper at {@frame.place(at)} (file line {@board.below.line_numbers[drawn.row]}, column {drawn.column + 1})"
   }
 
   claim if @board.parts.wires.get(cut.node - @board.copper.size) is some(wire) {
@@ -98,7 +98,7 @@ fn Writer.action(self, cut: Cut) -> Text {
 
   match @board.metal(cut.node) {
     :copper(at) =>
-      "Cut the copper at {@place(at)}{in_file(@board.below, @board.alignment.as_drawn(at))}"
+      "Cut the copper at {@frame.place(at)}{in_file(@board.below, @board.alignment.as_drawn(at))}"
     :wire(wire) => "Take out wire {wire.symbol}"
     :loose_leg(_) => panic("a leg is never cut")
   }
@@ -145,11 +145,11 @@ fn Writer.gap(self, index: Size, gap: Break) -> Text {
 }
 
 fn Writer.end(self, end: End) -> Text {
-  claim result.starts_with(@place(end.at))
+  claim result.starts_with(@frame.place(end.at))
   claim if end.crowding != :soldered
       and end.at.column >= 0
       and @board.above.line_numbers.get(end.at.row) is some(line) {
-    result == "{@place(end.at)} (file line {line}, column {end.at.column + 1})"
+    result == "{@frame.place(end.at)} (file line {line}, column {end.at.column + 1})"
   }
 
   detail = if end.crowding == :soldered {
@@ -158,38 +158,38 @@ fn Writer.end(self, end: End) -> Text {
     in_file(@board.above, end.at)
   }
 
-  "{@place(end.at)}{detail}"
+  "{@frame.place(end.at)}{detail}"
 }
 
 // Likely slips that aren't a short or a break in themselves.
-fn Writer.warnings(self) -> List<Text> {
-  var warnings = List<Text>()
-  for pin, leg in @board.parts.legs {
-    if @board.copper.has(leg.at) or @board.signals[@board.circuit.pins[pin].signal].is_unused {
+pub fn warnings(board: Board, frame: Frame) -> List<Text> {
+  var lines = List<Text>()
+  for pin, leg in board.parts.legs {
+    if board.copper.has(leg.at) or board.signals[board.circuit.pins[pin].signal].is_unused {
       continue
     }
 
-    warnings.push("Warning: {leg.name} has no copper under it, at {@place(leg.at)}.")
+    lines.push("Warning: {leg.name} has no copper under it, at {frame.place(leg.at)}.")
   }
 
-  for wire in @board.parts.wires {
+  for wire in board.parts.wires {
     for end in wire.ends {
-      if @board.copper.has(end) { continue }
-      warnings.push("Warning: wire {wire.symbol} has no copper under its end at {@place(end)}.")
+      if board.copper.has(end) { continue }
+      lines.push("Warning: wire {wire.symbol} has no copper under its end at {frame.place(end)}.")
     }
   }
 
-  if alignment.is_symmetric(@board.above.holes()) {
-    warnings.push(
+  if alignment.is_symmetric(board.above.holes()) {
+    lines.push(
       "Warning: the mounting holes are symmetric, so they can't confirm that [copper] is drawn from below,\n"
         + "  with the board turned over from left to right."
     )
   }
 
-  warnings
+  lines
 }
 
-fn verdict(found: Faults) -> Text {
+pub fn verdict(found: Faults) -> Text {
   if found.is_empty() {
     return "No shorts and no breaks. The board matches its nets."
   }
@@ -197,15 +197,6 @@ fn verdict(found: Faults) -> Text {
   shorts = found.shorts.size.with_noun("short", "shorts")
   breaks = found.breaks.size.with_noun("break", "breaks")
   "{shorts} and {breaks}. Don't etch yet."
-}
-
-fn Writer.place(self, point: Point) -> Text {
-  // The picture from above has the point in that row and that column, counting from 1.
-  spec down = point.row - @frame.corner.row
-  spec right = point.column - @frame.corner.column
-  claim @frame.puts(:above, down, right, point) and result == "row {down + 1}, column {right + 1}"
-
-  "row {@frame.row_number(point)}, column {@frame.column_number(point)}"
 }
 
 // Says where to edit a drawing, unless that's outside it.

@@ -58,6 +58,15 @@ pub fn Frame.shown_at(self, side: Side, down: Int, right: Int) -> Point {
 pub fn Frame.row_number(self, point: Point) -> Int { point.row - @corner.row + 1 }
 pub fn Frame.column_number(self, point: Point) -> Int { point.column - @corner.column + 1 }
 
+pub fn Frame.place(self, point: Point) -> Text {
+  // The picture from above has the point in that row and that column, counting from 1.
+  spec down = point.row - @corner.row
+  spec right = point.column - @corner.column
+  claim @puts(:above, down, right, point) and result == "row {down + 1}, column {right + 1}"
+
+  "row {@row_number(point)}, column {@column_number(point)}"
+}
+
 // From above, the picture is laid out as the parts were drawn, and from below as the copper was.
 pub proof fn each_side_looks_as_drawn(frame: Frame, alignment: Alignment, down: Int, right: Int) {
   claim frame.shown_at(:above, down, right) == frame.shown_at(:above, 0, 0).moved(down, right)
