@@ -1,0 +1,65 @@
+// Makes changes in a board's file, and leaves the rest of it byte for byte.
+import ./board { Board }
+import ./changes { Change }
+import ./drawing { Drawing, Point, bare }
+import ./source
+import ./source { Entry }
+
+// `board` is what was read from the file.
+pub fn apply(file: [u8], board: Board, changes: [Change]) -> Text {
+  text = file.utf8() else panic("a file that was read is UTF-8")
+  var edits = Edits { key: source.entries(source.split(file).key, "") }
+  for change in changes { edits.add(board, change) }
+
+  var lines = text.split_inclusive('\n').map(line => "{line}")
+  for number, cells in edits.cells { lines[number - 1] = redrawn(lines[number - 1], cells) }
+  for number in edits.dropped { lines[number - 1] = "" }
+  lines.join("")
+}
+
+// Lines go by their numbers in the file, and columns count from 0.
+type Edits {
+  key: List<Entry>,  // the entries that are left
+  cells: Map<Int, Map<Int, Char>> = Map(),
+  dropped: List<Int> = [],
+}
+
+fn Edits.add(edit self, board: Board, change: Change) {
+  match change {
+    :cut(at) => @draw(board.below, board.alignment.as_drawn(at), bare)
+    :wire_out(wire) => {
+      for end in wire.ends { @draw(board.above, end, bare) }
+      entry =
+        @key.find_where(entry => entry.name == "{wire.symbol}") else panic("a wire is in [key]")
+      @dropped.push(@key.remove(entry).line)
+    }
+  }
+}
+
+fn Edits.draw(edit self, drawing: Drawing, point: Point, symbol: Char) {
+  @cells.get_or_insert(drawing.line_numbers[point.row], Map())[point.column] = symbol
+}
+
+// A row that grows uses up the white space after it, and then pushes its comment along.
+fn redrawn(line: Str, cells: Map<Int, Char>) -> Text {
+  ending = ending_of(line)
+  content = line[..line.size - ending.size]
+  before_comment = content.cut(';').0
+  drawn = before_comment.trim_end()
+  gap = before_comment[drawn.size..]
+  comment = content[before_comment.size..]
+
+  var row = drawn.char_list()
+  for column, symbol in cells {
+    row.grow_to(column + 1, ' ')
+    row[column] = symbol
+  }
+
+  growth = row.size - drawn.char_count()
+  space = if growth <= gap.size { gap[growth..] } else if comment.is_empty() { "" } else { " " }
+  "{Text.from_chars(row)}{space}{comment}{ending}"
+}
+
+fn ending_of(line: Str) -> Str {
+  if line.ends_with("\r\n") { "\r\n" } else if line.ends_with("\n") { "\n" } else { "" }
+}
