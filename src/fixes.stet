@@ -19,10 +19,11 @@ pub spec fn Fixes.are_safe_on(self, board: Board) -> Bool {
 pub fn suggest(board: Board, found: Faults, shorts: [Short], breaks: [Break]) -> Fixes {
   claim result.are_safe_on(board)
 
-  Fixes {
-    cuts: cuts.suggest(board.circuit, shorts, cut_efforts(board)),
-    bridges: bridges.suggest(board, found, breaks),
-  }
+  Fixes { cuts: suggest_cuts(board, shorts), bridges: bridges.suggest(board, found, breaks) }
+}
+
+pub fn suggest_cuts(board: Board, shorts: [Short]) -> cuts.Plan {
+  cuts.suggest(board.circuit, shorts, cut_efforts(board))
 }
 
 // The user may make any of the suggested changes, in any order, and skip the rest. That never

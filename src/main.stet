@@ -1,12 +1,15 @@
-// boardcheck [--side above|below] [FILE]
+// boardcheck [--side above|below] [--mend] [FILE]
 //
 // Exits with 0 if the board matches its nets, 1 if it has a short or a break, 2 if it couldn't be
-// checked, and 3 if the report couldn't be written.
+// checked, and 3 if the report couldn't be written. With --mend, that's said of the mended board.
 import cli
 import io
 import system
 import ./board
+import ./board { Board }
+import ./changes
 import ./faults
+import ./mend
 import ./report
 import ./view { Side }
 
@@ -14,9 +17,10 @@ import ./view { Side }
 data Options {
   file: cli.FileOrDash?,  // the board, which is read from standard input if there's no FILE
   side: Side = :above,    // which side of the board to show
+  mend: Bool,             // print the board's file, mended, in place of the report
 }
 
-Options is cli.Cli { file as "FILE", side as "--side" }
+Options is cli.Cli { file as "FILE", side as "--side", mend as "--mend" }
 
 fn complain(exit_code: u8, message: Str) -> u8 {
   io.report(exit_code, "boardcheck: {system.unquoted_line(message)}")
@@ -57,10 +61,23 @@ fn main() -> u8 {
   options = cli.read<Options>("boardcheck") catch e { return cli.report(e) }
   file = io.reader_or_stdin(options.file?.path()).read_all() catch e { return complain(2, "{e}") }
   drawn = board.read(file) catch mistake { return complain(2, mistake.text()) }
+  if options.mend { return print_mended(file, drawn) }
+
   found = faults.find(drawn.circuit)
   io.with_stdout(add => add(report.write(drawn, found, options.side))) catch e {
     return complain(3, "the report is incomplete: {e}")
   }
 
+  if found.is_empty() { 0 } else { 1 }
+}
+
+fn print_mended(file: [u8], drawn: Board) -> u8 {
+  mended = mend.mend(file, drawn)
+  found = faults.find(mended.board.circuit)
+  io.with_stdout(add => add(mended.file)) catch e {
+    return complain(3, "the report is incomplete: {e}")
+  }
+
+  io.print_error(changes.describe(mended.changes, mended.board, found))
   if found.is_empty() { 0 } else { 1 }
 }

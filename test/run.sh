@@ -30,6 +30,9 @@ expect_text out 'No shorts and no breaks.'
 if [ -w /dev/full ]; then
   expect_exit 3 sh -c '"$PROGRAM" good > /dev/full'
   expect_text err 'the report is incomplete'
+  expect_exit 3 sh -c '"$PROGRAM" --mend shorted > /dev/full'
+  expect_text err 'the report is incomplete'
+  if grep -q 'matches its nets' err; then echo 'a lost file got a verdict'; exit 1; fi
 fi
 
 expect_exit 2 "$PROGRAM" missing

@@ -1,0 +1,49 @@
+// Mends a board's file.
+import ./board
+import ./board { Board }
+import ./changes { Change }
+import ./faults
+import ./fixes
+import ./harm
+import ./rewrite
+
+// A file, the board that's in it, and the changes that made it from the user's.
+pub type Mended {
+  pub readonly file: List<u8>,
+  pub readonly board: Board,
+  pub readonly changes: List<Change>,
+}
+
+// `drawn` is what was read from the file.
+pub fn mend(file: [u8], drawn: Board) -> Mended {
+  claim harm.keeps_correct_joins(drawn.circuit, result.board.circuit)
+
+  var mended = Mended { file, board: drawn, changes: [] }
+  loop {
+    cuts = suggested_cuts(mended.board)
+    if cuts.is_empty() { break }
+    mended = with_changes(file, drawn, mended.changes + cuts)
+  }
+
+  if harm.loses_a_join(drawn.circuit, mended.board.circuit) {
+    panic("mending would have separated pins of one signal")
+  }
+
+  mended
+}
+
+// It always starts from the user's file, so that a comment is moved only once.
+fn with_changes(file: [u8], drawn: Board, take changes: List<Change>) -> Mended {
+  changed = rewrite.apply(file, drawn, changes) catch _ { panic("the file was accepted before") }
+  reread = board.read(changed) catch _ { panic("the mended file would have been refused") }
+  Mended { file: changed.into_bytes(), board: reread, changes }
+}
+
+fn suggested_cuts(drawn: Board) -> List<Change> {
+  shorts = faults.find(drawn.circuit).list_shorts(drawn.circuit)
+  fixes.suggest_cuts(drawn, shorts).nodes().map(node => match drawn.metal(node) {
+    :copper(at) => Change.cut(at)
+    :wire(wire) => Change.wire_out(wire)
+    :loose_leg(_) => panic("a leg is never cut")
+  })
+}

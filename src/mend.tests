@@ -1,0 +1,64 @@
+// These tests run the real main with --mend, on a simulated machine.
+import server/scenarios { CommandResult, read_file, run_command, start_command }
+import ./main
+import ./sketch { sketch }
+
+const passes = "No shorts and no breaks. The board matches its nets.\n"
+
+// Also expects that mending the result changes nothing, and that its report has the same verdict.
+fn mended(file: Str, options: Str = "") -> CommandResult {
+  var run = CommandResult { exit_code: 0 }
+  scenarios.run(main.main, autostart: false, files: [("board", "{file}")], () => {
+    run = run_command("--mend {options} board")
+    expect read_file("board") == file
+    if run.exit_code > 1 { return }
+
+    again = run_command("--mend", input: run.stdout)
+    expect again.stdout == run.stdout and run.stderr.ends_with(again.stderr)
+    checked = run_command("", input: run.stdout)
+    expect checked.exit_code == run.exit_code
+    expect checked.stdout.replace("\n\n", "\n").ends_with(again.stderr)
+  })
+
+  run
+}
+
+const symmetric = "Warning: the mounting holes are symmetric, so they can't confirm that [copper] is drawn from below,\n  with the board turned over from left to right.\n"
+
+test "a board that passes comes back unchanged, whatever the side" with scenarios {
+  file = "; a good board\n[nets]\nSIG:  J.1   J.2  \n\n[key]\nA: J.1 J.2 ; a socket\n"
+    + "[copper]\n      @@   \n  o--o @\n[parts]\n@@\n@ A==A   ; no newline at the end"
+  expect mended(file, "--side below")
+    == CommandResult { exit_code: 0, stdout: file, stderr: passes }
+}
+
+test "the report's cuts are made and listed, before the warnings and the verdict" with scenarios {
+  expect mended(sketch("P.P1.1P", "o-.-o-o", "P: a b c/1: wire")) == CommandResult {
+    exit_code: 0,
+    stdout: sketch("P.P...P", "o-.-o.o", "P: a b c"),
+    stderr: "Took out wire 1, from row 2, column 4 to row 2, column 6.\n"
+      + "Cut the copper at row 2, column 2.\n{symmetric}{passes}",
+  }
+}
+
+test "a short that no single cut mends stays a fault" with scenarios {
+  file = sketch("PP", "##", "P: a b")
+  expect mended(file) == CommandResult {
+    exit_code: 1,
+    stdout: file,
+    stderr: "{symmetric}1 short and 0 breaks. Don't etch yet.\n",
+  }
+}
+
+test "bad input is refused as it is without --mend" with scenarios {
+  expect mended(sketch("P.Q", "o-o", "P: a"))
+    == CommandResult { exit_code: 2, stderr: "boardcheck: line 3, column 3: Q isn't in [key]\n" }
+}
+
+test "a reader that goes away ends the mending with 141" with scenarios {
+  scenarios.run(main.main, autostart: false, files: [("board", sketch("P", "o", "P: a"))], () => {
+    process = start_command("--mend board")
+    process.close_output()
+    expect process.wait_for_exit(1m) == 141
+  })
+}
