@@ -5,6 +5,7 @@ import ./changes { Change }
 import ./faults
 import ./fixes
 import ./harm
+import ./layout { Layout, Patch }
 import ./rewrite
 
 // A file, the board that's in it, and the changes that made it from the user's.
@@ -17,19 +18,33 @@ pub type Mended {
 // `drawn` is what was read from the file.
 pub fn mend(file: [u8], drawn: Board) -> Mended {
   claim harm.keeps_correct_joins(drawn.circuit, result.board.circuit)
-
-  var mended = Mended { file, board: drawn, changes: [] }
-  loop {
-    cuts = suggested_cuts(mended.board)
-    if cuts.is_empty() { break }
-    mended = with_changes(file, drawn, mended.changes + cuts)
+  claim any make_cuts(_, _) returned cut {
+    harm.keeps_signals_apart(cut.board.circuit, result.board.circuit)
   }
+
+  var mended = make_cuts(file, drawn)
+  after_cuts = copy mended.board.circuit
+  joined = joins(mended.board)
+  if not joined.is_empty() { mended = with_changes(file, drawn, mended.changes + joined) }
 
   if harm.loses_a_join(drawn.circuit, mended.board.circuit) {
     panic("mending would have separated pins of one signal")
   }
 
+  if harm.joins_signals(after_cuts, mended.board.circuit) {
+    panic("mending would have joined two signals")
+  }
+
   mended
+}
+
+fn make_cuts(file: [u8], drawn: Board) -> Mended {
+  var mended = Mended { file, board: drawn, changes: [] }
+  loop {
+    cuts = suggested_cuts(mended.board)
+    if cuts.is_empty() { return mended }
+    mended = with_changes(file, drawn, mended.changes + cuts)
+  }
 }
 
 // It always starts from the user's file, so that a comment is moved only once.
@@ -46,4 +61,20 @@ fn suggested_cuts(drawn: Board) -> List<Change> {
     :wire(wire) => Change.wire_out(wire)
     :loose_leg(_) => panic("a leg is never cut")
   })
+}
+
+fn joins(drawn: Board) -> List<Change> {
+  found = faults.find(drawn.circuit)
+  if found.breaks.is_empty() { return [] }
+
+  var layout = Layout(drawn, found), added = List<Change>()
+  for signal, legs in copy layout.broken {
+    for at in legs {
+      if not layout.allows_pad(signal, at) { continue }
+      layout.lay(signal, Patch { at, shape: :pad })
+      added.push(:pad(signal, at))
+    }
+  }
+
+  added
 }

@@ -62,3 +62,29 @@ test "a reader that goes away ends the mending with 141" with scenarios {
     expect process.wait_for_exit(1m) == 141
   })
 }
+
+test "a broken net's pin gets a pad, but a net of one pin and an unused pin don't" with scenarios {
+  expect mended(sketch("P.P.P.P", ".....-o", "P: a b c d", "X: a b/Y: c")) == CommandResult {
+    exit_code: 0,
+    stdout: sketch("P.P.P.P", "....o-o", "P: a b c d", "X: a b/Y: c"),
+    stderr: "Drew a pad for X at row 2, column 3.\n"
+      + "Warning: c has no copper under it, at row 2, column 5.\n{symmetric}{passes}",
+  }
+}
+
+test "no pad is drawn outside the copper's drawing, or where it would join another signal"
+    with scenarios {
+  file = each(
+    "[parts]\n@P.P\n[copper]\n -o@\n[key]\nP: a b\n[nets]\nX: a b",
+    sketch("P.P.P", "o-.-o", "P: a b c", "X: a b"),
+    sketch("P.PPP", "##.-o", "P: a b c d", "X: a b c"),
+  )
+
+  run = mended(file)
+  expect run.exit_code == 1 and run.stdout == file
+}
+
+test "of two pads that would join the same stray copper, the first net's is drawn" with scenarios {
+  expect mended(sketch("P.P/P.P", ".-./o.o", "P: a b c d", "X: b d/Y: a c")).stdout
+    == sketch("P.P/P.P", "o-./o.o", "P: a b c d", "X: b d/Y: a c")
+}

@@ -1,6 +1,7 @@
 // Makes changes in a board's file, and leaves the rest of it byte for byte.
 import ./board { Board }
 import ./changes { Change }
+import ./copper { Shape }
 import ./drawing { Drawing, Point, bare }
 import ./source
 import ./source { Entry }
@@ -26,14 +27,19 @@ type Edits {
 
 fn Edits.add(edit self, board: Board, change: Change) {
   match change {
-    :cut(at) => @draw(board.below, board.alignment.as_drawn(at), bare)
+    :cut(at) => @draw_below(board, at, bare)
     :wire_out(wire) => {
       for end in wire.ends { @draw(board.above, end, bare) }
       entry =
         @key.find_where(entry => entry.name == "{wire.symbol}") else panic("a wire is in [key]")
       @dropped.push(@key.remove(entry).line)
     }
+    :pad(_, at) => @draw_below(board, at, Shape.pad.symbol)
   }
+}
+
+fn Edits.draw_below(edit self, board: Board, at: Point, symbol: Char) {
+  @draw(board.below, board.alignment.as_drawn(at), symbol)
 }
 
 fn Edits.draw(edit self, drawing: Drawing, point: Point, symbol: Char) {

@@ -1,0 +1,141 @@
+// The board's copper while more is added to it, and the rules for where that may go.
+import ./board { Board }
+import ./copper
+import ./copper { Shape }
+import ./drawing { Point }
+import ./faults { Faults }
+
+// `track` is the one that runs that way.
+pub table Heading | down: Int | right: Int | track: Shape {
+  north           | -1        | 0          | :vertical
+  east            | 0         | 1          | :horizontal
+  south           | 1         | 0          | :vertical
+  west            | 0         | -1         | :horizontal
+}
+
+pub fn Heading.from(self, at: Point) -> Point { at.moved(@down, @right) }
+
+// A new cell of copper.
+pub data Patch { at: Point, shape: Shape }
+
+// Whose pins some copper reaches. It's stray if it reaches none.
+pub type Owner = stray | signal(Size) | short
+
+// Cells of copper that are joined.
+pub data Group { owner: Owner, cells: List<Point> }
+
+pub data Copper { shape: Shape, group: Size }
+data Cell { copper: Copper? = none }
+
+data Rectangle { corner: Point, height: Int, width: Int }
+
+// The position of a point among the rectangle's cells, in reading order.
+fn Rectangle.position(self, at: Point) -> Size? {
+  down = at.row - @corner.row
+  right = at.column - @corner.column
+  if 0 <= down < @height and 0 <= right < @width { down * @width + right } else { none }
+}
+
+// White space isn't something drawn. A row with nothing else may have an indented comment beside
+// it, which would be refused if anything were drawn there.
+fn rectangle_around(cells: Map<Point, Char>, from_above: fn(Point) -> Point) -> Rectangle {
+  points = cells.filter_map((at, symbol) => if symbol.is_space() { none } else { from_above(at) })
+  var first = points[0], last = points[0]  // There's always a mounting hole.
+  for at in points {
+    first = Point { row: min(first.row, at.row), column: min(first.column, at.column) }
+    last = Point { row: max(last.row, at.row), column: max(last.column, at.column) }
+  }
+
+  Rectangle {
+    corner: first,
+    height: last.row - first.row + 1,
+    width: last.column - first.column + 1,
+  }
+}
+
+pub type Layout {
+  bounds: Rectangle,  // of the copper drawing, seen from above
+  cells: List<Cell>,
+  pub readonly groups: List<Group>,  // One that's been joined to another is left with no cells.
+  pub readonly broken: Map<Size, List<Point>>,  // the legs of each broken net, in order of [nets]
+}
+
+pub fn Layout.new(board: Board, found: Faults) -> Layout {
+  bounds = rectangle_around(board.below.cells, drawn => board.alignment.from_above(drawn))
+  var layout = Layout {
+    bounds,
+    cells: List.filled(bounds.height * bounds.width, Cell {}),
+    groups: List.filled(board.circuit.node_count, Group { owner: :stray, cells: [] }),
+    broken: Map.of(found.breaks.keys().sorted(), signal => (signal, List<Point>())),
+  }
+
+  for node in 0..board.copper.size {
+    layout.put(
+      Patch { at: board.copper.key_at(node), shape: board.copper.value_at(node) },
+      found.groups[node],
+    )
+  }
+
+  for index, pin in board.circuit.pins {
+    group = found.groups[pin.node]
+    layout.groups[group].owner = if found.shorts.has(group) { :short } else { :signal(pin.signal) }
+    if edit layout.broken.get(pin.signal) is some(legs) { legs.push(board.parts.legs[index].at) }
+  }
+
+  layout
+}
+
+pub fn Layout.copper_at(self, at: Point) -> Copper? { @cells[try @bounds.position(at)].copper }
+
+// The group that a patch would join by one of its edges.
+pub fn Layout.touched(self, patch: Patch, edge: Heading) -> Size? {
+  beside = try @copper_at(edge.from(patch.at))
+  if copper.touches(patch.shape, beside.shape, edge.track) { beside.group } else { none }
+}
+
+// Whether a patch would join no other signal, and no short.
+fn Layout.keeps_apart(self, signal: Size, patch: Patch) -> Bool {
+  Heading.all.all(edge => {
+    group = @touched(patch, edge) else return true
+    @groups[group].owner == :stray or @groups[group].owner == :signal(signal)
+  })
+}
+
+// `leg` is where one of the signal's legs is.
+pub fn Layout.allows_pad(self, signal: Size, leg: Point) -> Bool {
+  @bounds.position(leg) is some(cell)
+    and @cells[cell].copper is none
+    and @keeps_apart(signal, Patch { at: leg, shape: :pad })
+}
+
+pub fn Layout.lay(edit self, signal: Size, patch: Patch) {
+  @groups.push(Group { owner: :signal(signal), cells: [] })
+  var group: Size = @groups.size - 1
+  @put(patch, group)
+  for edge in Heading.all {
+    if @touched(patch, edge) is some(other) { group = @join(signal, group, other) }
+  }
+}
+
+fn Layout.put(edit self, patch: Patch, group: Size) {
+  @cells[@position(patch.at)].copper = Copper { shape: patch.shape, group }
+  @groups[group].cells.push(patch.at)
+}
+
+// Moves the cells of the smaller group into the larger, and returns that.
+fn Layout.join(edit self, signal: Size, a: Size, b: Size) -> Size {
+  if a == b { return a }
+  (smaller, larger) = if @groups[a].cells.size < @groups[b].cells.size { (a, b) } else { (b, a) }
+  for at in replace(edit @groups[smaller].cells, []) {
+    moved = @copper_at(at) else panic("a group's cells have copper")
+    @put(Patch { at, shape: moved.shape }, larger)
+  }
+
+  @groups[larger].owner = :signal(signal)
+  larger
+}
+
+// Numbers the cells that copper may be in.
+pub fn Layout.position(self, at: Point) -> Size {
+  @bounds.position(at) else panic("copper stays within its drawing")
+}
