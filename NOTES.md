@@ -70,3 +70,6 @@
   column, and becomes a space if the row grows past it.
 - A wire's line of [key] is taken out with its comment. A new line ends like the entry above it, and
   a file that ends there with no line ending still ends with none.
+- A track that would cross itself, or take a last place, is searched for again without that. After
+  200 searches for one track, only the most promising choice is followed, so a maze may get a longer
+  track, a wire or nothing where a track exists.

@@ -2,13 +2,18 @@
 import ./board { Board }
 import ./drawing { Point }
 import ./faults { Faults }
+import ./layout { Patch }
 import ./nets { Signal }
 import ./parts { Wire }
 import ./report
 import ./view { Frame }
 
 // Points are as seen from above.
-pub type Change = cut(Point) | wire_out(Wire) | pad(signal: Size, at: Point)
+pub type Change =
+  | cut(Point)
+  | wire_out(Wire)
+  | pad(signal: Size, at: Point)
+  | track(signal: Size, patches: List<Patch>)
 
 // A line for each change, and then the warnings and the last line of the mended board's report.
 pub fn describe(changes: [Change], mended: Board, found: Faults) -> Text {
@@ -23,9 +28,27 @@ fn Change.words(self, signals: [Signal], frame: Frame) -> Text {
     :cut(at) => "Cut the copper at {frame.place(at)}."
     :wire_out(wire) => "Took out wire {wire.symbol}, {route(wire.ends, frame)}."
     :pad(signal, at) => "Drew a pad for {signals[signal].name} at {frame.place(at)}."
+    :track(signal, patches) => {
+      runs = corners_of_runs(patches.map(patch => patch.at)).map(run => route(run, frame))
+      "Laid a track for {signals[signal].name} {runs.join(", and ")}."
+    }
   }
 }
 
+// A track has several runs of new cells if it goes by way of stray copper.
+fn corners_of_runs(cells: [Point]) -> List<List<Point>> {
+  var runs = List<List<Point>>()
+  for index, at in cells {
+    if index == 0 or at.distance(cells[index - 1]) > 1 { runs.push([]) }
+    edit run = runs[runs.size - 1]
+    if run is [.., start, _] and (start.row == at.row or start.column == at.column) { run.pop() }
+    run.push(at)
+  }
+
+  runs
+}
+
 fn route(points: [Point], frame: Frame) -> Text {
+  if points is [only] { return "at {frame.place(only)}" }
   "from {points.map(point => frame.place(point)).join(" to ")}"
 }

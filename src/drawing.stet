@@ -8,6 +8,11 @@ pub fn Point.moved(self, down: Int, right: Int) -> Point {
   Point { row: @row + down, column: @column + right }
 }
 
+// In rows plus columns.
+pub fn Point.distance(self, other: Point) -> Int {
+  (@row - other.row).abs() + (@column - other.column).abs()
+}
+
 pub type Drawing {
   pub readonly cells: Map<Point, Char>,  // all but the spaces, in reading order, from (0, 0)
   pub readonly line_numbers: List<Int>,  // the line of the file that each row is on

@@ -14,6 +14,7 @@ pub table Heading | down: Int | right: Int | track: Shape {
 }
 
 pub fn Heading.from(self, at: Point) -> Point { at.moved(@down, @right) }
+pub fn Heading.reversed(self) -> Heading { Heading.all[(Int(self) + 2) % 4] }
 
 // A new cell of copper.
 pub data Patch { at: Point, shape: Shape }
@@ -25,7 +26,11 @@ pub type Owner = stray | signal(Size) | short
 pub data Group { owner: Owner, cells: List<Point> }
 
 pub data Copper { shape: Shape, group: Size }
-data Cell { copper: Copper? = none }
+
+data Cell {
+  copper: Copper? = none,
+  allows_track: Bool = true,  // It doesn't under a leg or a wire end, or where a screw sits.
+}
 
 data Rectangle { corner: Point, height: Int, width: Int }
 
@@ -82,7 +87,29 @@ pub fn Layout.new(board: Board, found: Faults) -> Layout {
     if edit layout.broken.get(pin.signal) is some(legs) { legs.push(board.parts.legs[index].at) }
   }
 
+  for at in board.parts.soldered() { layout.bar_tracks(at) }
+  for hole in board.above.holes() {
+    for down in -1..=1 {
+      for right in -1..=1 { layout.bar_tracks(hole.moved(down, right)) }
+    }
+  }
+
   layout
+}
+
+fn Layout.bar_tracks(edit self, at: Point) {
+  if @bounds.position(at) is some(cell) { @cells[cell].allows_track = false }
+}
+
+// The groups of a broken net that can be joined: those that have copper, and aren't in a short.
+pub fn Layout.pieces(self, signal: Size) -> List<Size> {
+  groups = Set.of(@broken[signal].filter_map(leg => @copper_at(leg)?.group))
+  groups.keys().filter(group => @groups[group].owner != :short)
+}
+
+// Whether a new track may lie in a cell.
+pub fn Layout.is_open(self, at: Point) -> Bool {
+  @bounds.position(at) is some(cell) and @cells[cell].copper is none and @cells[cell].allows_track
 }
 
 pub fn Layout.copper_at(self, at: Point) -> Copper? { @cells[try @bounds.position(at)].copper }
@@ -94,7 +121,7 @@ pub fn Layout.touched(self, patch: Patch, edge: Heading) -> Size? {
 }
 
 // Whether a patch would join no other signal, and no short.
-fn Layout.keeps_apart(self, signal: Size, patch: Patch) -> Bool {
+pub fn Layout.keeps_apart(self, signal: Size, patch: Patch) -> Bool {
   Heading.all.all(edge => {
     group = @touched(patch, edge) else return true
     @groups[group].owner == :stray or @groups[group].owner == :signal(signal)
@@ -135,7 +162,9 @@ fn Layout.join(edit self, signal: Size, a: Size, b: Size) -> Size {
   larger
 }
 
-// Numbers the cells that copper may be in.
+pub fn Layout.area(self) -> Size { @cells.size }
+
+// Numbers the cells that copper may be in, from 0 up to the area.
 pub fn Layout.position(self, at: Point) -> Size {
   @bounds.position(at) else panic("copper stays within its drawing")
 }

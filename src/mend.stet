@@ -7,6 +7,7 @@ import ./fixes
 import ./harm
 import ./layout { Layout, Patch }
 import ./rewrite
+import ./tracks
 
 // A file, the board that's in it, and the changes that made it from the user's.
 pub type Mended {
@@ -73,6 +74,13 @@ fn joins(drawn: Board) -> List<Change> {
       if not layout.allows_pad(signal, at) { continue }
       layout.lay(signal, Patch { at, shape: :pad })
       added.push(:pad(signal, at))
+    }
+  }
+
+  for signal in layout.broken.keys() {
+    while tracks.best(layout, signal) is some(track) {
+      for patch in track { layout.lay(signal, patch) }
+      added.push(:track(signal, track))
     }
   }
 

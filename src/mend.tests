@@ -88,3 +88,73 @@ test "of two pads that would join the same stray copper, the first net's is draw
   expect mended(sketch("P.P/P.P", ".-./o.o", "P: a b c d", "X: b d/Y: a c")).stdout
     == sketch("P.P/P.P", "o-./o.o", "P: a b c d", "X: b d/Y: a c")
 }
+
+const nightlight: [u8] = embed "../examples/nightlight.txt"
+const nightlight_mended: [u8] = embed "../examples/nightlight-mended.txt"
+
+test "the README's example gets a cut and a track" with scenarios {
+  expect mended(nightlight.utf8_lossy()) == CommandResult {
+    exit_code: 0,
+    stdout: nightlight_mended.utf8_lossy(),
+    stderr: "Cut the copper at row 3, column 6.\n"
+      + "Laid a track for CATHODE from row 6, column 12 to row 7, column 12.\n{passes}",
+  }
+}
+
+// Rows are separated by slashes, as in a sketch, but the holes are drawn too.
+fn file_of(parts: Str, copper: Str, key: Str, nets: Str) -> Text {
+  "[parts]/{parts}/[copper]/{copper}/[key]/{key}/[nets]/{nets}/".replace("/", "\n")
+}
+
+// Expects that the board passes once its copper is `after`, and returns what was said.
+fn expect_copper(parts: Str, before: Str, after: Str, key: Str, nets: Str) -> Text {
+  run = mended(file_of(parts, before, key, nets))
+  expect run.stdout == file_of(parts, after, key, nets) and run.exit_code == 0
+  run.stderr
+}
+
+test "a crossing is cut, and a track goes round another signal to the side of a track"
+    with scenarios {
+  _ = expect_copper(
+    "@@........./.........../.......B.../...A.....A./.........../.......B.../@..........",
+    ".........@@/.........../...o......./.o.|---o.../...|......./...o......./..........@",
+    ".........@@/.+---+...../.|.o.|...../.o.|.--o.../...|......./...o......./..........@",
+    "A: R1.1 R2.1/B: R1.2 R2.2",
+    "IN: R1.1 R2.1/OUT: R1.2 R2.2",
+  )
+}
+
+test "a track keeps clear of a screw, and uses stray copper" with scenarios {
+  said = expect_copper(
+    "@@.........../............./......@....../.A.........A./............./.............",
+    "...........@@/............./......@....../.o--....+.-o./............./.............",
+    "...........@@/............./......@....../.o--+...+--o./....+---+..../.............",
+    "A: J.1 K.1",
+    "SIG: J.1 K.1",
+  )
+
+  expect said
+    == "Laid a track for SIG at row 4, column 4, and from row 5, column 5 "
+      + "to row 5, column 9 to row 4, column 9.\n{passes}"
+}
+
+test "a piece that's in a short is left alone, and the other nets are joined" with scenarios {
+  parts = "@@........./...AB..A.../.........../@..C...C..."
+  key = "A: R1.1 R2.1/B: R1.2/C: D.a D.k"
+  nets = "IN: R1.1 R2.1/OUT: R1.2/LED: D.a D.k"
+  run = mended(file_of(parts, ".........@@/...o..o#.../.........../...o..-o..@", key, nets))
+  expect run.stdout == file_of(parts, ".........@@/...o..o#.../.........../...o---o..@", key, nets)
+  expect run.exit_code == 1 and run.stderr.ends_with("\n1 short and 1 break. Don't etch yet.\n")
+}
+
+test "line endings are kept, and a comment moves out of the way of a pad and a track"
+    with scenarios {
+  parts = "@@/@  A 1 A/     :/   B 1   B//   C   C"
+  copper = "        @@/  o-o-o  @//o---o-o//  o ; C.1 has no pad"
+  key = "A: A.1 A.2/1: wire ; a slip/B: B.1 B.2/C: C.1 C.2"
+  file = file_of(parts, copper, key, "X: A.1 A.2/Y: B.1 B.2/Z: C.1 C.2").replace("\n", "\r\n")
+  run = mended(file)
+  expect run.exit_code == 0 and run.stderr.ends_with(passes)
+  expect run.stdout
+    == file.replace(" 1 ", " . ").replace("1: wire ; a slip\r\n", "").replace("o ;", "o---o ;")
+}

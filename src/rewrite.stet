@@ -35,6 +35,7 @@ fn Edits.add(edit self, board: Board, change: Change) {
       @dropped.push(@key.remove(entry).line)
     }
     :pad(_, at) => @draw_below(board, at, Shape.pad.symbol)
+    :track(_, patches) => for patch in patches { @draw_below(board, patch.at, patch.shape.symbol) }
   }
 }
 

@@ -1,0 +1,152 @@
+// Finds the track with the fewest new cells, and then the fewest turns, between any two of a net's
+// pieces.
+import ./copper { Shape }
+import ./drawing { Point }
+import ./layout { Heading, Layout, Patch }
+
+// Each ban can double the searches that are left. After this many for one track, only the most
+// promising ban is followed, so that a maze can't keep the program busy for ever.
+const most_thorough_searches = 200
+
+// What a search may not use.
+data Bans { patches: Set<Patch> = Set() }
+
+data Attempt { bans: Bans, track: List<Patch> }
+
+// Returns the track's new cells in order. A search doesn't know where it has been, so it may lay a
+// cell twice, to turn off the side of a track. Then it's repeated without each of the two.
+pub fn best(layout: Layout, signal: Size) -> List<Patch>? {
+  var attempts = List<Attempt>(), untried: List<Bans> = [Bans {}], searches = 0
+  loop {
+    searches += untried.size
+    for bans in untried {
+      if cheapest(layout, signal, bans) is some(track) { attempts.push(Attempt { bans, track }) }
+    }
+
+    attempt = attempts.remove(try attempts.find_min_by(attempt => cost(attempt.track)))
+    if searches > most_thorough_searches { attempts.clear() }
+    twice = laid_twice(attempt.track) else return attempt.track
+    untried =
+      twice.keys().map(patch => Bans { patches: attempt.bans.patches.union(Set.of([patch])) })
+  }
+}
+
+fn cost(track: [Patch]) -> (Int, Int) {
+  (track.size, track.count(patch => patch.shape == :junction))
+}
+
+fn laid_twice(track: [Patch]) -> Set<Patch>? {
+  var shapes = Map<Point, Shape>()
+  for patch in track {
+    if shapes.get(patch.at) is some(shape) { return Set.of([patch, Patch { at: patch.at, shape }]) }
+    shapes[patch.at] = patch.shape
+  }
+
+  none
+}
+
+// Where a trail has got to: into copper that's there already, or into a bare cell.
+type Front = group(Size) | cell(Point, Heading)
+
+// The start of a track from the piece `source`. `last` is an index into the search's steps.
+data Trail { source: u32, turns: Int, last: Size?, front: Front }
+data Step { patch: Patch, previous: Size? }
+
+// All the pieces are searched from at once. The nearest piece to a front may be the very one that
+// it leads to, so each front is passed by the trails of its two nearest.
+type Visits = unvisited | once(source: u32) | twice
+
+fn Visits.is_closed_to(self, source: u32) -> Bool { self == :twice or self == :once(source) }
+
+type Search {
+  layout: read Layout,
+  signal: Size,
+  bans: read Bans,
+  visits: List<Visits>,
+  steps: List<Step> = [],
+  longer: List<Trail> = [],  // the trails that have one more new cell than those being followed
+}
+
+fn cheapest(layout: Layout, signal: Size, bans: Bans) -> List<Patch>? {
+  pieces = layout.pieces(signal)
+  if pieces.size < 2 { return none }
+
+  fronts = layout.area() * Heading.all.size + layout.groups.size
+  var search = Search { layout, signal, bans, visits: List.filled(fronts, Visits.unvisited) }
+  var trails =
+    pieces.map(piece => Trail { source: u32(piece), turns: 0, last: none, front: :group(piece) })
+  while not trails.is_empty() {
+    trails.sort_by_int(trail => trail.turns)
+    for trail in trails {
+      if search.has_arrived(trail) { return search.track_of(trail) }
+      search.follow(trail)
+    }
+
+    trails = replace(edit search.longer, [])
+  }
+
+  none
+}
+
+fn Search.has_arrived(self, trail: Trail) -> Bool {
+  trail.front is :group(group) and group != trail.source and @layout.groups[group].owner != :stray
+}
+
+fn Search.number(self, front: Front) -> Int {
+  match front {
+    :cell(at, heading) => @layout.position(at) * Heading.all.size + Int(heading)
+    :group(group) => @layout.area() * Heading.all.size + group
+  }
+}
+
+fn Search.follow(edit self, trail: Trail) {
+  number = @number(trail.front)
+  if @visits[number].is_closed_to(trail.source) { return }
+  @visits[number] = if @visits[number] == :unvisited { :once(trail.source) } else { :twice }
+
+  match trail.front {
+    :cell(at, heading) => @cross(trail, at, heading)
+    :group(group) => for from in @layout.groups[group].cells {
+      for heading in Heading.all {
+        if @layout.is_open(heading.from(from)) { @cross(trail, heading.from(from), heading) }
+      }
+    }
+  }
+}
+
+// Lays the cell that the trail has come into, in each way that leads on.
+fn Search.cross(edit self, trail: Trail, at: Point, heading: Heading) {
+  back = heading.reversed()
+  is_first = @layout.copper_at(back.from(at)) is not none
+  for onward in Heading.all {
+    if onward == back { continue }
+    patch = Patch { at, shape: if onward == heading { heading.track } else { :junction } }
+    front = @front_beyond(patch, onward) else continue
+    if @visits[@number(front)].is_closed_to(trail.source) { continue }
+    if is_first and @layout.touched(patch, back) is none { continue }
+    if not @layout.keeps_apart(@signal, patch) or @bans.patches.has(patch) { continue }
+
+    @steps.push(Step { patch, previous: trail.last })
+    turns = trail.turns + if onward == heading { 0 } else { 1 }
+    @longer.push(Trail { source: trail.source, turns, last: @steps.size - 1, front })
+  }
+}
+
+fn Search.front_beyond(self, patch: Patch, onward: Heading) -> Front? {
+  next = onward.from(patch.at)
+  if @layout.is_open(next) {
+    :cell(next, onward)
+  } else {
+    :group(try @layout.touched(patch, onward))
+  }
+}
+
+fn Search.track_of(self, trail: Trail) -> List<Patch> {
+  var track = List<Patch>(), last = trail.last
+  while last is some(step) {
+    track.push(@steps[step].patch)
+    last = @steps[step].previous
+  }
+
+  track.reversed()
+}
