@@ -14,6 +14,7 @@ pub type Change =
   | wire_out(Wire)
   | pad(signal: Size, at: Point)
   | track(signal: Size, patches: List<Patch>)
+  | wire(signal: Size, wire: Wire)
 
 // A line for each change, and then the warnings and the last line of the mended board's report.
 pub fn describe(changes: [Change], mended: Board, found: Faults) -> Text {
@@ -32,6 +33,8 @@ fn Change.words(self, signals: [Signal], frame: Frame) -> Text {
       runs = corners_of_runs(patches.map(patch => patch.at)).map(run => route(run, frame))
       "Laid a track for {signals[signal].name} {runs.join(", and ")}."
     }
+    :wire(signal, wire) =>
+      "Added wire {wire.symbol} for {signals[signal].name}, {route(wire.ends, frame)}."
   }
 }
 

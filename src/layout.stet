@@ -2,8 +2,10 @@
 import ./board { Board }
 import ./copper
 import ./copper { Shape }
-import ./drawing { Point }
+import ./drawing { Point, bare }
 import ./faults { Faults }
+import ./parts { Wire }
+import ./source
 
 // `track` is the one that runs that way.
 pub table Heading | down: Int | right: Int | track: Shape {
@@ -14,10 +16,18 @@ pub table Heading | down: Int | right: Int | track: Shape {
 }
 
 pub fn Heading.from(self, at: Point) -> Point { at.moved(@down, @right) }
+pub fn Heading.turned(self) -> Heading { Heading.all[(Int(self) + 1) % 4] }
 pub fn Heading.reversed(self) -> Heading { Heading.all[(Int(self) + 2) % 4] }
 
 // A new cell of copper.
 pub data Patch { at: Point, shape: Shape }
+
+// A place for a wire's end. `stub` is the cell of track that it needs, if there's no copper yet.
+pub data End { at: Point, is_under_a_part: Bool, stub: Shape? }
+
+pub fn End.patch(self) -> Patch? { Patch { at: @at, shape: try @stub } }
+
+const wire_symbols = "123456789ABCDEFGHIJKLMNOPQRSTUVWXYZabcdefghijklmnopqrstuvwxyz"
 
 // Whose pins some copper reaches. It's stray if it reaches none.
 pub type Owner = stray | signal(Size) | short
@@ -30,6 +40,7 @@ pub data Copper { shape: Shape, group: Size }
 data Cell {
   copper: Copper? = none,
   allows_track: Bool = true,  // It doesn't under a leg or a wire end, or where a screw sits.
+  is_soldered: Bool = false,
 }
 
 data Rectangle { corner: Point, height: Int, width: Int }
@@ -61,15 +72,22 @@ fn rectangle_around(cells: Map<Point, Char>, from_above: fn(Point) -> Point) -> 
 pub type Layout {
   bounds: Rectangle,  // of the copper drawing, seen from above
   cells: List<Cell>,
+  parts_bounds: Rectangle,
+  above: Map<Point, Char>,  // the parts drawing
+  unused_symbols: Deque<Char>,
   pub readonly groups: List<Group>,  // One that's been joined to another is left with no cells.
   pub readonly broken: Map<Size, List<Point>>,  // the legs of each broken net, in order of [nets]
 }
 
 pub fn Layout.new(board: Board, found: Faults) -> Layout {
   bounds = rectangle_around(board.below.cells, drawn => board.alignment.from_above(drawn))
+  in_key = board.parts.legs.map(leg => leg.symbol) + board.parts.wires.map(wire => wire.symbol)
   var layout = Layout {
     bounds,
     cells: List.filled(bounds.height * bounds.width, Cell {}),
+    parts_bounds: rectangle_around(board.above.cells, at => at),
+    above: board.above.cells,
+    unused_symbols: Deque.of(wire_symbols.char_list().filter(symbol => not in_key.has(symbol))),
     groups: List.filled(board.circuit.node_count, Group { owner: :stray, cells: [] }),
     broken: Map.of(found.breaks.keys().sorted(), signal => (signal, List<Point>())),
   }
@@ -87,7 +105,7 @@ pub fn Layout.new(board: Board, found: Faults) -> Layout {
     if edit layout.broken.get(pin.signal) is some(legs) { legs.push(board.parts.legs[index].at) }
   }
 
-  for at in board.parts.soldered() { layout.bar_tracks(at) }
+  for at in board.parts.soldered() { layout.solder(at) }
   for hole in board.above.holes() {
     for down in -1..=1 {
       for right in -1..=1 { layout.bar_tracks(hole.moved(down, right)) }
@@ -95,6 +113,11 @@ pub fn Layout.new(board: Board, found: Faults) -> Layout {
   }
 
   layout
+}
+
+fn Layout.solder(edit self, at: Point) {
+  @bar_tracks(at)
+  if @bounds.position(at) is some(cell) { @cells[cell].is_soldered = true }
 }
 
 fn Layout.bar_tracks(edit self, at: Point) {
@@ -135,6 +158,72 @@ pub fn Layout.allows_pad(self, signal: Size, leg: Point) -> Bool {
     and @keeps_apart(signal, Patch { at: leg, shape: :pad })
 }
 
+// The piece's own cells that could take a wire's end, or else the stubs that it could get for one.
+pub fn Layout.wire_ends(self, signal: Size, piece: Size) -> List<End> {
+  own = @groups[piece].cells.filter(at => @takes_wire_end(at))
+  if not own.is_empty() { return own.map(at => @end(at, none)) }
+  @stubs(signal, piece).map(stub => @end(stub.at, stub.shape))
+}
+
+fn Layout.takes_wire_end(self, at: Point) -> Bool {
+  @parts_bounds.position(at) is not none and not @cells[@position(at)].is_soldered
+}
+
+fn Layout.end(self, at: Point, stub: Shape?) -> End {
+  End { at, is_under_a_part: (@above.get(at) else bare) != bare, stub }
+}
+
+// Those that lead straight out of the piece come first, and then those across the end of a track.
+fn Layout.stubs(self, signal: Size, piece: Size) -> List<Patch> {
+  var stubs = Set<Patch>()
+  for is_across in [false, true] {
+    for from in @groups[piece].cells {
+      for heading in Heading.all {
+        shape = if is_across { heading.turned().track } else { heading.track }
+        stub = Patch { at: heading.from(from), shape }
+        if @is_open(stub.at)
+            and @takes_wire_end(stub.at)
+            and @touched(stub, heading.reversed()) == piece
+            and @keeps_apart(signal, stub) {
+          stubs.add(stub)
+        }
+      }
+    }
+  }
+
+  stubs.keys()
+}
+
+// The letter or digit of the next wire.
+pub fn Layout.next_symbol(self) -> Char? { @unused_symbols.first() }
+
+// A wire's letter could complete a row such as "[ke.]", which would then begin a section.
+pub fn Layout.allows_wire(self, ends: [Point; 2]) -> Bool {
+  symbol = @next_symbol() else return false
+  ends[0] != ends[1] and ends.all(end => {
+    row = List.filled_by(@parts_bounds.width, right => {
+      at = Point { row: end.row, column: @parts_bounds.corner.column + right }
+      if ends.has(at) { symbol } else { @above.get(at) else ' ' }
+    })
+
+    not source.headings.has(Text.from_chars(row).trim())
+  })
+}
+
+// There has to be copper under both ends.
+pub fn Layout.add_wire(edit self, signal: Size, ends: [Point; 2]) -> Wire {
+  symbol = @unused_symbols.pop_front() else panic("the wire was allowed")
+  for at in ends {
+    @solder(at)
+    @above[at] = symbol
+  }
+
+  _ = @join(signal, @copper_in(ends[0]).group, @copper_in(ends[1]).group)
+  Wire { symbol, ends }
+}
+
+fn Layout.copper_in(self, at: Point) -> Copper { @copper_at(at) else panic("the cell has copper") }
+
 pub fn Layout.lay(edit self, signal: Size, patch: Patch) {
   @groups.push(Group { owner: :signal(signal), cells: [] })
   var group: Size = @groups.size - 1
@@ -154,8 +243,7 @@ fn Layout.join(edit self, signal: Size, a: Size, b: Size) -> Size {
   if a == b { return a }
   (smaller, larger) = if @groups[a].cells.size < @groups[b].cells.size { (a, b) } else { (b, a) }
   for at in replace(edit @groups[smaller].cells, []) {
-    moved = @copper_at(at) else panic("a group's cells have copper")
-    @put(Patch { at, shape: moved.shape }, larger)
+    @put(Patch { at, shape: @copper_in(at).shape }, larger)
   }
 
   @groups[larger].owner = :signal(signal)

@@ -5,9 +5,8 @@ import ./changes { Change }
 import ./faults
 import ./fixes
 import ./harm
-import ./layout { Layout, Patch }
+import ./joins
 import ./rewrite
-import ./tracks
 
 // A file, the board that's in it, and the changes that made it from the user's.
 pub type Mended {
@@ -25,8 +24,13 @@ pub fn mend(file: [u8], drawn: Board) -> Mended {
 
   var mended = make_cuts(file, drawn)
   after_cuts = copy mended.board.circuit
-  joined = joins(mended.board)
-  if not joined.is_empty() { mended = with_changes(file, drawn, mended.changes + joined) }
+
+  // Joining one net can free another, so it goes on until the file would come back unchanged.
+  loop {
+    added = joins.plan(mended.board)
+    if added.is_empty() { break }
+    mended = with_changes(file, drawn, mended.changes + added)
+  }
 
   if harm.loses_a_join(drawn.circuit, mended.board.circuit) {
     panic("mending would have separated pins of one signal")
@@ -62,27 +66,4 @@ fn suggested_cuts(drawn: Board) -> List<Change> {
     :wire(wire) => Change.wire_out(wire)
     :loose_leg(_) => panic("a leg is never cut")
   })
-}
-
-fn joins(drawn: Board) -> List<Change> {
-  found = faults.find(drawn.circuit)
-  if found.breaks.is_empty() { return [] }
-
-  var layout = Layout(drawn, found), added = List<Change>()
-  for signal, legs in copy layout.broken {
-    for at in legs {
-      if not layout.allows_pad(signal, at) { continue }
-      layout.lay(signal, Patch { at, shape: :pad })
-      added.push(:pad(signal, at))
-    }
-  }
-
-  for signal in layout.broken.keys() {
-    while tracks.best(layout, signal) is some(track) {
-      for patch in track { layout.lay(signal, patch) }
-      added.push(:track(signal, track))
-    }
-  }
-
-  added
 }

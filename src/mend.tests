@@ -158,3 +158,82 @@ test "line endings are kept, and a comment moves out of the way of a pad and a t
   expect run.stdout
     == file.replace(" 1 ", " . ").replace("1: wire ; a slip\r\n", "").replace("o ;", "o---o ;")
 }
+
+test "a net that no track can join gets a wire, on a cell of track from each pad" with scenarios {
+  key = "1: R1.1 R1.2  ; not a wire/A: J.1 J.2"
+  nets = "DOWN: R1.1 R1.2/ACROSS: J.1 J.2"
+  run = mended(
+    file_of(
+      "@@...1.../........./..A.....A/........./@....1...",
+      "...o...@@/........./o.....o../........./...o....@",
+      "{key}/; the end of the key/",
+      nets,
+    )
+  )
+
+  expect run.exit_code == 0
+  expect run.stdout == file_of(
+    "@@...1.../........./..A2...2A/........./@....1...",
+    "...o...@@/...|...../o-.|.-o../...|...../...o....@",
+    "{key}/2: wire/; the end of the key/",
+    nets,
+  )
+
+  expect run.stderr.lines() == [
+    "Laid a track for DOWN from row 2, column 6 to row 4, column 6.",
+    "Laid a track for ACROSS at row 3, column 4.",
+    "Laid a track for ACROSS at row 3, column 8.",
+    "Added wire 2 for ACROSS, from row 3, column 4 to row 3, column 8.",
+    passes.trim_end(),
+  ]
+}
+
+// The row of [parts] after mending a board of one row, where x is an unused pin.
+fn wired(parts: Str, copper: Str) -> Text {
+  mended(sketch(parts, copper, "A: a b/x: c", "N: a b")).stdout.lines()[2]
+}
+
+test "a wire's ends are clear of parts if they can be, and then as near as they can be"
+    with scenarios {
+  expect wired("A...x...A", "o--.o.--o") == "A.1.x.1.A"
+  expect wired("A.=.x...A", "o--.o.--o") == "A1=.x.1.A"
+  expect wired("A==.x...A", "o--.o.--o") == "A=1.x.1.A"
+}
+
+test "a wire's end stays within the parts' drawing, which white space doesn't widen"
+    with scenarios {
+  parts = "\u{a0}/ ; an indented comment/  A.x.A/@....."
+  run = mended(file_of(parts, "|.|.|../o.o.o../..|...@", "A: a b/x: c", "N: a b"))
+  expect run.stdout.starts_with("[parts]\n\u{a0}\n ; an indented comment\n  A.x.A\n@.1...1\n")
+}
+
+// The letters and digits before `symbol` are taken by unused pins, in the top row of [parts]. Below
+// that is a row of legs, which no track can pass.
+fn with_key_up_to(symbol: Str, parts: Str, copper: Str, more_key: Str) -> Text {
+  used = "123456789ABCDEFGHIJKLMNOPQRSTUVWXYZabcdefghijklmnopqrstuvwxyz!".cut_text(symbol).0
+  key = used.char_list().map(letter => "{letter}: {letter}").join("/")
+  file_of(
+    "@{used}/ΣΣΣΣΣ/{parts}",
+    "    @//{copper}",
+    "{key}/Ω: Ω1 Ω2/Σ: Σ1 Σ2 Σ3 Σ4 Σ5/{more_key}",
+    "N: Ω1 Ω2",
+  )
+}
+
+test "wires are named by the first letter or digit that's free, until none is" with scenarios {
+  (symbol, row) =
+    each(("9", "Ω9Σ9Ω"), ("A", "ΩAΣAΩ"), ("a", "ΩaΣaΩ"), ("z", "ΩzΣzΩ"), ("!", "Ω.Σ.Ω"))
+  run = mended(with_key_up_to(symbol, "Ω.Σ.Ω", "o#.#o", "Σ: Σ6"))
+  expect run.stdout.lines()[3] == row
+}
+
+test "a wire's end doesn't turn a row into a heading" with scenarios {
+  file = with_key_up_to(
+    "y",
+    "[ke.]/ΩΣΣΩΣ/.ΣΣΣΣ",
+    ".|.../.o..o/....|",
+    "k: k2/e: e2/Σ: Σ6 Σ7 Σ8 Σ9 Σa Σb Σc",
+  )
+  expect mended(file).stdout == file
+  expect mended(file.replace("[ke.]", "(ke.)")).stdout.contains("(key)")
+}

@@ -12,9 +12,15 @@ pub fn apply(file: [u8], board: Board, changes: [Change]) -> Text {
   var edits = Edits { key: source.entries(source.split(file).key, "") }
   for change in changes { edits.add(board, change) }
 
-  var lines = text.split_inclusive('\n').map(line => "{line}")
+  written = text.split_inclusive('\n')
+  var lines = written.map(line => "{line}")
   for number, cells in edits.cells { lines[number - 1] = redrawn(lines[number - 1], cells) }
   for number in edits.dropped { lines[number - 1] = "" }
+  if not edits.entries.is_empty() {
+    last = edits.key[edits.key.size - 1].line - 1
+    lines[last] = followed_by(lines[last], edits.entries, ending_of(written[last - 1]))
+  }
+
   lines.join("")
 }
 
@@ -23,6 +29,7 @@ type Edits {
   key: List<Entry>,  // the entries that are left
   cells: Map<Int, Map<Int, Char>> = Map(),
   dropped: List<Int> = [],
+  entries: List<Text> = [],  // to add to [key]
 }
 
 fn Edits.add(edit self, board: Board, change: Change) {
@@ -36,6 +43,10 @@ fn Edits.add(edit self, board: Board, change: Change) {
     }
     :pad(_, at) => @draw_below(board, at, Shape.pad.symbol)
     :track(_, patches) => for patch in patches { @draw_below(board, patch.at, patch.shape.symbol) }
+    :wire(_, wire) => {
+      for end in wire.ends { @draw(board.above, end, wire.symbol) }
+      @entries.push("{wire.symbol}: wire")
+    }
   }
 }
 
@@ -65,6 +76,16 @@ fn redrawn(line: Str, cells: Map<Int, Char>) -> Text {
   growth = row.size - drawn.char_count()
   space = if growth <= gap.size { gap[growth..] } else if comment.is_empty() { "" } else { " " }
   "{Text.from_chars(row)}{space}{comment}{ending}"
+}
+
+// The file's last line may have no ending. It then gets `usual`, and the new last line has none.
+fn followed_by(line: Str, more: [Text], usual: Str) -> Text {
+  ending = ending_of(line)
+  if ending.is_empty() {
+    "{line}{usual}{more.join(usual)}"
+  } else {
+    "{line}{more.join(ending)}{ending}"
+  }
 }
 
 fn ending_of(line: Str) -> Str {

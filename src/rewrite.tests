@@ -1,4 +1,5 @@
 import ./board
+import ./parts { Wire }
 
 fn with_cell(line: Str, column: Int) -> Text { redrawn(line, Map.of_pairs([(column, '+')])) }
 
@@ -35,4 +36,19 @@ test "a wire that's taken out loses its ends and its line, wherever that is" {
   drawn = board.read(file)
   expect apply(file, drawn, [:wire_out(drawn.parts.wires[0])])
     == "{drawings.replace("é", ".")}[key]\n{left}"
+}
+
+test "new wires follow the last entry that's left, and their lines end like the file's own" {
+  (key, changed) = each(
+    ("é: wire\nP: a b ; c\r\n; d\n", "P: a b ; c\r\n1: wire\r\n2: wire\r\n; d\n"),
+    ("P: a b\n\né: wire\n", "P: a b\n1: wire\n2: wire\n\n"),
+    ("é: wire\r\nP: a b", "P: a b\r\n1: wire\r\n2: wire"),
+  )
+
+  file = "{drawings}[key]\n{key}"
+  drawn = board.read(file)
+  old_wire = drawn.parts.wires[0]
+  added = ['1', '2'].map(symbol => Change.wire(0, Wire { ..old_wire, symbol }))
+  expect apply(file, drawn, [Change.wire_out(old_wire)] + added)
+    == "{drawings.replace("é", "2")}[key]\n{changed}"
 }

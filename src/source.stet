@@ -16,7 +16,7 @@ pub data Line { number: Int, text: Text }
 
 pub data Sections { parts: List<Line>, copper: List<Line>, key: List<Line>, nets: List<Line> }
 
-const headings: List<Text> = ["[parts]", "[copper]", "[key]", "[nets]"]
+pub const headings: List<Text> = ["[parts]", "[copper]", "[key]", "[nets]"]
 
 // Whether the line of the text that has this one's number begins with it, so that their columns
 // agree.
