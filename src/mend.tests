@@ -237,3 +237,60 @@ test "a wire's end doesn't turn a row into a heading" with scenarios {
   expect mended(file).stdout == file
   expect mended(file.replace("[ke.]", "(ke.)")).stdout.contains("(key)")
 }
+
+test "a track doesn't take the last place for a later net's wire" with scenarios {
+  key = "x: U.1 U.2 U.3 U.4/A: J.1 J.2/B: K.1 K.2"
+  nets = "FIRST: J.1 J.2/SECOND: K.1 K.2"
+  run = mended(
+    file_of(
+      "@@..xBx..../....A.A..../....x.x..../@....B.....",
+      "....ooo..@@/....o.o..../....o.o..../.....o....@",
+      key,
+      nets,
+    )
+  )
+
+  expect run.exit_code == 0 and run.stderr.ends_with(passes)
+  expect run.stdout == file_of(
+    "@@..xBx..../...1A.A1.../....x.x..../@....B.....",
+    "....ooo..@@/...-o|o-.../....o|o..../.....o....@",
+    "{key}/1: wire",
+    nets,
+  )
+}
+
+// Each letter of `parts` is a leg on a pad. A and B are nets, in the order given, and x is unused.
+fn pads_only(parts: Str, order: Str) -> Text {
+  below = parts.split('/').map(row => {
+    Text.from_chars(row.char_list().reversed())
+      .replace("A", "o")
+      .replace("B", "o")
+      .replace("x", "o")
+  })
+
+  entries = "{order}x".char_list().map(letter => {
+    "{letter}: {List.filled_by(parts.count("{letter}"), leg => "{letter}{leg}").join(" ")}"
+  })
+
+  file_of(parts, below.join("/"), entries.join("/"), entries[..2].join("/"))
+}
+
+// The nets that were given something, in order.
+fn nets_mended(parts: Str, order: Str) -> Text {
+  var names = mended(pads_only(parts, order)).stderr
+    .lines()
+    .filter_map(line => { (try line.cut_text(" for ").1).first_bytes(1) })
+
+  names.dedup()
+  names.join("")
+}
+
+test "two nets that each need the other's last place both stay faults" with scenarios {
+  expect nets_mended("@.xAx/.xB.B/..xAx", each("AB", "BA")) == ""
+}
+
+test "a net whose turn has passed keeps its last place only if a wire could join it"
+    with scenarios {
+  expect nets_mended("@.xAx.x/.xB.BxA/..x.xxx/...x...", "AB") == "B"
+  expect nets_mended("@.xAx.x/.xB.BxA/..x.xxx/...x...", "BA") == ""
+}

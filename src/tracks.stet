@@ -2,21 +2,23 @@
 // pieces.
 import ./copper { Shape }
 import ./drawing { Point }
+import ./last_places { Bans, LastPlaces }
 import ./layout { Heading, Layout, Patch }
 
 // Each ban can double the searches that are left. After this many for one track, only the most
 // promising ban is followed, so that a maze can't keep the program busy for ever.
 const most_thorough_searches = 200
 
-// What a search may not use.
-data Bans { patches: Set<Patch> = Set() }
-
 data Attempt { bans: Bans, track: List<Patch> }
 
-// Returns the track's new cells in order. A search doesn't know where it has been, so it may lay a
-// cell twice, to turn off the side of a track. Then it's repeated without each of the two.
+// Returns the track's new cells in order. A search doesn't know where it has been, so its track may
+// lay a cell twice, or take all of a piece's places. It's then repeated with each ban that would
+// prevent that.
 pub fn best(layout: Layout, signal: Size) -> List<Patch>? {
-  var attempts = List<Attempt>(), untried: List<Bans> = [Bans {}], searches = 0
+  if layout.pieces(signal).size < 2 { return none }
+
+  places = LastPlaces(layout, signal)
+  var attempts = List<Attempt>(), untried: List<Bans> = [places.certain_bans(layout)], searches = 0
   loop {
     searches += untried.size
     for bans in untried {
@@ -25,9 +27,10 @@ pub fn best(layout: Layout, signal: Size) -> List<Patch>? {
 
     attempt = attempts.remove(try attempts.find_min_by(attempt => cost(attempt.track)))
     if searches > most_thorough_searches { attempts.clear() }
-    twice = laid_twice(attempt.track) else return attempt.track
-    untried =
-      twice.keys().map(patch => Bans { patches: attempt.bans.patches.union(Set.of([patch])) })
+    remedies = laid_twice(attempt.track)
+      else places.taken_by(layout, attempt.track)
+      else return attempt.track
+    untried = remedies.map(more => attempt.bans.plus(more))
   }
 }
 
@@ -35,10 +38,16 @@ fn cost(track: [Patch]) -> (Int, Int) {
   (track.size, track.count(patch => patch.shape == :junction))
 }
 
-fn laid_twice(track: [Patch]) -> Set<Patch>? {
+// Going through a cell twice can be the only way to turn off the side of a track. If it does that,
+// this returns a ban for each of the two shapes.
+fn laid_twice(track: [Patch]) -> List<Bans>? {
   var shapes = Map<Point, Shape>()
   for patch in track {
-    if shapes.get(patch.at) is some(shape) { return Set.of([patch, Patch { at: patch.at, shape }]) }
+    if shapes.get(patch.at) is some(shape) {
+      both = Set.of([patch, Patch { at: patch.at, shape }])
+      return both.map(banned => Bans { patches: Set.of([banned]) })
+    }
+
     shapes[patch.at] = patch.shape
   }
 
@@ -69,8 +78,6 @@ type Search {
 
 fn cheapest(layout: Layout, signal: Size, bans: Bans) -> List<Patch>? {
   pieces = layout.pieces(signal)
-  if pieces.size < 2 { return none }
-
   fronts = layout.area() * Heading.all.size + layout.groups.size
   var search = Search { layout, signal, bans, visits: List.filled(fronts, Visits.unvisited) }
   var trails =
@@ -124,7 +131,7 @@ fn Search.cross(edit self, trail: Trail, at: Point, heading: Heading) {
     front = @front_beyond(patch, onward) else continue
     if @visits[@number(front)].is_closed_to(trail.source) { continue }
     if is_first and @layout.touched(patch, back) is none { continue }
-    if not @layout.keeps_apart(@signal, patch) or @bans.patches.has(patch) { continue }
+    if not @layout.keeps_apart(@signal, patch) or @bans.rule_out(@layout, patch) { continue }
 
     @steps.push(Step { patch, previous: trail.last })
     turns = trail.turns + if onward == heading { 0 } else { 1 }

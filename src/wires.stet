@@ -1,4 +1,5 @@
 // Finds the best wire between any two of a net's pieces.
+import ./last_places { LastPlaces }
 import ./layout { End, Layout }
 
 // Some places for a wire's end, of one piece and equally crowded, in order of rows.
@@ -12,7 +13,7 @@ pub fn best(layout: Layout, signal: Size) -> [End; 2]? {
   if pieces.size < 2 or layout.next_symbol() is none { return none }
 
   all = pieces.flat_map(piece => places_of(layout, signal, piece))
-  var search = Search { layout }
+  var search = Search { layout, last_places: LastPlaces(layout, signal) }
   for index, goals in all {
     for starts in all[..index] {
       if starts.piece != goals.piece { search.try_pairs(starts, goals) }
@@ -29,11 +30,16 @@ fn places_of(layout: Layout, signal: Size, piece: Size) -> List<Places> {
   })
 }
 
-type Search { layout: read Layout, best: Choice? = none }
+type Search { layout: read Layout, last_places: LastPlaces, best: Choice? = none }
 
 fn Search.would_improve(self, under_parts: Int, length: Int) -> Bool {
   best = @best else return true
   (under_parts, length) < (best.under_parts, best.length)
+}
+
+fn Search.allows(self, from: End, to: End) -> Bool {
+  stubs = [from, to].filter_map(end => end.patch())
+  @layout.allows_wire([from.at, to.at]) and @last_places.taken_by(@layout, stubs) is none
 }
 
 // Only the rows that could beat the best so far are tried.
@@ -47,7 +53,7 @@ fn Search.try_pairs(edit self, starts: Places, goals: Places) {
     for to in goals.ends[first..] {
       if not @would_improve(under_parts, to.at.row - from.at.row) { break }
       length = from.at.distance(to.at)
-      if @would_improve(under_parts, length) and @layout.allows_wire([from.at, to.at]) {
+      if @would_improve(under_parts, length) and @allows(from, to) {
         @best = Choice { under_parts, length, ends: [from, to] }
       }
     }

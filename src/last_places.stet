@@ -1,0 +1,92 @@
+// Keeps a place for a wire's end for each piece of the nets that are still to be joined. A piece's
+// own copper can't be taken from it, so this is only about those that would need a stub.
+import ./layout { Heading, Layout, Patch }
+import ./copper
+import ./copper { Shape }
+
+// What a net's new copper may not do.
+pub data Bans {
+  patches: Set<Patch> = Set(),  // to lay
+  groups: Set<Size> = Set(),    // to join
+}
+
+pub fn Bans.plus(self, more: Bans) -> Bans {
+  Bans { patches: @patches.union(more.patches), groups: @groups.union(more.groups) }
+}
+
+pub fn Bans.rule_out(self, layout: Layout, patch: Patch) -> Bool {
+  @patches.has(patch) or Heading.all.any(edge => {
+    layout.touched(patch, edge) is some(group) and @groups.has(group)
+  })
+}
+
+// For each of those pieces, the stubs that it could get.
+pub type LastPlaces { stubs: List<List<Patch>> }
+
+// What the net `signal` has to leave for the others.
+pub fn LastPlaces.new(layout: Layout, signal: Size) -> LastPlaces {
+  var stubs = List<List<Patch>>()
+  for other, _ in layout.broken {
+    pieces = layout.pieces(other)
+    if other == signal or pieces.size < 2 { continue }
+    placed = pieces.map(piece => layout.wire_ends(other, piece)).filter(ends => not ends.is_empty())
+
+    // A net that has had its turn only gets anywhere in another if it was held back.
+    if other < signal and (placed.size < 2 or layout.next_symbol() is none) { continue }
+    for ends in placed {
+      if ends[0].stub is not none { stubs.push(ends.filter_map(end => end.patch())) }
+    }
+  }
+
+  LastPlaces { stubs }
+}
+
+// Keeps the place of each piece that has only one.
+pub fn LastPlaces.certain_bans(self, layout: Layout) -> Bans {
+  var bans = Bans {}
+  for stubs in @stubs {
+    if stubs is [only] { bans.keep(layout, only) }
+  }
+
+  bans
+}
+
+// If new copper would take all of some piece's places, returns the bans that would keep each one.
+pub fn LastPlaces.taken_by(self, layout: Layout, patches: [Patch]) -> List<Bans>? {
+  laid = Set.of(patches)
+  joined = Set.of(patches.flat_map(patch => strays_joined(layout, patch)))
+  taken = try @stubs.first_where(stubs => stubs.all(stub => {
+    clashes(stub).any(patch => laid.has(patch))
+      or strays_joined(layout, stub).any(group => joined.has(group))
+  }))
+
+  taken.map(stub => {
+    var bans = Bans {}
+    bans.keep(layout, stub)
+    bans
+  })
+}
+
+fn Bans.keep(edit self, layout: Layout, stub: Patch) {
+  @patches.extend(clashes(stub))
+  @groups.extend(strays_joined(layout, stub))
+}
+
+// The patches that would lie in a stub's cell, or join it.
+fn clashes(stub: Patch) -> List<Patch> {
+  var patches = Shape.all.map(shape => Patch { at: stub.at, shape })
+  for edge in Heading.all {
+    for shape in Shape.all {
+      if copper.touches(stub.shape, shape, edge.track) {
+        patches.push(Patch { at: edge.from(stub.at), shape })
+      }
+    }
+  }
+
+  patches
+}
+
+fn strays_joined(layout: Layout, patch: Patch) -> List<Size> {
+  joined = Heading.all.filter_map(edge => layout.touched(patch, edge))
+  joined.filter(group => layout.groups[group].owner == :stray)
+}
