@@ -14,6 +14,7 @@ pub type Change =
   | wire_out(Wire)
   | pad(signal: Size, at: Point)
   | track(signal: Size, patches: List<Patch>)
+  | stub(signal: Size, patch: Patch)  // a cell of track for a wire to end on
   | wire(signal: Size, wire: Wire)
 
 // A line for each change, and then the warnings and the last line of the mended board's report.
@@ -33,6 +34,7 @@ fn Change.words(self, signals: [Signal], frame: Frame) -> Text {
       runs = corners_of_runs(patches.map(patch => patch.at)).map(run => route(run, frame))
       "Laid a track for {signals[signal].name} {runs.join(", and ")}."
     }
+    :stub(signal, patch) => "Laid a cell of track for {signals[signal].name} at {frame.place(patch.at)}, for a wire to end on."
     :wire(signal, wire) =>
       "Added wire {wire.symbol} for {signals[signal].name}, {route(wire.ends, frame)}."
   }

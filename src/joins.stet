@@ -38,6 +38,10 @@ fn Planner.lay(edit self, signal: Size, track: [Patch]) {
 }
 
 fn Planner.add_wire(edit self, signal: Size, ends: [End; 2]) {
-  for stub in ends.filter_map(end => end.patch()) { @lay(signal, [stub]) }
+  for stub in ends.filter_map(end => end.patch()) {
+    @layout.lay(signal, stub)
+    @changes.push(:stub(signal, stub))
+  }
+
   @changes.push(:wire(signal, @layout.add_wire(signal, [ends[0].at, ends[1].at])))
 }

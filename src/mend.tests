@@ -181,8 +181,8 @@ test "a net that no track can join gets a wire, on a cell of track from each pad
 
   expect run.stderr.lines() == [
     "Laid a track for DOWN from row 2, column 6 to row 4, column 6.",
-    "Laid a track for ACROSS at row 3, column 4.",
-    "Laid a track for ACROSS at row 3, column 8.",
+    "Laid a cell of track for ACROSS at row 3, column 4, for a wire to end on.",
+    "Laid a cell of track for ACROSS at row 3, column 8, for a wire to end on.",
     "Added wire 2 for ACROSS, from row 3, column 4 to row 3, column 8.",
     passes.trim_end(),
   ]

@@ -43,6 +43,7 @@ fn Edits.add(edit self, board: Board, change: Change) {
     }
     :pad(_, at) => @draw_below(board, at, Shape.pad.symbol)
     :track(_, patches) => for patch in patches { @draw_below(board, patch.at, patch.shape.symbol) }
+    :stub(_, patch) => @draw_below(board, patch.at, patch.shape.symbol)
     :wire(_, wire) => {
       for end in wire.ends { @draw(board.above, end, wire.symbol) }
       @entries.push("{wire.symbol}: wire")
