@@ -1,0 +1,79 @@
+#!/usr/bin/env python3
+# Mends boards of 100 by 100 cells with 200 breaks, or of the size that's given.
+import os
+import random
+import subprocess
+import sys
+import time
+
+SIZE = int(sys.argv[1]) if len(sys.argv) > 1 else 100
+NETS = 2 * SIZE
+CELLS = [(row, column) for row in range(SIZE) for column in range(SIZE)]
+rng = random.Random(1)
+
+
+def run(file, *options):
+    return subprocess.run([os.environ["PROGRAM"], *options], input=file, capture_output=True, text=True)
+
+
+def check(name, copper, legs, passes=False):
+    """`copper` and `legs` map a row and a column, from above, to a character and to a net."""
+    cells = range(SIZE)
+    lines = ["[parts]", "@@.@".rjust(SIZE // 2 + 1)]
+    lines += ["".join("P" if (row, column) in legs else "." for column in cells) for row in cells]
+    lines += ["[copper]", "@.@@".rjust(SIZE - SIZE // 2 + 3)]
+    lines += ["".join(copper.get((row, column), ".") for column in reversed(cells)) for row in cells]
+    lines += ["[key]"] + [f"P: p{row}.{column}" for row, column in sorted(legs)]
+    lines += ["[nets]"] + [f"N{net}: p{row}.{column}" for (row, column), net in legs.items()]
+
+    start = time.monotonic()
+    mended = run("\n".join(lines), "--mend")
+    seconds = time.monotonic() - start
+    assert mended.returncode in (0, 1), mended.stderr[-500:]
+    verdict = mended.stderr.splitlines()[-1]
+    print(f"{name}: {seconds:.1f} s, {mended.stderr.count('Laid a track')} tracks, "
+          f"{mended.stderr.count('Added wire')} wires. {verdict}")
+    checked = run(mended.stdout)
+    assert checked.returncode == mended.returncode == (0 if passes else 1)
+    assert checked.stdout.endswith(verdict + "\n")
+    assert run(mended.stdout, "--mend").stdout == mended.stdout
+
+    # These take a second or two. The limit leaves room for a slow and busy machine.
+    assert SIZE > 100 or seconds < 20
+
+
+def pads(legs):
+    return {cell: "o" for cell in legs}
+
+
+def scattered(pins_per_net, cells=CELLS):
+    return {cell: at // pins_per_net for at, cell in enumerate(rng.sample(cells, NETS * pins_per_net))}
+
+
+gaps = [(row, column) for row in range(2, SIZE, 4) for column in range(0, SIZE - 9, 12)][:NETS]
+pairs = {(row, column + step): net for net, (row, column) in enumerate(gaps) for step in (0, 9)}
+check("a short gap in each net", pads(pairs), pairs, passes=True)
+check("pins anywhere, and no copper", {}, scattered(2))
+five = scattered(5)
+check("five pins in each net", pads(five), five)
+one_net = dict.fromkeys(scattered(1), 0)
+check("one net of lone pads", pads(one_net), one_net, passes=True)
+
+for density in (0.1, 0.3, 0.5):
+    legs = scattered(2)
+    litter = {cell: rng.choice("-|-|+#o") for cell in CELLS if rng.random() < density}
+    check(f"stray copper on {density:.0%} of the board", litter | pads(legs), legs)
+
+# No track gets through the wall, or past the holes above it, so every search fills the board.
+middle = SIZE // 2
+left = rng.sample([cell for cell in CELLS if cell[1] < middle - 1], NETS)
+right = rng.sample([cell for cell in CELLS if cell[1] > middle + 1], NETS)
+legs = {cell: at % NETS for at, cell in enumerate(left + right)}
+wall = {(row, middle): "#" for row in range(SIZE)}
+check("a wall across every net", wall | pads(legs), legs | {(0, middle): "wall"})
+
+# Most of these pads have only a place or two for a wire's end.
+chips = [(row, column) for row, column in CELLS if row % 8 in (2, 4) and column % 12 < 9]
+legs = dict.fromkeys(chips[:SIZE * 20], None) | scattered(4, chips[:SIZE * 20])
+legs = {cell: f"_{cell[0]}_{cell[1]}" if net is None else net for cell, net in legs.items()}
+check("rows of chips", pads(legs), legs)
