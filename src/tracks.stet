@@ -39,16 +39,14 @@ fn cost(track: [Patch]) -> (Int, Int) {
 }
 
 // Going through a cell twice can be the only way to turn off the side of a track. If it does that,
-// this returns a ban for each of the two shapes.
+// this returns a ban for each of the two shapes. That's at the first such cell, since later ones
+// may only be on the way to a place to turn back.
 fn laid_twice(track: [Patch]) -> List<Bans>? {
-  var shapes = Map<Point, Shape>()
-  for patch in track {
-    if shapes.get(patch.at) is some(shape) {
-      both = Set.of([patch, Patch { at: patch.at, shape }])
-      return both.map(banned => Bans { patches: Set.of([banned]) })
-    }
-
-    shapes[patch.at] = patch.shape
+  last_visits = Map.of_pairs(List.filled_by(track.size, index => (track[index].at, index)))
+  for index, patch in track {
+    again = last_visits[patch.at]
+    if again == index { continue }
+    return Set.of([patch, track[again]]).map(banned => Bans { patches: Set.of([banned]) })
   }
 
   none

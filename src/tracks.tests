@@ -43,3 +43,7 @@ test "a track doesn't lay a cell twice, to turn off the side of another" {
   expect with_track("xxx/A../xAx", ".../|.#/.o.") == ".../|.#/.o."
   expect with_track("xxx/A../x../xAx", ".../|.#/.../.o.") == ".../|-#/.++/.o."
 }
+
+test "a cell that a search went back through is still used by the best track" {
+  expect with_track("xAxxxxxxx/A.......A", ".o......./|..|....o") == ".o......./|--|----o"
+}
