@@ -1,0 +1,225 @@
+// Mends random boards, and follows what's listed on the slow model, one change at a time.
+import random
+import ./board
+import ./changes
+import ./faults
+import ./mend
+import ./random_board { File, Model, Spot, random_model }
+import ./report
+import ./slow_board { Slow }
+
+// The model tries every track of up to this many cells.
+const longest_tried = 6
+
+// Most random boards are too full for a track, so some of their copper is taken away. The nets are
+// renumbered in the order that [nets] has them.
+fn sparse_model(seed: u64) -> Model {
+  var model = random_model(seed), rng = random.new(seed +% 1), order = List<Int>()
+  kept = rng.below(5)
+  for edit symbol in model.copper {
+    if rng.below(4) >= kept { symbol = '.' }
+  }
+
+  for edit net in model.nets {
+    if net >= 3 { continue }
+    order.push_unique(net)
+    net = order.find(net) else panic("it was just added")
+  }
+
+  model
+}
+
+data Outcome { file: Text, said: List<Text> }
+
+fn mended(file: Str) -> Outcome {
+  done = mend.mend(file, board.read(file))
+  said = changes.describe(done.changes, done.board, faults.find(done.board.circuit))
+  Outcome { file: done.file.utf8_lossy(), said: said.lines().map(line => "{line}") }
+}
+
+fn report_on(file: Str) -> Text {
+  drawn = board.read(file)
+  report.write(drawn, faults.find(drawn.circuit), :above)
+}
+
+// The board and its file, with the changes so far.
+type Replay { slow: Slow, file: File, printed: List<Text>, stubs: List<(Spot, Char)> = [] }
+
+fn Replay.spots_named(self, words: Str) -> List<Spot> {
+  (top, left) = @file.corner()
+  words.split_text(" row ").list()[1..].map(place => {
+    numbers = place.split_in(ascii_set(" ,.")).filter_map(word => word.to_int())
+    (top + numbers[0] - 1, left + numbers[1] - 1)
+  })
+}
+
+// A comment is never in the way, since the rows of these files are written out in full.
+fn Replay.write(edit self, place: (Int, Int), symbol: Char) {
+  var row = @file.lines[place.0 - 1].char_list()
+  row[place.1 - 1] = symbol
+  @file.lines[place.0 - 1] = Text.from_chars(row)
+}
+
+// What the printed file has in [copper] at a spot.
+fn Replay.printed_at(self, spot: Spot) -> Char {
+  (line, column) = @file.in_copper[spot]
+  heading = @file.lines.find("[copper]") else panic("there's a heading")
+  moved = (@printed.find("[copper]") else panic("it's kept")) - heading
+  @printed[line - 1 + moved].char_list()[column - 1]
+}
+
+fn Replay.lay(edit self, cells: [(Spot, Char)]) {
+  @slow = @slow.plus(cells)
+  for (spot, symbol) in cells { @write(@file.in_copper[spot], symbol) }
+}
+
+fn Replay.cut(edit self, spot: Spot) {
+  expect @slow.copper.swap_remove(spot) is not none and not @slow.is_soldered(spot)
+  @write(@file.in_copper[spot], '.')
+}
+
+const dropped = "(dropped)"
+
+fn Replay.take_out(edit self, name: Str, ends: [Spot]) {
+  @slow.wires.retain(((a, b)) => [a, b].sorted() != ends)
+  for end in ends { @write(@file.in_parts[end], '.') }
+  @file.lines[@file.lines.find("{name}: wire") else panic("there's no such wire")] = dropped
+}
+
+fn cost(track: [(Spot, Char)]) -> (Int, Int) { (track.size, track.count(cell => cell.1 == '+')) }
+
+fn Replay.track(edit self, net: Int, line: Str) {
+  var cells = List<(Spot, Char)>()
+  for run in line.split_text(", and") {
+    corners = @spots_named(run)
+    var at = corners[0]
+    cells.push((at, @printed_at(at)))
+    for corner in corners {
+      while at != corner {
+        at = (at.0 + (corner.0 - at.0).sign(), at.1 + (corner.1 - at.1).sign())
+        cells.push((at, @printed_at(at)))
+      }
+    }
+  }
+
+  possible = @slow.tracks(net, min(cells.size, longest_tried))
+  expect cells.size > longest_tried or possible.any(track => track.sorted() == cells.sorted())
+  expect possible.all(track => cost(track) >= cost(cells) or not @slow.spares_places(net, track))
+  expect @slow.spares_places(net, cells)
+  piece_count = @slow.pieces(net).size
+  @lay(cells)
+  expect @slow.pieces(net).size < piece_count and @slow.is_only(net, cells[0].0)
+}
+
+fn Replay.wire_cost(self, a: Spot, b: Spot) -> (Int, Int) {
+  ([a, b].count(end => @slow.bodies.has(end)), (a.0 - b.0).abs() + (a.1 - b.1).abs())
+}
+
+fn Replay.wire(edit self, net: Int, name: Str, ends: [Spot]) {
+  stubs = replace(edit @stubs, [])
+  possible = @slow.possible_wires(net)
+  expect possible.any(((a, b)) => {
+    [a.spot, b.spot].sorted() == ends.sorted() and (a.stub + b.stub).sorted() == stubs.sorted()
+  })
+
+  expect possible.all(((a, b)) => {
+    @wire_cost(a.spot, b.spot) >= @wire_cost(ends[0], ends[1])
+      or not @slow.spares_places(net, a.stub + b.stub)
+  })
+
+  expect @slow.spares_places(net, stubs)
+  expect "123456789".char_list().first_where(digit => not @file.text().contains("{digit}: wire"))
+    == name.char_list()[0]
+
+  @lay(stubs)
+  @slow.wires.push((ends[0], ends[1]))
+  for end in ends { @write(@file.in_parts[end], name.char_list()[0]) }
+  last_entry = @file.lines.find_last_where(
+    line => line.contains(": ") and not line.starts_with("N")
+  ) else panic("[key] has an entry")
+  @file.lines[last_entry] += "\n{name}: wire"
+}
+
+fn Replay.has_track(self, net: Int) -> Bool {
+  @slow.tracks(net, longest_tried).any(track => @slow.spares_places(net, track))
+}
+
+test "each listed change is the best that the rules allow, and they're all that changes" (
+  seed: u64,
+) {
+  set_time_limit(120s)
+  model = sparse_model(seed)
+  file = model.file()
+  outcome = mended(file.text())
+  printed = outcome.file.lines().map(line => "{line}")
+  var replay = Replay { slow: Slow(model, file), file, printed }, wired = Set<Int>()
+  for line in outcome.said {
+    spots = replay.spots_named(line)
+    word = line.split_in(ascii_set(" ,")).list()
+    net = (line.cut_text(" for N").1 else "").first_bytes(1).to_int()
+    match (word[..2].join(" "), net) {
+      ("Cut the", none) => replay.cut(spots[0])
+      ("Took out", none) => replay.take_out(word[3], spots)
+      ("Drew a", some(owner)) => {
+        expect replay.slow.allows_pad(spots[0]) and replay.slow.legs[spots[0]] == owner
+        replay.lay([(spots[0], 'o')])
+      }
+      ("Laid a", some(owner)) if word[2] == "track" => replay.track(owner, line)
+      ("Laid a", _) => replay.stubs.push((spots[0], replay.printed_at(spots[0])))
+      ("Added wire", some(owner)) => {
+        expect wired.has(owner) or not replay.has_track(owner)
+        wired.add(owner)
+        replay.wire(owner, word[2], spots)
+      }
+      else => expect report_on(outcome.file).contains(line)
+    }
+  }
+
+  expect outcome.file == replay.file.text().replace("{dropped}\n", "")
+
+  // Nothing is left that the rules could mend.
+  slow = replay.slow
+  expect not slow.legs.keys().any(leg => slow.allows_pad(leg))
+  for net in 0..3 {
+    expect not replay.has_track(net)
+    expect not slow.possible_wires(net).any(((a, b)) => slow.spares_places(net, a.stub + b.stub))
+  }
+
+  passes = slow.legs.all((leg, net) => slow.is_only(net, leg) and not slow.is_broken(net))
+  expect outcome.said[outcome.said.size - 1].ends_with("matches its nets.") == passes
+}
+
+fn cuts_in(lines: [Str]) -> List<Text> {
+  lines.map(line => line.trim().replace("Took", "Take")).filter_map(line => {
+    if line.starts_with("Take out") { return "{line.cut(',').0}" }
+    if line.starts_with("Cut the") { "{line.cut('(').0.trim().trim_suffix(".")}" } else { none }
+  })
+}
+
+test "the cuts are the report's until it has none, and mending again changes nothing" (seed: u64) {
+  file = each(random_model(seed), sparse_model(seed)).file().text()
+  outcome = mended(file)
+  suggested = cuts_in(report_on(file).lines())
+  expect cuts_in(outcome.said.map(line => line[..])).first_items(suggested.size) == suggested
+  expect cuts_in(report_on(outcome.file).lines()).is_empty()
+  expect mended(outcome.file).file == outcome.file
+}
+
+test "the random boards call for every kind of change" {
+  said = List.filled_by(1000, seed => mended(sparse_model(u64(seed)).file().text()).said.join("\n"))
+  for words in [
+    "Cut the", "Took out", "Drew a", "Laid a track", ", and ", "Laid a cell", "Added wire",
+    "Don't etch",
+  ] {
+    expect said.count(text => text.contains(words)) >= 3
+  }
+}
+
+test "a damaged file is mended or refused, with no panic" (seed: u64, position: u16, byte: u8?) {
+  var file = sparse_model(seed).file().text().into_bytes()
+  index = Int(position) % file.size
+  if byte is some(new_byte) { file[index] = new_byte } else { file.remove(index) }
+  drawn = board.read(file) catch _ { return }
+  done = mend.mend(file, drawn)
+  expect mend.mend(done.file, done.board).file == done.file
+}
