@@ -294,3 +294,18 @@ test "a net whose turn has passed keeps its last place only if a wire could join
   expect nets_mended("@.xAx.x/.xB.BxA/..x.xxx/...x...", "AB") == "B"
   expect nets_mended("@.xAx.x/.xB.BxA/..x.xxx/...x...", "BA") == ""
 }
+
+test "a net that was held back gets another turn, once the other is joined" with scenarios {
+  said = expect_copper(
+    "@//P....P./P....../.PPP.P.",
+    "      @//.o....-/..-#.../.|.ooo|",
+    "      @//.o-+---/..-#.+o/.|.ooo|",
+    "P: a b c d e f g",
+    "FIRST: a b f/SECOND: c d",
+  )
+
+  expect said.lines()[2..4] == [
+    "Laid a track for SECOND at row 4, column 2.",
+    "Laid a track for FIRST from row 3, column 2 to row 3, column 3.",
+  ]
+}
