@@ -28,8 +28,23 @@ fn complain(exit_code: u8, message: Str) -> u8 {
 
 fn main() -> u8 {
   // Unless the report is lost, the exit code is the verdict on the board that was read.
-  claim every board.read(_) returned drawn {
-    result == 3 or result == if faults.matches_its_nets(drawn.circuit) { 0 } else { 1 }
+  claim if mend.mend never called {
+    every board.read(_) returned drawn {
+      result == 3 or result == if faults.matches_its_nets(drawn.circuit) { 0 } else { 1 }
+    }
+  }
+
+  // With --mend, it's the verdict on the file that was printed.
+  claim every mend.mend(_, _) returned mended {
+    result == 3
+      or (io.printed() == mended.file
+        and board.read(mended.file) returns printed
+        and result == if faults.matches_its_nets(printed.circuit) { 0 } else { 1 })
+  }
+
+  claim before mend.mend(bytes, _) {
+    (any cli.read<Options>(_, _, _, _, _) returned options { options.mend })
+      and any io.Reader.read_all returned input { bytes == input }
   }
 
   claim cli.read<Options>(_, _, _, _, _) called
@@ -39,12 +54,15 @@ fn main() -> u8 {
   }
 
   claim before report.write(_, _, side) {
-    any cli.read<Options>(_, _, _, _, _) returned options { side == options.side }
+    any cli.read<Options>(_, _, _, _, _) returned options {
+      side == options.side and not options.mend
+    }
   }
 
   // The board is the one in the input, and the report that's printed has that board's verdict.
   claim before board.read(bytes) {
-    any io.Reader.read_all returned input { bytes == input }
+    (any cli.read<Options>(_, _, _, _, _) returned options { options.mend })
+      or any io.Reader.read_all returned input { bytes == input }
   }
 
   claim before report.write(shown, listed, _) {
@@ -52,7 +70,7 @@ fn main() -> u8 {
       and listed.is_empty() == faults.matches_its_nets(shown.circuit)
   }
 
-  claim if result != 3 {
+  claim if result != 3 and mend.mend never called {
     after board.read(_) returned _ { report.write returned _ }
   }
 
@@ -72,6 +90,9 @@ fn main() -> u8 {
 }
 
 fn print_mended(file: [u8], drawn: Board) -> u8 {
+  proved require board.read(file) returns reread and identical(reread, drawn)
+  claim every mend.mend(_, _) returned mended { result == 3 or io.printed() == mended.file }
+
   mended = mend.mend(file, drawn)
   found = faults.find(mended.board.circuit)
   io.with_stdout(add => add(mended.file)) catch e {

@@ -14,12 +14,17 @@ pub type Mended {
   pub readonly board: Board,
   pub readonly changes: List<Change>,
 }
+  claim board.read(@file) returns reread and identical(reread, @board)
 
-// `drawn` is what was read from the file.
 pub fn mend(file: [u8], drawn: Board) -> Mended {
+  proved require board.read(file) returns reread and identical(reread, drawn)
   claim harm.keeps_correct_joins(drawn.circuit, result.board.circuit)
   claim any make_cuts(_, _) returned cut {
     harm.keeps_signals_apart(cut.board.circuit, result.board.circuit)
+  }
+
+  claim if faults.matches_its_nets(drawn.circuit) {
+    result.file == file and result.changes.is_empty()
   }
 
   var mended = make_cuts(file, drawn)
@@ -44,6 +49,8 @@ pub fn mend(file: [u8], drawn: Board) -> Mended {
 }
 
 fn make_cuts(file: [u8], drawn: Board) -> Mended {
+  proved require board.read(file) returns reread and identical(reread, drawn)
+
   var mended = Mended { file, board: drawn, changes: [] }
   loop {
     cuts = suggested_cuts(mended.board)
@@ -60,7 +67,10 @@ fn with_changes(file: [u8], drawn: Board, take changes: List<Change>) -> Mended 
 }
 
 fn suggested_cuts(drawn: Board) -> List<Change> {
-  shorts = faults.find(drawn.circuit).list_shorts(drawn.circuit)
+  found = faults.find(drawn.circuit)
+  if found.shorts.is_empty() { return [] }
+
+  shorts = found.list_shorts(drawn.circuit)
   fixes.suggest_cuts(drawn, shorts).nodes().map(node => match drawn.metal(node) {
     :copper(at) => Change.cut(at)
     :wire(wire) => Change.wire_out(wire)
