@@ -1,6 +1,6 @@
 // Finds the best wire between any two of a net's pieces.
 import ./last_places { LastPlaces }
-import ./layout { End, Layout }
+import ./layout { End, Layout, Patch }
 
 // Some places for a wire's end, of one piece and equally crowded, in order of rows.
 data Places { piece: Size, under_parts: Int, ends: List<End> }
@@ -30,16 +30,25 @@ fn places_of(layout: Layout, signal: Size, piece: Size) -> List<Places> {
   })
 }
 
-type Search { layout: read Layout, last_places: LastPlaces, best: Choice? = none }
+type Search {
+  layout: read Layout,
+  last_places: LastPlaces,
+  takes_a_place: Map<List<Patch>, Bool> = Map(),  // A stub may be tried with each cell of a plane.
+  best: Choice? = none,
+}
 
 fn Search.would_improve(self, under_parts: Int, length: Int) -> Bool {
   best = @best else return true
   (under_parts, length) < (best.under_parts, best.length)
 }
 
-fn Search.allows(self, from: End, to: End) -> Bool {
+fn Search.allows(edit self, from: End, to: End) -> Bool {
   stubs = [from, to].filter_map(end => end.patch())
-  @layout.allows_wire([from.at, to.at]) and @last_places.taken_by(@layout, stubs) is none
+  if not @takes_a_place.has(stubs) {
+    @takes_a_place[stubs] = @last_places.taken_by(@layout, stubs) is not none
+  }
+
+  not @takes_a_place[stubs] and @layout.allows_wire([from.at, to.at])
 }
 
 // Only the rows that could beat the best so far are tried.

@@ -77,3 +77,15 @@ chips = [(row, column) for row, column in CELLS if row % 8 in (2, 4) and column 
 legs = dict.fromkeys(chips[:SIZE * 20], None) | scattered(4, chips[:SIZE * 20])
 legs = {cell: f"_{cell[0]}_{cell[1]}" if net is None else net for cell, net in legs.items()}
 check("rows of chips", pads(legs), legs)
+
+# Each pair of pads shares its one place for a wire's end, so each wire to the plane is refused.
+copper = {cell: "#" for cell in CELLS if cell[0] >= middle}
+legs = {(SIZE - 1, 0): "plane"}
+boxes = [(row, column) for row in range(3, middle - 2, 3) for column in range(2, SIZE - 2, 3)]
+for at, (row, column) in enumerate(boxes[:2 * NETS]):
+    walls = [(row + down, column + right) for down in (-2, -1, 0, 1) for right in (-2, -1, 0, 1)]
+    legs |= {cell: f"_{cell[0]}_{cell[1]}" for cell in walls if cell != (row, column)}
+    pair = {(row, column - 1): "plane", (row - 1, column): at // 2}
+    legs |= pair
+    copper |= pads(pair)
+check("a plane that may not be wired", copper, legs)
