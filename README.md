@@ -2,12 +2,14 @@
 
 Checks a homemade circuit board before you etch it. You draw the parts from above and the copper
 from below, as text, and list the connections that you intend. It lays the drawings over each other,
-marks shorts and breaks, and suggests cuts and wire bridges that would fix them.
+marks shorts and breaks, and suggests cuts and wire bridges that would fix them. With `--mend`, it
+prints your board with the faults mended.
 
     stet build
     tmp/main examples/nightlight.txt
     tmp/main examples/nightlight.txt --side below
     tmp/main < examples/nightlight-fixed.txt
+    tmp/main --mend examples/nightlight.txt > mended.txt
 
 It exits with 0 if the board matches its nets, 1 if it has a short or a break, 2 if the file or the
 command line has a mistake, and 3 if the report couldn't be written. A closed pipe, as after
@@ -148,10 +150,65 @@ It's safe to make any of the suggested changes and skip the rest, though a short
 help once its earlier ones are made. A piece that's in a short gets no bridge until the short is
 mended, so check again after you edit.
 
+## Mending a board
+
+`--mend` prints your whole file, mended, in place of the report. It writes no file, and ignores
+`--side`.
+
+**Never redirect it onto its own input.** With `--mend board.txt > board.txt`, the shell empties
+board.txt before it's read, and your board is lost. Print to another file, and look at that first.
+
+    $ tmp/main --mend examples/nightlight.txt > mended.txt
+    Cut the copper at row 3, column 6.
+    Laid a track for CATHODE from row 6, column 12 to row 7, column 12.
+    No shorts and no breaks. The board matches its nets.
+
+Only [copper] has changed here. The whole result is examples/nightlight-mended.txt.
+
+    before               after
+    @...............@    @...............@
+    ...o-------o---+.    ...o-------o---+.
+    ...........|...o.    ...............o.
+    ...o.......o.....    ...o.......o.....
+    ...|.......|.....    ...|.......|.....
+    ...o..-o...|.....    ...o.+-o...|.....
+    ...o-..o---+.....    ...o-+.o---+.....
+    .......o...o.....    .......o...o.....
+    .......|.......o.    .......|.......o.
+    .......+---o---+.    .......+---o---+.
+    ................@    ................@
+
+Standard error lists each change, with places numbered as in the report. A track is given by its
+ends and corners. Then come the warnings and the last line of the mended file's report, and the exit
+code is that report's. It works in this order:
+
+1. It makes the report's cuts, until the report has none. A cut cell becomes `.`. A wire that's taken
+   out loses its line of [key], and its ends become `.`.
+2. Each pin of a broken net with no copper under it gets an `o`.
+3. It joins one broken net at a time, in the order of [nets], and leaves alone a piece that's still in
+   a short.
+   - **Tracks** come first: the one with the fewest new cells, and then the fewest turns. A track may
+     pass under parts and wires, and use copper that reaches no pin.
+   - **Wires** join what's left. Their ends go on copper with no leg or wire end in it, and a piece
+     with no such cell gets one cell of track. Ends that are clear of parts are preferred, and then
+     the shortest wire. Each takes the first of 1–9, A–Z and a–z that [key] lacks, and gets a line
+     after [key]'s last entry.
+   - Neither takes the last place for a wire's end from another net that's still to be joined. A net
+     that this holds back is tried again after the others.
+
+Anything new stays within the smallest rectangle round all that its drawing has, so draw dots to give
+it room. New copper goes only on bare cells, and never joins another signal or a short. A new track
+never lies under a leg or a wire end of yours, nor in the eight cells round a mounting hole. What
+these rules can't mend stays a fault. In a maze of stray copper, the search for a track is cut short
+after 200 tries, and may then miss the best one.
+
+A short row is filled out with spaces, and a comment that's in the way moves right. All else stays
+byte for byte. A board that passes comes back unchanged, and so does one that has just been mended.
+
 ## What's proved, and what's tested
 
 The proofs start from the lines of each section, and from the words on each line of [nets]. They
-cover every file that's accepted and gets a report. They don't show that a good file is accepted, or
+cover every file that's accepted and gets a report, or is mended. They don't show that a good file is accepted, or
 that the program finishes.
 
 Proved:
@@ -174,12 +231,16 @@ Proved:
 - The words for a cut or a bridge's end give the row and column where the picture from above has
   that cell. Their file line and column are where that cell is in [copper] for a cut, and in [parts]
   for a bridge.
+- With `--mend`, the exit code is 0 if the file that was printed passes the check, and otherwise 1,
+  unless it couldn't be written. A board that passes comes back byte for byte.
 
 Checked on every run, by a check that's proved right. If it failed, the program would stop with no
-report:
+report or file:
 - The suggested cuts separate no pins that were correctly joined.
 - Each suggested bridge reaches the pins of one signal only, even with nothing cut, and ends on the
   copper that it was checked with.
+- A mended file is accepted, keeps every correct join, and joins no signals that the cuts left apart.
+  That's checked by reading back the very bytes that are printed.
 
 It's also proved that any choice among suggestions that pass those checks is safe. No choice of cuts
 separates pins that were correctly joined. Whatever you cut, no choice of bridges joins signals that
@@ -198,6 +259,13 @@ have random holes, margins and comments, and parts and wires that are drawn acro
 - The picture's column numbers, its marks, the copper that's drawn between cells, and how its lines
   are trimmed and joined.
 - The warnings of a leg or a wire end with no copper, and of symmetric holes.
+- That `--mend` changes nothing but what it lists, makes the report's cuts, draws only where it may,
+  picks the best track or wire, spares other nets' last places, and leaves nothing that its rules
+  could mend. The model tries every wire, and every track of up to six cells.
+- That mending a second time changes nothing.
+
+How `--mend` treats short rows, comments that are in the way and line endings, and its speed, are only
+tested with examples.
 
 Which comment is refused is tested on every order of up to six lines of the drawings, and which
 name on every order of four, from six spellings.
