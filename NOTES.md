@@ -1,12 +1,10 @@
 # Notes
 
 ## Open questions
-- **Is a net whose turn has passed "still to be joined"?** It's taken to be, for as long as a wire
-  could still join two of its pieces. That's so if it was held back by another net's last place, and
-  it then gets another turn. So two nets that each need the other's last place both stay faults. The
-  alternative is to protect only the nets that come later in [nets], which would join the later one.
-- **Is a comment in the way if a row only grows up to its `;`?** It's taken not to be, so it stays
-  where it is, with no space before it.
+- **Should rubbing out stop at a leg, a wire end or a branch on the track?** The ticket doesn't list
+  them as stops, but rule 10 outranks it. So it stops there only if going on would separate pins that
+  were correctly joined. Otherwise a leg or a wire end that stood on the track loses its copper, and
+  gets the usual warning, or a pad if its net is broken. The alternative is to stop at every one.
 
 ## What must always hold
 1. My board passes only if the pins of each net are all joined, and no pin is joined to another
@@ -27,6 +25,8 @@
 11. `--mend` exits with 0 only if the printed file passes the check.
 12. Nothing in my file changes but what `--mend` lists.
 13. A board that passes comes back from `--mend` unchanged, and so does one that has just been mended.
+14. Copper that's no part of a cut or its track stays, even if it leads nowhere.
+15. Without `--mend`, a report suggests single cuts, and never a whole track.
 
 ## Other rules
 - The board turns over from left to right. Copper whose holes only fit another way is refused, and
@@ -56,6 +56,14 @@
 - One name can't mix Turkish capitals with the usual ones. A pair is refused if it differs only in
   case with `i` as the small `I`, or else with `i` as the small `İ` and `ı` as the small `I`. So
   `PIN_GİRİŞ` and `pin_giriş` are two nets.
+- `--mend` rubs out the whole of a track that it cuts: a line of `-`, `|` and bends, by the copper as
+  it was before that report's cuts. In each direction it stops before the first cell that a correct
+  join needs, and the rest of the track stays.
+- Whether a join needs a cell is judged with all of that report's cuts made, and the tracks of its
+  earlier cuts gone. So of two tracks that could each keep a join, the later cut's is the one that does.
+- A wire's end or a leg isn't a cell of copper, so it doesn't count toward the two that a bend joins.
+- A track with several cuts is listed once, after the first. It's given from the end that comes first
+  in reading order, as seen from above.
 - `--mend` draws pads in the order of [nets], and leaves out one that would join another signal or a
   short. A pad may lie beside a mounting hole, and may take a last place for a wire's end.
 - `--mend` goes through the nets again until nothing changes, since joining one can free another.
@@ -65,9 +73,13 @@
   character of the part's picture.
 - Of all the wires between a net's pieces, the next has the fewest ends under parts, and then is the
   shortest in rows plus columns. Once the 61 letters and digits are used up, no more are added.
+- A net whose turn has passed is "still to be joined" for as long as a wire could join two of its
+  pieces. So two nets that each need the other's last place both stay faults.
 - A net with only one piece that has copper and isn't in a short isn't "still to be joined".
 - White space of any kind doesn't widen a drawing's rectangle. A tab after a row counts as one
   column, and becomes a space if the row grows past it.
+- A comment isn't in the way of a row that only grows up to its `;`. It stays where it is, with no
+  space before it.
 - A wire's line of [key] is taken out with its comment. A new line ends like the entry above it, and
   a file that ends there with no line ending still ends with none.
 - A track that would cross itself, or take a last place, is searched for again without that. After
