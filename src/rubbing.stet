@@ -1,0 +1,88 @@
+// Decides how much copper goes with each of a report's cuts.
+import graph
+import ./board { Board }
+import ./circuit { Node }
+import ./drawing { Point }
+import ./faults { keys_that_disagree }
+import ./old_tracks
+
+// Returns the cells that go, from one end to the other, for each cut that takes more than its own.
+// A track with several cuts goes with the first. The cuts have to keep every correct join.
+pub fn plan(board: Board, cuts: [Node]) -> Map<Node, List<Point>> {
+  var eraser = Eraser {
+    board,
+    neighbors: board.circuit.neighbors(),
+    signals: Map.of(board.circuit.pins, pin => (pin.node, pin.signal)),
+    gone: Set.of(cuts),
+  }
+
+  var tracks = Map<Node, List<Point>>()
+  for cut in cuts {
+    :copper(at) = board.metal(cut) else continue
+    if eraser.rubbed.has(at) { continue }
+    track = eraser.rub_track(at)
+    if track.size > 1 { tracks[cut] = track }
+  }
+
+  tracks
+}
+
+// The board stays as it was before the cuts, since one of them could make a bend of a junction.
+type Eraser {
+  board: read Board,
+  neighbors: graph.Graph,
+  signals: Map<Node, Size>,    // of the pin on each node that has one
+  gone: Set<Node>,             // all the cuts, and what's been rubbed out
+  rubbed: Set<Point> = Set(),  // the cells that follow the cuts so far
+}
+
+fn Eraser.rub_track(edit self, cut: Point) -> List<Point> {
+  [one, other] = old_tracks.arms(@board.copper, cut) else return [cut]
+  track = @rub_arm(one).reversed() + [cut] + @rub_arm(other)
+  (first, last) = (track[0], track[track.size - 1])
+  if (first.row, first.column) < (last.row, last.column) { track } else { track.reversed() }
+}
+
+// Rubs outward from a cut, and stops before the first cell that a correct join needs.
+fn Eraser.rub_arm(edit self, arm: [Point]) -> List<Point> {
+  // The first arm of a ring may have taken all of the second.
+  cells = arm.filter(at => not @rubbed.has(at))
+  nodes: List<Node> = cells.map(at => @board.copper.position(at) else panic("a track is copper"))
+
+  // Any other cell is a dead end once the one before it has gone, so most tracks need no search.
+  taps = List.filled_by(nodes.size, index => index).filter(index => @is_tapped(nodes[index]))
+  spare_taps = taps.partition_point(index => not @is_needed(nodes[..index + 1]))
+  count = taps.get(spare_taps) else nodes.size
+
+  @gone.extend(nodes[..count])
+  @rubbed.extend(cells[..count])
+  cells[..count]
+}
+
+// Whether a cell of track has a leg, or leads more than two ways, by a wire or a branch.
+fn Eraser.is_tapped(self, node: Node) -> Bool {
+  @signals.has(node) or @neighbors.successors(node).size > 2
+}
+
+// Whether pins of one signal would come apart without a stretch of track. It searches only the
+// copper that's joined to the stretch, since a large board may have thousands of cuts.
+fn Eraser.is_needed(self, stretch: [Node]) -> Bool {
+  // Each node's piece is named by its first node. A leg on the stretch is left on its own.
+  var pieces = Map.of(stretch, node => (node, node))
+  for start in stretch.flat_map(node => @neighbors_left(node)) {
+    var pending: List<Node> = [start]
+    while pending.pop() is some(node) {
+      if pieces.has(node) { continue }
+      pieces[node] = start
+      pending.append(@neighbors_left(node))
+    }
+  }
+
+  pins: List<(Size, Size)> = pieces.filter_map((node, piece) => (try @signals.get(node), piece))
+  not keys_that_disagree(pins).is_empty()
+}
+
+fn Eraser.neighbors_left(self, node: Node) -> List<Node> {
+  @neighbors.successors(node)
+    .filter_map(next => if @gone.has(Int(next)) { none } else { Int(next) })
+}

@@ -1,0 +1,74 @@
+import ./board
+import ./sketch { sketch }
+
+fn mirrored(picture: Str) -> Text {
+  picture.split('/').map(row => Text.from_chars(row.char_list().reversed())).join("/")
+}
+
+// Both pictures are seen from above here. Each letter of `parts` is a leg of the net of that name,
+// each digit is a wire's end, and each % is a cut. The cuts are made in reading order.
+fn planned(parts: Str, copper: Str) -> List<List<Point>> {
+  var key = List<Text>(), nets = List<Text>(), cut_at = List<Point>()
+  for row, line in parts.split('/').list() {
+    for column, symbol in line.char_list() {
+      match symbol {
+        'A'..='Z' => {
+          key.push("{symbol}: p{row}.{column}")
+          nets.push("{symbol}: p{row}.{column}")
+        }
+        '1'..='9' => key.push_unique("{symbol}: wire")
+        '%' => cut_at.push(Point { row: row + 1, column })
+        else => {}
+      }
+    }
+  }
+
+  drawn = board.read(sketch(parts, mirrored(copper), key.join("/"), nets.join("/")))
+  plan(drawn, cut_at.map(at => drawn.copper.position(at) else panic("a cut is in copper"))).values()
+}
+
+// The copper, with a * for each cell of a track that goes.
+fn rubbed(parts: Str, copper: Str) -> Text {
+  var rows = copper.split('/').map(line => line.char_list())
+  for at in planned(parts, copper).flat_map(track => track) { rows[at.row - 1][at.column] = '*' }
+  rows.map(symbols => Text.from_chars(symbols)).join("/")
+}
+
+test rubbed {
+  "A.%..B", "o----o"                                   => "o****o"
+
+  // Only the cut's own cell goes.
+  "A%B", "o-o"                                         => "o-o"
+  "A.%.B", "o-#-o"                                     => "o-#-o"
+
+  // A leg, a wire's end or a branch stops it if a correct join goes by way of that cell.
+  "A.A.%.B", "o-----o"                                 => "o--***o"
+  "A.%.B.B", "o-----o"                                 => "o***--o"
+  "A.%.B/...../....B", "o---+/....|/....o"             => "o***+/....|/....o"
+  "A.1.%.B/......./A1.....", "o-----o/......./o#....." => "o--***o/......./o#....."
+  "A...%.B/......./..A....", "o-----o/..|..../..o...." => "o--***o/..|..../..o...."
+  "..A..../......./....%.B/......./..A....", "..o..../..|..../------o/..|..../..o...." =>
+    "..o..../..|..../---***o/..|..../..o...."
+
+  // Otherwise it goes on.
+  "C.A.%.B", "o-----o"                                 => "o*****o"
+  "A.1.%.B/......./1......", "o-----o/......./o......" => "o*****o/......./o......"
+  "A...%.B/.......", "o-----o/..|...."                 => "o*****o/..|...."
+  "A...%.B/......./..A....", "o-----o/|.|..../+-o...." => "o*****o/|.|..../+-o...."
+  "A.A.C.D.%B", "o--------o"                           => "o--******o"
+
+  // Either track could go, but not both.
+  "....%.B/A.A..../....%.C", "+-----o/o.|..../+-----o" => "******o/o.|..../+--***o"
+
+  // The + joined three cells before the cuts, so it isn't a bend.
+  "A%..%B/..%.../..C...", "o-+--o/..|.../..o..."       => "o-+**o/..|.../..o..."
+}
+
+test "a track with two cuts is given once, from its first end in reading order" {
+  expect planned("A%B%C", "o---o") == [[1, 2, 3].map(column => Point { row: 1, column })]
+}
+
+test "a ring's cells are given once" {
+  [ring] = planned("A%./..B", "+-+/+-+") else panic("there's one track")
+  expect ring.size == 6 and Set.of(ring).size == 6
+}
