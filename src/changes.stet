@@ -11,6 +11,7 @@ import ./view { Frame }
 // Points are as seen from above.
 pub type Change =
   | cut(Point)
+  | rub_out(List<Point>)  // the track of the cut before it, from one end to the other
   | wire_out(Wire)
   | pad(signal: Size, at: Point)
   | track(signal: Size, patches: List<Patch>)
@@ -28,16 +29,20 @@ pub fn describe(changes: [Change], mended: Board, found: Faults) -> Text {
 fn Change.words(self, signals: [Signal], frame: Frame) -> Text {
   match self {
     :cut(at) => "Cut the copper at {frame.place(at)}."
+    :rub_out(cells) => "Rubbed out the track {course(cells, frame)}."
     :wire_out(wire) => "Took out wire {wire.symbol}, {route(wire.ends, frame)}."
     :pad(signal, at) => "Drew a pad for {signals[signal].name} at {frame.place(at)}."
-    :track(signal, patches) => {
-      runs = corners_of_runs(patches.map(patch => patch.at)).map(run => route(run, frame))
-      "Laid a track for {signals[signal].name} {runs.join(", and ")}."
-    }
+    :track(signal, patches) =>
+      "Laid a track for {signals[signal].name} {course(patches.map(patch => patch.at), frame)}."
     :stub(signal, patch) => "Laid a cell of track for {signals[signal].name} at {frame.place(patch.at)}, for a wire to end on."
     :wire(signal, wire) =>
       "Added wire {wire.symbol} for {signals[signal].name}, {route(wire.ends, frame)}."
   }
+}
+
+// A track's ends and corners.
+fn course(cells: [Point], frame: Frame) -> Text {
+  corners_of_runs(cells).map(run => route(run, frame)).join(", and ")
 }
 
 // A track has several runs of new cells if it goes by way of stray copper.

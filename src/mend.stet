@@ -7,6 +7,7 @@ import ./fixes
 import ./harm
 import ./joins
 import ./rewrite
+import ./rubbing
 
 // A file, the board that's in it, and the changes that made it from the user's.
 pub type Mended {
@@ -71,9 +72,18 @@ fn suggested_cuts(drawn: Board) -> List<Change> {
   if found.shorts.is_empty() { return [] }
 
   shorts = found.list_shorts(drawn.circuit)
-  fixes.suggest_cuts(drawn, shorts).nodes().map(node => match drawn.metal(node) {
-    :copper(at) => Change.cut(at)
-    :wire(wire) => Change.wire_out(wire)
-    :loose_leg(_) => panic("a leg is never cut")
-  })
+  cuts = fixes.suggest_cuts(drawn, shorts).nodes()
+  tracks = rubbing.plan(drawn, cuts)
+  var made = List<Change>()
+  for node in cuts {
+    made.push(match drawn.metal(node) {
+      :copper(at) => :cut(at)
+      :wire(wire) => :wire_out(wire)
+      :loose_leg(_) => panic("a leg is never cut")
+    })
+
+    if tracks.get(node) is some(cells) { made.push(:rub_out(cells)) }
+  }
+
+  made
 }

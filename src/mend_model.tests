@@ -53,6 +53,20 @@ fn Replay.spots_named(self, words: Str) -> List<Spot> {
   })
 }
 
+// Every spot of a run that's given by its ends and corners.
+fn Replay.spots_along(self, run: Str) -> List<Spot> {
+  corners = @spots_named(run)
+  var at = corners[0], spots: List<Spot> = [at]
+  for corner in corners {
+    while at != corner {
+      at = (at.0 + (corner.0 - at.0).sign(), at.1 + (corner.1 - at.1).sign())
+      spots.push(at)
+    }
+  }
+
+  spots
+}
+
 // A comment is never in the way, since the rows of these files are written out in full.
 fn Replay.write(edit self, place: (Int, Int), symbol: Char) {
   var row = @file.lines[place.0 - 1].char_list()
@@ -86,22 +100,58 @@ fn Replay.take_out(edit self, name: Str, ends: [Spot]) {
   @file.lines[@file.lines.find("{name}: wire") else panic("there's no such wire")] = dropped
 }
 
-fn cost(track: [(Spot, Char)]) -> (Int, Int) { (track.size, track.count(cell => cell.1 == '+')) }
+fn Replay.text(self) -> Text { @file.text().replace("{dropped}\n", "") }
 
-fn Replay.track(edit self, net: Int, line: Str) {
-  var cells = List<(Spot, Char)>()
-  for run in line.split_text(", and") {
-    corners = @spots_named(run)
-    var at = corners[0]
-    cells.push((at, @printed_at(at)))
-    for corner in corners {
-      while at != corner {
-        at = (at.0 + (corner.0 - at.0).sign(), at.1 + (corner.1 - at.1).sign())
-        cells.push((at, @printed_at(at)))
-      }
+// Follows the lines for one report's cuts, and returns false if it has none.
+fn Replay.follow_report(edit self, edit said: Deque<Text>) -> Bool {
+  suggested = cuts_in(report_on(@text()).lines())
+  before = copy @slow
+  var tracks = Map<Spot, List<Spot>>()
+  for cut in suggested {
+    line = said.pop_front() else panic("a cut isn't listed")
+    expect cuts_in([line]) == [cut]
+    spots = @spots_named(line)
+    if line.starts_with("Took out") {
+      @take_out(line.split_in(ascii_set(" ,")).list()[3], spots)
+      continue
+    }
+
+    @cut(spots[0])
+    tracks[spots[0]] = spots
+    if said[0].starts_with("Rubbed out the track from ") {
+      tracks[spots[0]] = @spots_along(said[0])
+      expect tracks[spots[0]].size > 1
+      _ = said.pop_front()
     }
   }
 
+  var rubbed = Set<Spot>()
+  for cut, track in tracks {
+    expect track.has(cut) and Set.of(track).size == track.size
+    if rubbed.has(cut) { expect track == [cut] } else { @rub_out(track, before) }
+    rubbed.extend(track)
+  }
+
+  not suggested.is_empty()
+}
+
+fn Replay.rub_out(edit self, track: [Spot], before: Slow) {
+  for at in 1..track.size { expect before.along_track(track[at - 1]).has(track[at]) }
+  @slow = @slow.minus(track)
+  for spot in track { @write(@file.in_copper[spot], '.') }
+
+  // It goes as far as it can without losing a correct join.
+  expect @slow.keeps_joins_of(before)
+  for next in track.flat_map(spot => before.along_track(spot)) {
+    expect track.has(next) or not @slow.minus([next]).keeps_joins_of(before)
+  }
+}
+
+fn cost(track: [(Spot, Char)]) -> (Int, Int) { (track.size, track.count(cell => cell.1 == '+')) }
+
+fn Replay.track(edit self, net: Int, line: Str) {
+  spots = line.split_text(", and").list().flat_map(run => @spots_along(run))
+  cells = spots.map(spot => (spot, @printed_at(spot)))
   possible = @slow.tracks(net, min(cells.size, longest_tried))
   expect cells.size > longest_tried or possible.any(track => track.sorted() == cells.sorted())
   expect possible.all(track => cost(track) >= cost(cells) or not @slow.spares_places(net, track))
@@ -153,13 +203,13 @@ test "each listed change is the best that the rules allow, and they're all that 
   outcome = mended(file.text())
   printed = outcome.file.lines().map(line => "{line}")
   var replay = Replay { slow: Slow(model, file), file, printed }, wired = Set<Int>()
-  for line in outcome.said {
+  var said = Deque.of(outcome.said)
+  while replay.follow_report(edit said) {}
+  for line in said {
     spots = replay.spots_named(line)
     word = line.split_in(ascii_set(" ,")).list()
     net = (line.cut_text(" for N").1 else "").first_bytes(1).to_int()
     match (word[..2].join(" "), net) {
-      ("Cut the", none) => replay.cut(spots[0])
-      ("Took out", none) => replay.take_out(word[3], spots)
       ("Drew a", some(owner)) => {
         expect replay.slow.allows_pad(spots[0]) and replay.slow.legs[spots[0]] == owner
         replay.lay([(spots[0], 'o')])
@@ -175,7 +225,7 @@ test "each listed change is the best that the rules allow, and they're all that 
     }
   }
 
-  expect outcome.file == replay.file.text().replace("{dropped}\n", "")
+  expect outcome.file == replay.text()
 
   // Nothing is left that the rules could mend.
   slow = replay.slow
@@ -208,8 +258,8 @@ test "the cuts are the report's until it has none, and mending again changes not
 test "the random boards call for every kind of change" {
   said = List.filled_by(1000, seed => mended(sparse_model(u64(seed)).file().text()).said.join("\n"))
   for words in [
-    "Cut the", "Took out", "Drew a", "Laid a track", ", and ", "Laid a cell", "Added wire",
-    "Don't etch",
+    "Cut the", "Rubbed out", "Took out", "Drew a", "Laid a track", ", and ", "Laid a cell",
+    "Added wire", "Don't etch",
   ] {
     expect said.count(text => text.contains(words)) >= 3
   }

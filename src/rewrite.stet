@@ -35,6 +35,7 @@ type Edits {
 fn Edits.add(edit self, board: Board, change: Change) {
   match change {
     :cut(at) => @draw_below(board, at, bare)
+    :rub_out(cells) => for at in cells { @draw_below(board, at, bare) }
     :wire_out(wire) => {
       for end in wire.ends { @draw(board.above, end, bare) }
       entry =

@@ -106,6 +106,33 @@ pub fn Slow.plus(self, cells: [(Spot, Char)]) -> Slow {
   more
 }
 
+pub fn Slow.minus(self, spots: [Spot]) -> Slow {
+  var less = copy self
+  less.copper.retain((spot, _) => not spots.has(spot))
+  less
+}
+
+pub fn Slow.keeps_joins_of(self, before: Slow) -> Bool {
+  @legs.all((leg, net) => {
+    @legs_of(net).all(other => @piece(leg).has(other) or not before.piece(leg).has(other))
+  })
+}
+
+// Whether a track is followed out of a spot toward the one beside it.
+fn Slow.leads(self, from: Spot, to: Spot) -> Bool {
+  match @copper.get(from) else '.' {
+    '-' => from.0 == to.0
+    '|' => from.1 == to.1
+    '+' => @touch(from, to) and around(from).count(next => @touch(from, next)) == 2
+    else => false
+  }
+}
+
+// The spots beside this one that are on the same track.
+pub fn Slow.along_track(self, spot: Spot) -> List<Spot> {
+  around(spot).filter(next => @leads(spot, next) and @leads(next, spot))
+}
+
 pub fn Slow.is_soldered(self, spot: Spot) -> Bool {
   @legs.has(spot) or @wires.any(((a, b)) => a == spot or b == spot)
 }
