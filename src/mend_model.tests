@@ -4,9 +4,9 @@ import ./board
 import ./changes
 import ./faults
 import ./mend
-import ./random_board { File, Model, Spot, random_model }
+import ./random_board { File, Model, Spot, cell_of, random_model, spot_of }
 import ./report
-import ./slow_board { Slow }
+import ./slow_board { Slow, around }
 
 // The model tries every track of up to this many cells.
 const longest_tried = 6
@@ -27,6 +27,46 @@ fn sparse_model(seed: u64) -> Model {
   }
 
   model
+}
+
+// Random copper seldom makes a long track, so most of it gives way to tracks between legs. They run
+// under other legs and wire ends, and across each other.
+fn tracked_model(seed: u64) -> Model {
+  var model = sparse_model(seed), rng = random.new(seed +% 2)
+  for edit symbol in model.copper {
+    if rng.below(3) > 0 { symbol = '.' }
+  }
+
+  drawable = model.file().in_copper
+  for _ in 0..2 + rng.below(3) {
+    start = spot_of(model.legs[rng.below(model.legs.size)])
+    end = spot_of(model.legs[rng.below(model.legs.size)])
+    path = through([start, (start.0, end.1), end])
+    for at, spot in path {
+      cell = cell_of(spot) else panic("the path is on the board")
+      if not drawable.has(spot) or model.holes.has(cell) { continue }
+      if path.get(at - 1) is some(from) and path.get(at + 1) is some(to) {
+        model.copper[cell] = if from.0 == to.0 { '-' } else if from.1 == to.1 { '|' } else { '+' }
+      } else if model.copper[cell] == '.' {
+        model.copper[cell] = 'o'
+      }
+    }
+  }
+
+  model
+}
+
+// Every spot of a run that's given by its ends and corners.
+fn through(corners: [Spot]) -> List<Spot> {
+  var at = corners[0], spots: List<Spot> = [at]
+  for corner in corners {
+    while at != corner {
+      at = (at.0 + (corner.0 - at.0).sign(), at.1 + (corner.1 - at.1).sign())
+      spots.push(at)
+    }
+  }
+
+  spots
 }
 
 data Outcome { file: Text, said: List<Text> }
@@ -53,19 +93,7 @@ fn Replay.spots_named(self, words: Str) -> List<Spot> {
   })
 }
 
-// Every spot of a run that's given by its ends and corners.
-fn Replay.spots_along(self, run: Str) -> List<Spot> {
-  corners = @spots_named(run)
-  var at = corners[0], spots: List<Spot> = [at]
-  for corner in corners {
-    while at != corner {
-      at = (at.0 + (corner.0 - at.0).sign(), at.1 + (corner.1 - at.1).sign())
-      spots.push(at)
-    }
-  }
-
-  spots
-}
+fn Replay.spots_along(self, run: Str) -> List<Spot> { through(@spots_named(run)) }
 
 // A comment is never in the way, since the rows of these files are written out in full.
 fn Replay.write(edit self, place: (Int, Int), symbol: Char) {
@@ -198,7 +226,7 @@ test "each listed change is the best that the rules allow, and they're all that 
   seed: u64,
 ) {
   set_time_limit(120s)
-  model = sparse_model(seed)
+  model = each(sparse_model(seed), tracked_model(seed))
   file = model.file()
   outcome = mended(file.text())
   printed = outcome.file.lines().map(line => "{line}")
@@ -247,7 +275,7 @@ fn cuts_in(lines: [Str]) -> List<Text> {
 }
 
 test "the cuts are the report's until it has none, and mending again changes nothing" (seed: u64) {
-  file = each(random_model(seed), sparse_model(seed)).file().text()
+  file = each(random_model(seed), sparse_model(seed), tracked_model(seed)).file().text()
   outcome = mended(file)
   suggested = cuts_in(report_on(file).lines())
   expect cuts_in(outcome.said.map(line => line[..])).first_items(suggested.size) == suggested
@@ -262,6 +290,35 @@ test "the random boards call for every kind of change" {
     "Added wire", "Don't etch",
   ] {
     expect said.count(text => text.contains(words)) >= 3
+  }
+}
+
+// What the first track that's rubbed out of a board runs into.
+fn hazards(model: Model) -> List<Text> {
+  file = model.file()
+  slow = Slow(model, file)
+  said = mended(file.text()).said
+  line = said.first_where(line => line.starts_with("Rubbed out")) else return []
+  replay = Replay { slow, file, printed: [] }
+  track = replay.spots_along(line)
+  cuts = said.filter(cut => cut.starts_with("Cut the")).flat_map(cut => replay.spots_named(cut))
+  is_cut_short = track.flat_map(spot => slow.along_track(spot)).any(next => not track.has(next))
+  found: List<(Text, Bool)> = [
+    ("a corner", replay.spots_named(line).size > 2),
+    ("a leg", track.any(spot => slow.legs.has(spot))),
+    ("a wire's end", track.any(spot => slow.is_soldered(spot) and not slow.legs.has(spot))),
+    ("a branch", track.any(spot => around(spot).count(next => slow.touch(spot, next)) > 2)),
+    ("another cut", cuts.count(cut => track.has(cut)) > 1),
+    ("a correct join", is_cut_short),
+  ]
+
+  found.filter_map(((name, is_met)) => if is_met { name } else { none })
+}
+
+test "the random tracks run into everything that makes rubbing out hard" {
+  met = List.filled_by(1000, seed => hazards(tracked_model(u64(seed))))
+  for hazard in ["a corner", "a leg", "a wire's end", "a branch", "another cut", "a correct join"] {
+    expect met.count(found => found.has(hazard)) >= 10
   }
 }
 
