@@ -1,5 +1,6 @@
 #!/usr/bin/env python3
-# Mends boards of 100 by 100 cells with 200 breaks, or of the size that's given.
+# Mends boards of 100 by 100 cells with 200 breaks, or with many or long wrong tracks. Another size
+# can be given.
 import os
 import random
 import subprocess
@@ -40,6 +41,7 @@ def check(name, copper, legs, passes=False):
 
     # These take a second or two. The limit leaves room for a slow and busy machine.
     assert SIZE > 100 or seconds < 20
+    return mended.stdout.split("[copper]")[1].split("[key]")[0]
 
 
 def pads(legs):
@@ -89,3 +91,30 @@ for at, (row, column) in enumerate(boxes[:2 * NETS]):
     legs |= pair
     copper |= pads(pair)
 check("a plane that may not be wired", copper, legs)
+
+
+def track_cells(drawing):
+    return sum(drawing.count(symbol) for symbol in "-|+")
+
+
+last = SIZE - 1
+rows = range(0, SIZE, 2)
+snake = {(row, column): "+" if column in (0, last) else "-" for row in rows for column in range(SIZE)}
+snake |= {(row + 1, last if row % 4 == 0 else 0): "|" for row in rows[:-1]}
+legs = {(0, 0): 0, (rows[-1], 0 if rows[-1] % 4 else last): 1}
+assert track_cells(check("one wrong track all over the board", snake | pads(legs), legs, passes=True)) == 0
+
+# Each track runs under a leg that needs two of its cells.
+starts = [(row, column) for row in rows for column in range(0, SIZE - 6, 8)]
+copper = {(row, column + step): "o-----o"[step] for row, column in starts for step in range(7)}
+legs = {(row, column + step): f"{row}_{column}_{step // 6}" for row, column in starts for step in (0, 2, 6)}
+assert track_cells(check("wrong tracks that run on from right ones", copper, legs, passes=True)) == 2 * len(starts)
+
+# Each branch is a place where a correct join might be lost. None is, and the branches stay.
+plane = {cell: "#" for cell in CELLS if cell[1] < middle}
+rows = range(0, last, 5)
+copper = {(row, column): "-" for row in rows for column in range(middle, last)}
+branches = {(row + 1, column): "|" for row in rows for column in range(middle + 1, last, 2)}
+legs = {(row, last): row for row in rows} | {(0, 0): "plane", (last, 0): "plane"}
+left = check("wrong tracks with branches, from a plane", plane | copper | branches | pads(legs), legs, passes=True)
+assert track_cells(left) == len(branches)
