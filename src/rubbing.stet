@@ -33,7 +33,7 @@ type Eraser {
   neighbors: graph.Graph,
   signals: Map<Node, Size>,    // of the pin on each node that has one
   gone: Set<Node>,             // all the cuts, and what's been rubbed out
-  rubbed: Set<Point> = Set(),  // the cells that follow the cuts so far
+  rubbed: Set<Point> = Set(),  // the cells of the arms that have gone
 }
 
 fn Eraser.rub_track(edit self, cut: Point) -> List<Point> {
@@ -49,14 +49,18 @@ fn Eraser.rub_arm(edit self, arm: [Point]) -> List<Point> {
   cells = arm.filter(at => not @rubbed.has(at))
   nodes: List<Node> = cells.map(at => @board.copper.position(at) else panic("a track is copper"))
 
-  // Any other cell is a dead end once the one before it has gone, so most tracks need no search.
-  taps = List.filled_by(nodes.size, index => index).filter(index => @is_tapped(nodes[index]))
-  spare_taps = taps.partition_point(index => not @is_needed(nodes[..index + 1]))
-  count = taps.get(spare_taps) else nodes.size
-
+  count = @spare_count(nodes)
   @gone.extend(nodes[..count])
   @rubbed.extend(cells[..count])
   cells[..count]
+}
+
+// How many of an arm's cells can go. One that isn't tapped is a dead end once the one before it has
+// gone, so most arms need no search, and most of the rest need one.
+fn Eraser.spare_count(self, arm: [Node]) -> Size {
+  taps = List.filled_by(arm.size, index => index).filter(index => @is_tapped(arm[index]))
+  if taps.is_empty() or not @is_needed(arm) { return arm.size }
+  taps[taps.partition_point(index => not @is_needed(arm[..index + 1]))]
 }
 
 // Whether a cell of track has a leg, or leads more than two ways, by a wire or a branch.
