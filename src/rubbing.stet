@@ -5,10 +5,18 @@ import ./circuit { Node }
 import ./drawing { Point }
 import ./faults { keys_that_disagree }
 import ./old_tracks
+import ./old_tracks { is_track }
 
 // Returns the cells that go, from one end to the other, for each cut that takes more than its own.
 // A track with several cuts goes with the first. The cuts have to keep every correct join.
 pub fn plan(board: Board, cuts: [Node]) -> Map<Node, List<Point>> {
+  // No pad, solid area or other `+` is rubbed out, and a cut in one takes nothing more.
+  claim every cut, track in result {
+    cut < board.copper.size
+      and track.has(board.copper.key_at(cut))
+      and every at in track { is_track(board.copper, at) }
+  }
+
   var eraser = Eraser {
     board,
     neighbors: board.circuit.neighbors(),
@@ -18,6 +26,8 @@ pub fn plan(board: Board, cuts: [Node]) -> Map<Node, List<Point>> {
 
   var tracks = Map<Node, List<Point>>()
   for cut in cuts {
+    invariant identical(eraser.board, board)
+
     :copper(at) = board.metal(cut) else continue
     if eraser.rubbed.has(at) { continue }
     track = eraser.rub_track(at)
@@ -37,6 +47,9 @@ type Eraser {
 }
 
 fn Eraser.rub_track(edit self, cut: Point) -> List<Point> {
+  claim identical(@board, old @board) and result.has(cut)
+  claim result.size == 1 or every at in result { is_track(@board.copper, at) }
+
   [one, other] = old_tracks.arms(@board.copper, cut) else return [cut]
   track = @rub_arm(one).reversed() + [cut] + @rub_arm(other)
   (first, last) = (track[0], track[track.size - 1])
@@ -45,6 +58,8 @@ fn Eraser.rub_track(edit self, cut: Point) -> List<Point> {
 
 // Rubs outward from a cut, and stops before the first cell that a correct join needs.
 fn Eraser.rub_arm(edit self, arm: [Point]) -> List<Point> {
+  claim identical(@board, old @board) and every at in result { arm.has(at) }
+
   // The first arm of a ring may have taken all of the second.
   cells = arm.filter(at => not @rubbed.has(at))
   nodes: List<Node> = cells.map(at => @board.copper.position(at) else panic("a track is copper"))
