@@ -51,6 +51,9 @@ pub fn mend(file: [u8], drawn: Board) -> Mended {
 
 fn make_cuts(file: [u8], drawn: Board) -> Mended {
   proved require board.read(file) returns reread and identical(reread, drawn)
+  claim if faults.matches_its_nets(drawn.circuit) {
+    result.file == file and result.changes.is_empty() and identical(result.board, drawn)
+  }
 
   var mended = Mended { file, board: drawn, changes: [] }
   loop {
@@ -68,6 +71,8 @@ fn with_changes(file: [u8], drawn: Board, take changes: List<Change>) -> Mended 
 }
 
 fn suggested_cuts(drawn: Board) -> List<Change> {
+  claim if faults.matches_its_nets(drawn.circuit) { result.is_empty() }
+
   found = faults.find(drawn.circuit)
   if found.shorts.is_empty() { return [] }
 
