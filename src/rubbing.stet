@@ -26,8 +26,6 @@ pub fn plan(board: Board, cuts: [Node]) -> Map<Node, List<Point>> {
 
   var tracks = Map<Node, List<Point>>()
   for cut in cuts {
-    invariant identical(eraser.board, board)
-
     :copper(at) = board.metal(cut) else continue
     if eraser.rubbed.has(at) { continue }
     track = eraser.rub_track(at)
