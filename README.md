@@ -182,8 +182,9 @@ Standard error lists each change, with places numbered as in the report. A track
 ends and corners. Then come the warnings and the last line of the mended file's report, and the exit
 code is that report's. It works in this order:
 
-1. It makes the report's cuts, until the report has none. A cut cell becomes `.`. A wire that's taken
-   out loses its line of [key], and its ends become `.`.
+1. It makes the report's cuts, and then checks for more, until the report has none. A cut cell becomes
+   `.`, and so does the rest of its track, as told below. A wire that's taken out loses its line of
+   [key], and its ends become `.`. It takes no copper with it.
 2. Each pin of a broken net with no copper under it gets an `o`.
 3. It joins one broken net at a time, in the order of [nets], and leaves alone a piece that's still in
    a short.
@@ -194,7 +195,8 @@ code is that report's. It works in this order:
      the shortest wire. Each takes the first of 1–9, A–Z and a–z that [key] lacks, and gets a line
      after [key]'s last entry.
    - Neither takes the last place for a wire's end from another net that's still to be joined. A net
-     that this holds back is tried again after the others.
+     that this holds back is tried again after the others. Two nets that each need the other's last
+     place both stay faults.
 
 Anything new stays within the smallest rectangle round all that its drawing has, so draw dots to give
 it room. New copper goes only on bare cells, and never joins another signal or a short. A new track
@@ -202,8 +204,39 @@ never lies under a leg or a wire end of yours, nor in the eight cells round a mo
 these rules can't mend stays a fault. In a maze of stray copper, the search for a track is cut short
 after 200 tries, and may then miss the best one.
 
-A short row is filled out with spaces, and a comment that's in the way moves right. All else stays
-byte for byte. A board that passes comes back unchanged, and so does one that has just been mended.
+A short row is filled out with spaces, and a comment that's in the way moves right. It stays put if
+the row only grows up to its `;`. All else stays byte for byte. A board that passes comes back
+unchanged, and so does one that has just been mended.
+
+### Rubbing out a wrong track
+
+When `--mend` cuts a cell of track, it rubs out the whole track, and new tracks may use the room.
+
+    before          after
+    ..........@@    ..........@@
+    ............    ............
+    .o---+---o..    .o---+---o..
+    .....|......    ............
+    .....+---+..    ............
+    .........|..    ............
+    .o-------o..    .o-------o..
+    ...........@    ...........@
+
+    Cut the copper at row 4, column 7.
+    Rubbed out the track from row 4, column 7 to row 5, column 7 to row 5, column 3 to row 6, column 3.
+
+A track is a line of `-`, `|` and bends, where a bend is a `+` that joins exactly two cells of copper.
+It's followed both ways from the cut, by the copper as it was before that report's cuts. It stops
+before bare board, a pad, a solid area, any other `+`, or the side of a `-` or `|`. Those stay, and so
+does all other copper, even if it leads nowhere. A cut in a pad, a solid area or any other `+` takes
+only that cell. A track with several cuts is listed once, after the first.
+
+A leg, a wire's end or a branch may stand on the track itself. If pins that were correctly joined
+would come apart without that cell, rubbing stops before it, and the rest of the track stays.
+Otherwise the cell goes too, so read the warnings for a net's pin or a wire end that has lost its
+copper. A leg on a pad always keeps it.
+
+Without `--mend`, the report suggests single cuts.
 
 ## What's proved, and what's tested
 
@@ -233,6 +266,8 @@ Proved:
   for a bridge.
 - With `--mend`, the exit code is 0 if the file that was printed passes the check, and otherwise 1,
   unless it couldn't be written. A board that passes comes back byte for byte.
+- The cells that are picked for rubbing out are all `-`, `|` or bends, and none are picked for a cut
+  in any other copper. That they're the cut's own track, and all of it, is only tested.
 
 Checked on every run, by a check that's proved right. If it failed, the program would stop with no
 report or file:
@@ -262,6 +297,8 @@ have random holes, margins and comments, and parts and wires that are drawn acro
 - That `--mend` changes nothing but what it lists, makes the report's cuts, draws only where it may,
   picks the best track or wire, spares other nets' last places, and leaves nothing that its rules
   could mend. The model tries every wire, and every track of up to six cells.
+- That a cut's track is rubbed out up to its ends, or else up to a cell that a correct join needs,
+  and that no other copper goes.
 - That mending a second time changes nothing.
 
 How `--mend` treats short rows, comments that are in the way and line endings, and its speed, are only
