@@ -4,7 +4,8 @@
 - **Should rubbing out stop at a leg, a wire end or a branch on the track?** The ticket doesn't list
   them as stops, but rule 10 outranks it. So it stops there only if going on would separate pins that
   were correctly joined. Otherwise a leg or a wire end that stood on the track loses its copper, and
-  gets the usual warning, or a pad if its net is broken. The alternative is to stop at every one.
+  gets the usual warning, or a pad if its net is broken and one fits. Where none fits, that net stays
+  broken. The alternative is to stop at every one.
 
 ## What must always hold
 1. My board passes only if the pins of each net are all joined, and no pin is joined to another
