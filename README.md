@@ -146,9 +146,10 @@ that no such cut helps is reported with none. Only a short's shortest paths are 
 place where its signals touch may not show until the first is mended, and a later cut may lie off
 the marked path.
 
-It's safe to make any of the suggested changes and skip the rest, though a short's later cut may only
-help once its earlier ones are made. A piece that's in a short gets no bridge until the short is
-mended, so check again after you edit.
+It's safe to make any of the suggested cuts and bridges and skip the rest, though a short's later cut
+may only help once its earlier ones are made. A pad or a cell of track that you add may make a short,
+even where the report asks for it. A piece that's in a short gets no bridge until the short is
+mended. So check again after you edit.
 
 ## Mending a board
 
@@ -240,51 +241,56 @@ Without `--mend`, the report suggests single cuts.
 
 ## What's proved, and what's tested
 
-The proofs start from the lines of each section, and from the words on each line of [nets]. They
-cover every file that's accepted and gets a report, or is mended. They don't show that a good file is accepted, or
-that the program finishes.
+The proofs cover every file that's accepted, and start once it has been split into sections and words.
+They don't show that a good file is accepted, or that the program finishes. What they say of the
+output and the exit code holds unless it exits with 3, for output that couldn't be written.
+
+They all take [nets] at its word. A *correct join* is one between two pins of the same net, so nothing
+protects the track to a pin that you left out.
 
 Proved:
-- Between two rows of a drawing that have something drawn, each line of the file is a row too, in
-  the same order, unless it's a comment in column 1. So an indented comment never closes a gap.
-  Where a drawing begins and ends, and where a row's comment begins, are only tested.
-- No two names in [nets] are spelled differently, yet are the same once their case is taken away.
-  Taking it away is only tested, with both cases of every letter.
+- An indented comment never closes a gap. Between two rows of a drawing that have something drawn,
+  every line of the file is a row, unless it's a comment in column 1. Finding where a drawing begins
+  and ends, and where a row's comment begins, is only tested.
+- A file is refused if two names in [nets] differ only in case. Matching capitals with small letters
+  is only tested, on every letter. So is ignoring differences that don't show, such as an invisible
+  character.
 - The mounting holes meet. Each cell of [copper] lies on the board mirrored once, from left to right,
   and there's no other copper.
 - The legs and the wire ends are just the letters and digits of [parts], where they're drawn.
 - Copper joins as the table above says, and a leg joins the copper under it. A wire joins the copper
   under its two ends, and nothing that it passes. Nothing else conducts.
 - A board passes exactly if, by those joins, each net's pins are all joined and no pin is joined to
-  another signal. The exit code is then 0, and otherwise 1, unless the report couldn't be written.
-  The report that's printed is of that board, and its last words give the same verdict.
+  another signal. The exit code is then 0, and otherwise 1. The report is of that board, and its last
+  words give the same verdict.
 - The report begins with the heading of the side that you asked for. Its picture takes in both
   drawings, and each row follows its number. From above, the legs, wire ends and holes are laid out as
   in [parts]. From below, the copper is laid out as in [copper], wherever no leg or wire end hides it.
-- The words for a cut or a bridge's end give the row and column where the picture from above has
-  that cell. Their file line and column are where that cell is in [copper] for a cut, and in [parts]
-  for a bridge.
-- With `--mend`, the exit code is 0 if the file that was printed passes the check, and otherwise 1,
-  unless it couldn't be written. A board that passes comes back byte for byte.
-- The cells that are picked for rubbing out are all `-`, `|` or bends, and none are picked for a cut
-  in any other copper. That they're the cut's own track, and all of it, is only tested.
+- In the report, the row and column of a cut or a bridge's end are where the picture from above has
+  that cell. Its file line and column are where the cell is in [copper] for a cut, and in [parts] for
+  a bridge.
+- With `--mend`, the exit code is 0 if the file that was printed passes the check, and otherwise 1.
+  A board that passes comes back byte for byte.
+- `--mend` picks only `-`, `|` and bends to rub out, and picks none for a cut in other copper. It's only
+  tested that they're the cut's own track, and that no other copper goes from your file.
 
 Checked on every run, by a check that's proved right. If it failed, the program would stop with no
 report or file:
-- The suggested cuts separate no pins that were correctly joined.
+- The suggested cuts keep every correct join.
 - Each suggested bridge reaches the pins of one signal only, even with nothing cut, and ends on the
   copper that it was checked with.
 - A mended file is accepted, keeps every correct join, and joins no signals that the cuts left apart.
-  That's checked by reading back the very bytes that are printed.
+  That's checked by reading back the very bytes that are printed. A leg that no correct join needs can
+  still lose its copper, even on a board that then passes.
 
-It's also proved that any choice among suggestions that pass those checks is safe. No choice of cuts
-separates pins that were correctly joined. Whatever you cut, no choice of bridges joins signals that
-the cuts left apart, so a bridge never brings a short back.
+It's also proved that you can make any of the suggested cuts and bridges, and skip the rest. No choice
+of cuts loses a correct join. Whatever you cut, no choice of bridges joins signals that the cuts left
+apart, so a bridge never brings a short back. That doesn't cover copper that you add yourself.
 
 Only tested, with examples, and with random boards against a separate, simple model. Those boards
 have random holes, margins and comments, and parts and wires that are drawn across the copper:
 - That a good file is accepted, which lines belong to which section, how [key] and [nets] are split
-  into words, and which leg gets which name.
+  into words, which letters are wires, and which leg gets which name.
 - That each suggestion helps, that no safe cut is left after them, and that the bridges join all of a
   net's pieces that have copper and aren't in a short.
 - That a short's first cut frees the most signals, unless another order frees more in the end, and
@@ -294,6 +300,7 @@ have random holes, margins and comments, and parts and wires that are drawn acro
 - The picture's column numbers, its marks, the copper that's drawn between cells, and how its lines
   are trimmed and joined.
 - The warnings of a leg or a wire end with no copper, and of symmetric holes.
+- All that `--mend` says on standard error, including its places and its last line.
 - That `--mend` changes nothing but what it lists, makes the report's cuts, draws only where it may,
   picks the best track or wire, spares other nets' last places, and leaves nothing that its rules
   could mend. The model tries every wire, and every track of up to six cells.
