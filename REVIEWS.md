@@ -96,3 +96,84 @@ Each of these follows the rules as they're written, but could hurt.
    left it out. The next check does show the short.
 4. **Names that only look alike are two nets.** With `VCC: a b`, and `VСС: c d` in Cyrillic `С`s, a
    board whose halves are apart passes with no warning.
+
+## 2027-01-09, a second review, at fecfd8f
+
+Two more bugs, both in `--mend`: one of speed, and one small. The code hasn't changed since the review
+above, so its bugs and questions still stand. I saw no wrong verdict, unsafe change or panic.
+
+Tried, through the built program, where that review didn't look:
+- 20,000 random boards against a new model. In the report, that's both pictures, the column numbers,
+  the marks, the bridges, the warnings, and the pins and signals that each fault and cut names. For
+  `--mend`, it's where it draws, the wires' names, other nets' last places, and what it leaves unjoined.
+- The speed of `--mend` at 100 by 100. 1,000 boards of chips, headers and resistors took at most 1 s
+  each, and 800 random repeating patterns at most 4.4 s. Then I searched for slow patterns (bug 3).
+- The command line, odd file names, a folder, a pipe as FILE, UTF-16, Latin-1, lone carriage returns,
+  and `--mend` appended to its own input.
+
+### Bug 3: `--mend` takes three minutes on a board of 100 by 100 with 200 breaks
+
+This Python prints the board. It has 400 pads, with scraps of track that reach no pin between them.
+
+    tile = ["|-|..", "..|..", "..--.", ".-...", ".P..."]
+    rows = [row * 20 for row in tile * 20]
+    print("[parts]\n@@.@")
+    for row in rows: print("".join(c if c == "P" else "." for c in row))
+    print("[copper]\n" + "@.@@".rjust(100))
+    for row in rows: print(row.replace("P", "o")[::-1])
+    print("[key]\nP:", *range(400), "\n[nets]")
+    for n in range(200): print(f"N{n}: {n} {399 - n}")
+
+**Right answer:** the ticket for `--mend` (6c55ecc) says "A board of 100 by 100 cells with 200 breaks
+should take a few seconds at most". README.md says that in a maze of stray copper the search is cut
+short. The same pads without the scraps take 0.3 s.
+
+**It took** 184 s on an idle machine, printing nothing meanwhile, and ended with 139 breaks. Three other
+boards like it took 2 to 3 minutes. I found these patterns by searching for slow ones, and no board
+that looked like a real layout was slow, so a user is unlikely to meet this.
+
+### Bug 4: a net is held back for good by a later net that no wire could join
+
+    [parts]      [copper]     [key]
+    @.xAx.x      o.ooo.@      A: a1 a2
+    .xB.BxA      ooo.oo.      B: b1 b2
+    ..x.xxx      ooo.o..      x: 1 2 3 4 5 6 7 8 9 10
+    ...x...      ...o...      [nets]
+                              B: b1 b2
+                              A: a1 a2
+
+Put the sections one after another, and run it with `--mend`.
+
+**Right answer:** a track for B at row 2, column 4, which leaves 1 break. That cell is a1's last place
+for a wire's end, but a2 is walled in, so nothing can join A. README.md says that a net that's held
+back "is tried again after the others". By then A's turn has passed, and NOTES.md says that such a net
+is "still to be joined" only "for as long as a wire could join two of its pieces".
+
+**It printed** the file unchanged, and "0 shorts and 2 breaks". Swap the two lines of [nets], and it lays
+that track. A net was left like this on 60 of the 20,000 random boards. Such a board fails either way,
+so the cost is a join to make by hand. The test "a net whose turn has passed keeps its last place only
+if a wire could join it" expects today's answer, so either it or those two sentences must change.
+
+### More for the owner to decide
+
+5. **`--mend` runs signals through the copper round a screw.** It lays no new cell beside a mounting
+   hole, "where the screw sits", but a ring that's drawn there reaches no pin, so tracks may use it. Here
+   it joins VCC through one ring and GND through the other, and exits with 0 and no warning. Metal
+   screws in a metal case then short the supply. README.md says to keep copper clear of a screw
+   yourself, but these rings carried nothing until `--mend` used them. Should it leave such copper alone?
+
+       [parts]      [copper]     [key]
+       .........    ...###...    A: a b
+       A...@...A    o..#@#..o    B: c d
+       .........    ...###...    [nets]
+       .........    .........    VCC: a b
+       .........    ...###...    GND: c d
+       B...@...B    o..#@#..o
+       .........    ...###...
+       @........    ........@
+
+6. **A net of one pin gets no warning.** `N: a; b`, with `;` meant to separate the pins, is a net of just
+   `a` and a comment. The board passes with a and b apart. Should a net of one pin get a warning?
+7. **A lone carriage return in a comment hides the row after it.** Many editors show it as a line break.
+   With `|.. ; note`, a carriage return and then a bare row `...`, that row is part of the comment. The
+   gap closes, and a broken board passes. One outside a comment is refused. Should this one be too?
