@@ -454,3 +454,34 @@ test "taking out a wire takes no copper" with scenarios {
   expect mended(sketch("P.1.1.P", "o--.--o", "P: a b/1: wire")).stdout
     == sketch("P.....P", "o--.--o", "P: a b")
 }
+
+test "a track goes round the copper by a screw, and not through it" with scenarios {
+  _ = expect_copper(
+    "........./A...@...A/........./........./........./@.......@",
+    "...###.../o..#@#..o/...###.../........./........./@.......@",
+    "...###.../o..#@#..o/|..###..|/+-------+/........./@.......@",
+    "A: a b",
+    "VCC: a b",
+  )
+}
+
+test "all that's joined to the copper by a screw is out of bounds, unless it reaches a pin"
+    with scenarios {
+  _ = expect_copper(
+    "@........../.........../.........../A...A....../.........../.........../B.........@/.........../........B..",
+    ".........#@/........###/........|../......o.#.o/.........../##........./@#..-----.o/##........./.+o........",
+    ".........#@/........###/........|../......o.#.o/......+---+/##........./@#--------o/##........./.+o........",
+    "A: a b/B: c d",
+    "VCC: a b/GND: c d",
+  )
+}
+
+test "no cell is laid for a wire's end where it would join the copper by a screw" with scenarios {
+  file = file_of("A..@..A", "o-.@#.o", "A: a b", "N: a b")
+  expect mended(file).stdout == file
+}
+
+test "a pad may join the copper by a screw, which then reaches a pin like any other"
+    with scenarios {
+  _ = expect_copper("@.A...A", "o..#.#@", "o--#o#@", "A: a b", "N: a b")
+}
