@@ -56,6 +56,19 @@ fn tracked_model(seed: u64) -> Model {
   model
 }
 
+// Solid copper lies round the screws, where a track would be glad of it.
+fn ringed_model(seed: u64) -> Model {
+  var model = sparse_model(seed), rng = random.new(seed +% 3)
+  slow = Slow(model, model.file())
+  for cell, edit symbol in model.copper {
+    spot = spot_of(cell)
+    is_free = slow.in_copper.has(spot) and not model.holes.has(cell) and not model.legs.has(cell)
+    if is_free and slow.is_by_a_screw(spot) and rng.below(3) > 0 { symbol = '#' }
+  }
+
+  model
+}
+
 // Every spot of a run that's given by its ends and corners.
 fn through(corners: [Spot]) -> List<Spot> {
   var at = corners[0], spots: List<Spot> = [at]
@@ -111,8 +124,12 @@ fn Replay.printed_at(self, spot: Spot) -> Char {
 }
 
 fn Replay.lay(edit self, cells: [(Spot, Char)]) {
+  dead = @slow.dead_by_screws()
   @slow = @slow.plus(cells)
   for (spot, symbol) in cells { @write(@file.in_copper[spot], symbol) }
+
+  // Only a pad may bring a signal to a screw.
+  expect @slow.dead_by_screws() == dead or cells is [(_, 'o')]
 }
 
 fn Replay.cut(edit self, spot: Spot) {
@@ -226,7 +243,7 @@ test "each listed change is the best that the rules allow, and they're all that 
   seed: u64,
 ) {
   set_time_limit(120s)
-  model = each(sparse_model(seed), tracked_model(seed))
+  model = each(sparse_model(seed), tracked_model(seed), ringed_model(seed))
   file = model.file()
   outcome = mended(file.text())
   printed = outcome.file.lines().map(line => "{line}")

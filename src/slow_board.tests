@@ -144,11 +144,25 @@ pub fn Slow.allows_pad(self, leg: Spot) -> Bool {
     and @plus([(leg, 'o')]).is_only(@legs[leg], leg)
 }
 
+pub fn Slow.is_by_a_screw(self, spot: Spot) -> Bool {
+  @holes.any(hole => (hole.0 - spot.0).abs() <= 1 and (hole.1 - spot.1).abs() <= 1)
+}
+
+// The cells of copper round the screws that reach no pin.
+pub fn Slow.dead_by_screws(self) -> Set<Spot> {
+  Set.of(@copper.keys().filter(spot => @is_by_a_screw(spot) and @nets_in(@piece(spot)).is_empty()))
+}
+
+// Whether a new cell of track reaches no other net, and none of the `dead` copper.
+fn Slow.is_harmless(self, net: Int, spot: Spot, dead: Set<Spot>) -> Bool {
+  @is_only(net, spot) and not @piece(spot).has_any(dead)
+}
+
 fn Slow.allows_track(self, spot: Spot) -> Bool {
   @in_copper.has(spot)
     and not @copper.has(spot)
     and not @is_soldered(spot)
-    and @holes.all(hole => (hole.0 - spot.0).abs() > 1 or (hole.1 - spot.1).abs() > 1)
+    and not @is_by_a_screw(spot)
 }
 
 // A place for a wire's end, and the cell of track that it needs.
@@ -158,13 +172,14 @@ pub fn Slow.places(self, net: Int, piece: Set<Spot>) -> List<Place> {
   own = piece.keys().filter(spot => @in_parts.has(spot) and not @is_soldered(spot))
   if not own.is_empty() { return own.map(spot => Place { spot, stub: [] }) }
 
+  dead = @dead_by_screws()
   var places = List<Place>()
   for spot in piece.keys()
       .flat_map(around)
       .filter(spot => @in_parts.has(spot) and @allows_track(spot)) {
     for symbol in "-|".char_list() {
       tried = @plus([(spot, symbol)])
-      if tried.is_only(net, spot) and tried.piece(spot).has_any(piece) {
+      if tried.is_harmless(net, spot, dead) and tried.piece(spot).has_any(piece) {
         places.push(Place { spot, stub: [(spot, symbol)] })
       }
     }
@@ -188,10 +203,13 @@ pub fn Slow.spares_places(self, net: Int, cells: [(Spot, Char)]) -> Bool {
 pub fn Slow.tracks(self, net: Int, most: Int) -> List<List<(Spot, Char)>> {
   pieces = @pieces(net)
   if pieces.size < 2 { return [] }
-  pieces[1..].flat_map(piece => @tracks_out_of(piece, Walk { net, most, laid: [], used: piece }))
+  dead = @dead_by_screws()
+  pieces[1..].flat_map(piece => {
+    @tracks_out_of(piece, Walk { net, most, dead, laid: [], used: piece })
+  })
 }
 
-data Walk { net: Int, most: Int, laid: List<(Spot, Char)>, used: Set<Spot> }
+data Walk { net: Int, most: Int, dead: Set<Spot>, laid: List<(Spot, Char)>, used: Set<Spot> }
 
 fn Slow.tracks_out_of(self, piece: Set<Spot>, walk: Walk) -> List<List<(Spot, Char)>> {
   piece.keys().flat_map(from => around(from).flat_map(spot => @tracks_through(from, spot, walk)))
@@ -210,7 +228,7 @@ fn Slow.tracks_through(self, from: Spot, spot: Spot, walk: Walk) -> List<List<(S
     }
 
     tried = @plus(onward.laid)
-    if not tried.touch(from, spot) or not tried.is_only(walk.net, spot) { continue }
+    if not tried.touch(from, spot) or not tried.is_harmless(walk.net, spot, walk.dead) { continue }
     if not @copper.has(to) {
       found.append(@tracks_through(spot, to, onward))
     } else if tried.touch(spot, to) {
