@@ -7,6 +7,10 @@
   gets the usual warning, or a pad if its net is broken and one fits. Where none fits, that net stays
   broken. The alternative is to stop at every one.
 
+- **Should a pad that joins the copper by a screw get a warning?** Pads are drawn as before, so one can
+  make a screw live, and `--mend` may still exit with 0. That copper then reaches a pin, so tracks may
+  join it. If they couldn't, a second `--mend` would lay them, against rule 13.
+
 ## What must always hold
 1. My board passes only if the pins of each net are all joined, and no pin is joined to another
    signal. If that's so, it does pass.
@@ -28,6 +32,7 @@
 13. A board that passes comes back from `--mend` unchanged, and so does one that has just been mended.
 14. Copper that's no part of a cut or its track stays, even if it leads nowhere.
 15. Without `--mend`, a report suggests single cuts, and never a whole track.
+16. No new track joins copper by a screw that carried no signal.
 
 ## Other rules
 - The board turns over from left to right. Copper whose holes only fit another way is refused, and
@@ -67,6 +72,8 @@
   in reading order, as seen from above.
 - `--mend` draws pads in the order of [nets], and leaves out one that would join another signal or a
   short. A pad may lie beside a mounting hole, and may take a last place for a wire's end.
+- Whether the copper by a screw reaches a pin is judged after the cuts and the pads. So a ring that a
+  cut frees is out of bounds.
 - `--mend` goes through the nets again until nothing changes, since joining one can free another.
 - A track's turns are its new `+` cells. It never crosses itself.
 - A place for a wire's end is a free cell of the piece's copper, or else a cell where a `-` or a `|`

@@ -190,7 +190,7 @@ code is that report's. It works in this order:
 3. It joins one broken net at a time, in the order of [nets], and leaves alone a piece that's still in
    a short.
    - **Tracks** come first: the one with the fewest new cells, and then the fewest turns. A track may
-     pass under parts and wires, and use copper that reaches no pin.
+     pass under parts and wires, and use copper that reaches no pin, unless that's by a screw.
    - **Wires** join what's left. Their ends go on copper with no leg or wire end in it, and a piece
      with no such cell gets one cell of track. Ends that are clear of parts are preferred, and then
      the shortest wire. Each takes the first of 1–9, A–Z and a–z that [key] lacks, and gets a line
@@ -204,6 +204,10 @@ it room. New copper goes only on bare cells, and never joins another signal or a
 never lies under a leg or a wire end of yours, nor in the eight cells round a mounting hole. What
 these rules can't mend stays a fault. In a maze of stray copper, the search for a track is cut short
 after 200 tries, and may then miss the best one.
+
+Copper that reaches no pin is out of bounds if any of it lies in those eight cells, where a screw may
+touch it. So is all that's joined to it. No new track joins it, and nor does a cell that's laid for a
+wire's end. A pad may, and copper that reaches a pin is used even by a screw, so look at those yourself.
 
 A short row is filled out with spaces, and a comment that's in the way moves right. It stays put if
 the row only grows up to its `;`. All else stays byte for byte. A board that passes comes back
@@ -306,6 +310,7 @@ have random holes, margins and comments, and parts and wires that are drawn acro
   could mend. The model tries every wire, and every track of up to six cells.
 - That a cut's track is rubbed out up to its ends, or else up to a cell that a correct join needs,
   and that no other copper goes.
+- That no new track, and no cell for a wire's end, joins copper by a screw that reaches no pin.
 - That mending a second time changes nothing.
 
 How `--mend` treats short rows, comments that are in the way and line endings, and its speed, are only

@@ -29,8 +29,8 @@ pub fn End.patch(self) -> Patch? { Patch { at: @at, shape: try @stub } }
 
 const wire_symbols = "123456789ABCDEFGHIJKLMNOPQRSTUVWXYZabcdefghijklmnopqrstuvwxyz"
 
-// Whose pins some copper reaches. It's stray if it reaches none.
-pub type Owner = stray | signal(Size) | short
+// Whose pins some copper reaches. If it reaches none, it's stray, or else a screw may touch it.
+pub type Owner = stray | screw | signal(Size) | short
 
 // Cells of copper that are joined.
 pub data Group { owner: Owner, cells: List<Point> }
@@ -108,7 +108,7 @@ pub fn Layout.new(board: Board, found: Faults) -> Layout {
   for at in board.parts.soldered() { layout.solder(at) }
   for hole in board.above.holes() {
     for down in -1..=1 {
-      for right in -1..=1 { layout.bar_tracks(hole.moved(down, right)) }
+      for right in -1..=1 { layout.leave_to_screw(hole.moved(down, right)) }
     }
   }
 
@@ -118,6 +118,13 @@ pub fn Layout.new(board: Board, found: Faults) -> Layout {
 fn Layout.solder(edit self, at: Point) {
   @bar_tracks(at)
   if @bounds.position(at) is some(cell) { @cells[cell].is_soldered = true }
+}
+
+fn Layout.leave_to_screw(edit self, at: Point) {
+  @bar_tracks(at)
+  if @copper_at(at) is some(under) and @groups[under.group].owner == :stray {
+    @groups[under.group].owner = :screw
+  }
 }
 
 fn Layout.bar_tracks(edit self, at: Point) {
@@ -143,11 +150,16 @@ pub fn Layout.touched(self, patch: Patch, edge: Heading) -> Size? {
   if copper.touches(patch.shape, beside.shape, edge.track) { beside.group } else { none }
 }
 
-// Whether a patch would join no other signal, and no short.
+// Whether a patch would join no other signal and no short. Only a pad may join a screw's copper.
 pub fn Layout.keeps_apart(self, signal: Size, patch: Patch) -> Bool {
   Heading.all.all(edge => {
     group = @touched(patch, edge) else return true
-    @groups[group].owner == :stray or @groups[group].owner == :signal(signal)
+    match @groups[group].owner {
+      :stray => true
+      :screw => patch.shape == :pad
+      :signal(owner) => owner == signal
+      :short => false
+    }
   })
 }
 

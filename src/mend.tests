@@ -485,3 +485,14 @@ test "a pad may join the copper by a screw, which then reaches a pin like any ot
     with scenarios {
   _ = expect_copper("@.A...A", "o..#.#@", "o--#o#@", "A: a b", "N: a b")
 }
+
+test "copper by a screw is out of bounds once a cut frees it, and so is what a wire joins to it"
+    with scenarios {
+  (parts, copper, key) = each(
+    ("...@.../......./A.....A/..P.P..", "...@.../...#.../o..#..o/..o+o..", "P: c d"),
+    ("..1@.../......./A..1..A", "...@#../......./o..#..o", "1: wire"),
+  )
+
+  run = mended(file_of(parts, copper, "A: a b/{key}", "N: a b"))
+  expect run.exit_code == 0 and run.stdout.contains("\no-.#.-o\n")
+}
