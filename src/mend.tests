@@ -496,3 +496,21 @@ test "copper by a screw is out of bounds once a cut frees it, and so is what a w
   run = mended(file_of(parts, copper, "A: a b/{key}", "N: a b"))
   expect run.exit_code == 0 and run.stdout.contains("\no-.#.-o\n")
 }
+
+const nightlight_fixed: [u8] = embed "../examples/nightlight-fixed.txt"
+
+test "a cut names the pin that was left out of its net" with scenarios {
+  file = nightlight_fixed.utf8_lossy().replace("VCC: BAT.+ R1.1 R2.1", "VCC: BAT.+ R1.1")
+  expect mended(file) == CommandResult {
+    exit_code: 0,
+    stdout: file.replace("...o-------o---+.", "...o.......o---+."),
+    stderr: "Cut the copper at row 2, column 13, to separate VCC from unused pin R2.1.\n"
+      + "Rubbed out the track from row 2, column 7 to row 2, column 13.\n{passes}",
+  }
+}
+
+test "a wire that's taken out says what that separates" with scenarios {
+  said = mended(sketch("P.1.1.P", "o--.--o", "P: a b/1: wire", "A: a/B: b")).stderr
+  expect said.lines()[0]
+    == "Took out wire 1, from row 2, column 3 to row 2, column 5, to separate A from B."
+}
