@@ -149,12 +149,12 @@ fn Replay.text(self) -> Text { @file.text().replace("{dropped}\n", "") }
 
 // Follows the lines for one report's cuts, and returns false if it has none.
 fn Replay.follow_report(edit self, edit said: Deque<Text>) -> Bool {
-  suggested = cuts_in(report_on(@text()).lines())
+  suggested = cuts_in(report_on(@text()))
   before = copy @slow
   var tracks = Map<Spot, List<Spot>>()
   for cut in suggested {
     line = said.pop_front() else panic("a cut isn't listed")
-    expect cuts_in([line]) == [cut]
+    expect cuts_in(line) == [cut]
     spots = @spots_named(line)
     if line.starts_with("Took out") {
       @take_out(line.split_in(ascii_set(" ,")).list()[3], spots)
@@ -284,19 +284,21 @@ test "each listed change is the best that the rules allow, and they're all that 
   expect outcome.said[outcome.said.size - 1].ends_with("matches its nets.") == passes
 }
 
-fn cuts_in(lines: [Str]) -> List<Text> {
-  lines.map(line => line.trim().replace("Took", "Take")).filter_map(line => {
-    if line.starts_with("Take out") { return "{line.cut(',').0}" }
-    if line.starts_with("Cut the") { "{line.cut('(').0.trim().trim_suffix(".")}" } else { none }
+// What each cut of a report or of --mend removes, and what it's said to separate.
+fn cuts_in(text: Str) -> List<(Text, Text)> {
+  lines = text.replace("\n    to", " to").lines().map(line => line.trim().replace("Took", "Take"))
+  lines.filter(line => line.starts_with("Cut the") or line.starts_with("Take out")).map(line => {
+    (action, separated) = line.cut_text(", to separate ")
+    ("{action.cut_text(" (file").0.cut_text(", from").0}", "{separated else "nothing"}")
   })
 }
 
 test "the cuts are the report's until it has none, and mending again changes nothing" (seed: u64) {
   file = each(random_model(seed), sparse_model(seed), tracked_model(seed)).file().text()
   outcome = mended(file)
-  suggested = cuts_in(report_on(file).lines())
-  expect cuts_in(outcome.said.map(line => line[..])).first_items(suggested.size) == suggested
-  expect cuts_in(report_on(outcome.file).lines()).is_empty()
+  suggested = cuts_in(report_on(file))
+  expect cuts_in(outcome.said.join("\n")).first_items(suggested.size) == suggested
+  expect cuts_in(report_on(outcome.file)).is_empty()
   expect mended(outcome.file).file == outcome.file
 }
 
