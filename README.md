@@ -160,7 +160,7 @@ mended. So check again after you edit.
 board.txt before it's read, and your board is lost. Print to another file, and look at that first.
 
     $ tmp/main --mend examples/nightlight.txt > mended.txt
-    Cut the copper at row 3, column 6.
+    Cut the copper at row 3, column 6, to separate VCC from SENSE.
     Laid a track for CATHODE from row 6, column 12 to row 7, column 12.
     No shorts and no breaks. The board matches its nets.
 
@@ -180,8 +180,9 @@ Only [copper] has changed here. The whole result is examples/nightlight-mended.t
     ................@    ................@
 
 Standard error lists each change, with places numbered as in the report. A track is given by its
-ends and corners. Then come the warnings and the last line of the mended file's report, and the exit
-code is that report's. It works in this order:
+ends and corners. A cut, or a wire that's taken out, says what it separates, in the report's words. If
+that's an "unused pin", check that you didn't leave the pin out of [nets]. Then come the warnings and
+the last line of the mended file's report, and the exit code is that report's. It works in this order:
 
 1. It makes the report's cuts, and then checks for more, until the report has none. A cut cell becomes
    `.`, and so does the rest of its track, as told below. A wire that's taken out loses its line of
@@ -227,7 +228,7 @@ When `--mend` cuts a cell of track, it rubs out the whole track, and new tracks 
     .o-------o..    .o-------o..
     ...........@    ...........@
 
-    Cut the copper at row 4, column 7.
+    Cut the copper at row 4, column 7, to separate IN from OUT.
     Rubbed out the track from row 4, column 7 to row 5, column 7 to row 5, column 3 to row 6, column 3.
 
 A track is a line of `-`, `|` and bends, where a bend is a `+` that joins exactly two cells of copper.

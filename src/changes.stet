@@ -6,13 +6,14 @@ import ./layout { Patch }
 import ./nets { Signal }
 import ./parts { Wire }
 import ./report
+import ./report { separated }
 import ./view { Frame }
 
-// Points are as seen from above.
+// Points are as seen from above. `pieces` has the signals of each piece that a cut leaves.
 pub type Change =
-  | cut(Point)
+  | cut(at: Point, pieces: List<List<Size>>)
   | rub_out(List<Point>)  // the track of the cut before it, from one end to the other
-  | wire_out(Wire)
+  | wire_out(wire: Wire, pieces: List<List<Size>>)
   | pad(signal: Size, at: Point)
   | track(signal: Size, patches: List<Patch>)
   | stub(signal: Size, patch: Patch)  // a cell of track for a wire to end on
@@ -28,9 +29,11 @@ pub fn describe(changes: [Change], mended: Board, found: Faults) -> Text {
 
 fn Change.words(self, signals: [Signal], frame: Frame) -> Text {
   match self {
-    :cut(at) => "Cut the copper at {frame.place(at)}."
+    :cut(at, pieces) =>
+      "Cut the copper at {frame.place(at)}, to separate {separated(pieces, signals)}."
     :rub_out(cells) => "Rubbed out the track {course(cells, frame)}."
-    :wire_out(wire) => "Took out wire {wire.symbol}, {route(wire.ends, frame)}."
+    :wire_out(wire, pieces) => "Took out wire {wire.symbol}, {route(wire.ends, frame)}, "
+      + "to separate {separated(pieces, signals)}."
     :pad(signal, at) => "Drew a pad for {signals[signal].name} at {frame.place(at)}."
     :track(signal, patches) =>
       "Laid a track for {signals[signal].name} {course(patches.map(patch => patch.at), frame)}."

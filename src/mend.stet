@@ -77,17 +77,17 @@ fn suggested_cuts(drawn: Board) -> List<Change> {
   if found.shorts.is_empty() { return [] }
 
   shorts = found.list_shorts(drawn.circuit)
-  cuts = fixes.suggest_cuts(drawn, shorts).nodes()
-  tracks = rubbing.plan(drawn, cuts)
+  suggested = fixes.suggest_cuts(drawn, shorts)
+  tracks = rubbing.plan(drawn, suggested.nodes())
   var made = List<Change>()
-  for node in cuts {
-    made.push(match drawn.metal(node) {
-      :copper(at) => :cut(at)
-      :wire(wire) => :wire_out(wire)
+  for cut in suggested.cuts {
+    made.push(match drawn.metal(cut.node) {
+      :copper(at) => :cut(at, cut.pieces)
+      :wire(wire) => :wire_out(wire, cut.pieces)
       :loose_leg(_) => panic("a leg is never cut")
     })
 
-    if tracks.get(node) is some(cells) { made.push(:rub_out(cells)) }
+    if tracks.get(cut.node) is some(cells) { made.push(:rub_out(cells)) }
   }
 
   made

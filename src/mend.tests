@@ -36,8 +36,10 @@ test "the report's cuts are made and listed, before the warnings and the verdict
   expect mended(sketch("P.P1.1P", "o-.-o-o", "P: a b c/1: wire")) == CommandResult {
     exit_code: 0,
     stdout: sketch("P.P...P", "o-.-o.o", "P: a b c"),
-    stderr: "Took out wire 1, from row 2, column 4 to row 2, column 6.\n"
-      + "Cut the copper at row 2, column 2.\n{symmetric}{passes}",
+    stderr: "Took out wire 1, from row 2, column 4 to row 2, column 6, "
+      + "to separate unused pin c from unused pin a and unused pin b.\n"
+      + "Cut the copper at row 2, column 2, to separate unused pin a from unused pin b.\n"
+      + "{symmetric}{passes}",
   }
 }
 
@@ -96,7 +98,7 @@ test "the README's example gets a cut and a track" with scenarios {
   expect mended(nightlight.utf8_lossy()) == CommandResult {
     exit_code: 0,
     stdout: nightlight_mended.utf8_lossy(),
-    stderr: "Cut the copper at row 3, column 6.\n"
+    stderr: "Cut the copper at row 3, column 6, to separate VCC from SENSE.\n"
       + "Laid a track for CATHODE from row 6, column 12 to row 7, column 12.\n{passes}",
   }
 }
@@ -317,7 +319,7 @@ test "a track too many is rubbed out from pad to pad" with scenarios {
   expect mended(lines.join("\n") + "\n") == CommandResult {
     exit_code: 0,
     stdout: good,
-    stderr: "Cut the copper at row 4, column 2.\n"
+    stderr: "Cut the copper at row 4, column 2, to separate VCC from GND.\n"
       + "Rubbed out the track from row 4, column 2 to row 8, column 2.\n{passes}",
   }
 }
@@ -337,7 +339,8 @@ test "a track is rubbed out round its bends, and listed by its ends and corners"
   )
 
   expect said
-    == "Cut the copper at row 4, column 7.\nRubbed out the track from row 4, column 7 "
+    == "Cut the copper at row 4, column 7, to separate IN from OUT.\n"
+      + "Rubbed out the track from row 4, column 7 "
       + "to row 5, column 7 to row 5, column 3 to row 6, column 3.\n{passes}"
 }
 
@@ -421,8 +424,8 @@ test "a cut in a bend takes its track, and one in a solid area takes only that c
   )
 
   expect said.lines() == [
-    "Cut the copper at row 3, column 4.",
-    "Cut the copper at row 3, column 9.",
+    "Cut the copper at row 3, column 4, to separate N1 from N2.",
+    "Cut the copper at row 3, column 9, to separate N3 from N4.",
     "Rubbed out the track from row 3, column 9 to row 4, column 9 to row 4, column 10.",
     passes.trim_end(),
   ]
@@ -433,7 +436,7 @@ test "a wrong track that runs on from a right one is rubbed out only as far as t
   expect mended(sketch("P.P...P", "o-----o", "P: a b c", "X: a b")) == CommandResult {
     exit_code: 0,
     stdout: sketch("P.P...P", "o...--o", "P: a b c", "X: a b"),
-    stderr: "Cut the copper at row 2, column 6.\n"
+    stderr: "Cut the copper at row 2, column 6, to separate X from unused pin c.\n"
       + "Rubbed out the track from row 2, column 4 to row 2, column 6.\n{symmetric}{passes}",
   }
 }
@@ -443,9 +446,9 @@ test "a leg that no correct join needs loses its copper with the track, and gets
   expect mended(sketch("P.P.P", "o---o", "P: a b c", "X: b")) == CommandResult {
     exit_code: 0,
     stdout: sketch("P.P.P", "o...o", "P: a b c", "X: b"),
-    stderr: "Cut the copper at row 2, column 4.\n"
+    stderr: "Cut the copper at row 2, column 4, to separate unused pin c from unused pin a and X.\n"
       + "Rubbed out the track from row 2, column 2 to row 2, column 4.\n"
-      + "Cut the copper at row 2, column 2.\n"
+      + "Cut the copper at row 2, column 2, to separate unused pin a from X.\n"
       + "Warning: b has no copper under it, at row 2, column 3.\n{symmetric}{passes}",
   }
 }

@@ -8,6 +8,7 @@ import ./faults { Break, Faults, Short }
 import ./fixes
 import ./fixes { Fixes }
 import ./marks
+import ./nets { Signal }
 import ./picture
 import ./view { Frame, Side }
 
@@ -61,21 +62,21 @@ pub fn write(board: Board, found: Faults, side: Side) -> Text {
 fn Writer.short(self, index: Size, short: Short) -> Text {
   signals = short.pins.map(pins => {
     signal = @board.circuit.pins[pins[0]].signal
-    name = @signal_name(signal)
+    name = signal_name(@board.signals[signal])
     if @board.signals[signal].is_unused { name } else { "{name} {@pin_names(pins)}" }
   })
 
   var text = "Short {index + 1}: {listed(signals)} are joined."
   cuts = @fixes.cuts.cuts.filter(cut => cut.short == index)
   for cut in cuts {
-    text.add("\n  {@action(cut)},\n    to separate {@pieces(cut)}.")
+    text.add("\n  {@action(cut)},\n    to separate {separated(cut.pieces, @board.signals)}.")
   }
 
   // A cut that was safe on the board as it's drawn may not be once these are made.
   when = if cuts.is_empty() { "" } else { " after that" }
   for tangle in @fixes.cuts.tangles {
     if tangle.short != index { continue }
-    names = @signal_names(tangle.signals)
+    names = signal_names(tangle.signals, @board.signals)
     text.add("\n  No single safe cut separates {names}{when}. Redraw the copper there.")
   }
 
@@ -104,15 +105,16 @@ fn Writer.action(self, cut: Cut) -> Text {
   }
 }
 
-fn Writer.pieces(self, cut: Cut) -> Text {
-  pieces = cut.pieces.sorted_by(piece => piece.size)
-  var names = pieces[..pieces.size - 1].map(piece => @signal_names(piece))
+// What a cut separates, such as "A from B and C". Each piece that it leaves lists its signals.
+pub fn separated(left: [List<Size>], signals: [Signal]) -> Text {
+  pieces = left.sorted_by(piece => piece.size)
+  var names = pieces[..pieces.size - 1].map(piece => signal_names(piece, signals))
   largest = pieces[pieces.size - 1]
   names.push(
     if largest.size > most_signals_named {
       "{largest.size} other signals"
     } else {
-      @signal_names(largest)
+      signal_names(largest, signals)
     }
   )
   if names.size == 2 {
@@ -124,8 +126,8 @@ fn Writer.pieces(self, cut: Cut) -> Text {
 
 fn Writer.gap(self, index: Size, gap: Break) -> Text {
   pieces = gap.pins.map(pins => @pin_names(pins))
-  var text =
-    "Break {index + 1}: {@signal_name(gap.signal)} is in {pieces.size} pieces, {listed(pieces)}."
+  name = signal_name(@board.signals[gap.signal])
+  var text = "Break {index + 1}: {name} is in {pieces.size} pieces, {listed(pieces)}."
   for bridge in @fixes.bridges.bridges {
     if bridge.gap != index { continue }
     text.add("\n  Add a wire bridge from {@end(bridge.from)}\n    to {@end(bridge.to)}.")
@@ -205,13 +207,12 @@ fn in_file(drawing: Drawing, point: Point) -> Text {
   if point.column < 0 { "" } else { " (file line {line}, column {point.column + 1})" }
 }
 
-fn Writer.signal_name(self, number: Size) -> Text {
-  signal = @board.signals[number]
+fn signal_name(signal: Signal) -> Text {
   if signal.is_unused { "unused pin {signal.name}" } else { signal.name }
 }
 
-fn Writer.signal_names(self, numbers: [Size]) -> Text {
-  listed(numbers.map(number => @signal_name(number)))
+fn signal_names(numbers: [Size], signals: [Signal]) -> Text {
+  listed(numbers.map(number => signal_name(signals[number])))
 }
 
 fn Writer.pin_names(self, pins: [Size]) -> Text {

@@ -34,9 +34,9 @@ type Edits {
 
 fn Edits.add(edit self, board: Board, change: Change) {
   match change {
-    :cut(at) => @draw_below(board, at, bare)
+    :cut(at, _) => @draw_below(board, at, bare)
     :rub_out(cells) => for at in cells { @draw_below(board, at, bare) }
-    :wire_out(wire) => {
+    :wire_out(wire, _) => {
       for end in wire.ends { @draw(board.above, end, bare) }
       entry =
         @key.find_where(entry => entry.name == "{wire.symbol}") else panic("a wire is in [key]")

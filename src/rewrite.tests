@@ -22,7 +22,7 @@ const drawings = "\u{feff}[parts]\n@Pé.éP \r\n; a comment\n[copper]\n\n o-+-o@
 
 test "a cut is made where its cell was drawn, from below" {
   file = "{drawings}[key]\nP: a b\né: wire"
-  expect apply(file, board.read(file), [:cut(Point { row: 0, column: 2 })])
+  expect apply(file, board.read(file), [:cut(Point { row: 0, column: 2 }, [])])
     == file.replace("o-+-o", "o-+.o")
 }
 
@@ -34,7 +34,7 @@ test "a wire that's taken out loses its ends and its line, wherever that is" {
 
   file = "{drawings}[key]\n{key}"
   drawn = board.read(file)
-  expect apply(file, drawn, [:wire_out(drawn.parts.wires[0])])
+  expect apply(file, drawn, [:wire_out(drawn.parts.wires[0], [])])
     == "{drawings.replace("é", ".")}[key]\n{left}"
 }
 
@@ -49,6 +49,6 @@ test "new wires follow the last entry that's left, and their lines end like the 
   drawn = board.read(file)
   old_wire = drawn.parts.wires[0]
   added = ['1', '2'].map(symbol => Change.wire(0, Wire { ..old_wire, symbol }))
-  expect apply(file, drawn, [Change.wire_out(old_wire)] + added)
+  expect apply(file, drawn, [Change.wire_out(old_wire, [])] + added)
     == "{drawings.replace("é", "2")}[key]\n{changed}"
 }
