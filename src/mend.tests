@@ -517,3 +517,37 @@ test "a wire that's taken out says what that separates" with scenarios {
   expect said.lines()[0]
     == "Took out wire 1, from row 2, column 3 to row 2, column 5, to separate A from B."
 }
+
+test "rubbing out leaves each leg on a strip its copper, even an unused one" with scenarios {
+  said = expect_copper(
+    "@@......./........./.P.P.P.P./@........",
+    ".......@@/........./.-------./........@",
+    ".......@@/........./.-.-.---./........@",
+    "P: a b c nc",
+    "A: a b/B: c",
+  )
+
+  expect not said.contains("Warning")
+}
+
+test "a leg where no pad would fit keeps its copper, so a track can join it" with scenarios {
+  said = expect_copper(
+    "@@......./......P../..P.P..../........./@.....P..",
+    ".......@@/..###..../....--o../........./..o.....@",
+    ".......@@/..###..../....-.o../....|..../..o-+...@",
+    "P: g a b d",
+    "A: a/B: b d/GND: g",
+  )
+
+  expect said.contains("Laid a track for B")
+}
+
+test "rubbing out leaves the end of a wire its copper" with scenarios {
+  _ = expect_copper(
+    "@@...../A.1...B/......./@.1....",
+    ".....@@/o-----o/......./....o.@",
+    ".....@@/o...--o/......./....o.@",
+    "A: a/B: b/1: wire",
+    "A: a/B: b",
+  )
+}
