@@ -1,4 +1,5 @@
 // Checks that a changed board is no worse than it was. Pins are matched by their numbers.
+import ./board { Board }
 import ./circuit { Circuit, is_joined }
 import ./faults { keys_that_disagree }
 
@@ -24,6 +25,12 @@ pub spec fn keeps_signals_apart(before: Circuit, after: Circuit) -> Bool {
     every b, b_pin in before.pins {
       if a_pin.signal != b_pin.signal and joins_pins(after, a, b) { joins_pins(before, a, b) }
     }
+  }
+}
+
+pub spec fn keeps_legs_on_copper(before: Board, after: Board) -> Bool {
+  before.parts.legs.size == after.parts.legs.size and every pin, leg in before.parts.legs {
+    if before.copper.has(leg.at) { after.copper.has(after.parts.legs[pin].at) }
   }
 }
 

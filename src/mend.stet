@@ -20,6 +20,7 @@ pub type Mended {
 pub fn mend(file: [u8], drawn: Board) -> Mended {
   proved require board.read(file) returns reread and identical(reread, drawn)
   claim harm.keeps_correct_joins(drawn.circuit, result.board.circuit)
+  claim harm.keeps_legs_on_copper(drawn, result.board)
   claim any make_cuts(_, _) returned cut {
     harm.keeps_signals_apart(cut.board.circuit, result.board.circuit)
   }

@@ -182,13 +182,16 @@ fn Replay.follow_report(edit self, edit said: Deque<Text>) -> Bool {
 
 fn Replay.rub_out(edit self, track: [Spot], before: Slow) {
   for at in 1..track.size { expect before.along_track(track[at - 1]).has(track[at]) }
+  expect not track.any(spot => @slow.is_soldered(spot))
   @slow = @slow.minus(track)
   for spot in track { @write(@file.in_copper[spot], '.') }
 
-  // It goes as far as it can without losing a correct join.
+  // It goes as far as it can without losing a correct join, or reaching a leg or a wire's end.
   expect @slow.keeps_joins_of(before)
   for next in track.flat_map(spot => before.along_track(spot)) {
-    expect track.has(next) or not @slow.minus([next]).keeps_joins_of(before)
+    expect track.has(next)
+      or @slow.is_soldered(next)
+      or not @slow.minus([next]).keeps_joins_of(before)
   }
 }
 
