@@ -1,12 +1,6 @@
 # Notes
 
 ## Open questions
-- **Should rubbing out stop at a leg, a wire end or a branch on the track?** The ticket doesn't list
-  them as stops, but rule 10 outranks it. So it stops there only if going on would separate pins that
-  were correctly joined. Otherwise a leg or a wire end that stood on the track loses its copper, and
-  gets the usual warning, or a pad if its net is broken and one fits. Where none fits, that net stays
-  broken. The alternative is to stop at every one.
-
 - **Should a pad that joins the copper by a screw get a warning?** Pads are drawn as before, so one can
   make a screw live, and `--mend` may still exit with 0. That copper then reaches a pin, so tracks may
   join it. If they couldn't, a second `--mend` would lay them, against rule 13.
@@ -33,6 +27,7 @@
 14. Copper that's no part of a cut or its track stays, even if it leads nowhere.
 15. Without `--mend`, a report suggests single cuts, and never a whole track.
 16. No new track joins copper by a screw that carried no signal.
+17. A leg that had copper under it still has after `--mend`.
 
 ## Other rules
 - The board turns over from left to right. Copper whose holes only fit another way is refused, and
@@ -63,13 +58,14 @@
   case with `i` as the small `I`, or else with `i` as the small `İ` and `ı` as the small `I`. So
   `PIN_GİRİŞ` and `pin_giriş` are two nets.
 - `--mend` rubs out the whole of a track that it cuts: a line of `-`, `|` and bends, by the copper as
-  it was before that report's cuts. In each direction it stops before the first cell that a correct
-  join needs, and the rest of the track stays.
+  it was before that report's cuts. In each direction it stops before the first cell that has a leg,
+  has the end of a wire that those cuts leave in, or is needed by a correct join. The rest of the
+  track stays, unless another cut takes it.
 - Whether a join needs a cell is judged with all of that report's cuts made, and the tracks of its
   earlier cuts gone. So of two tracks that could each keep a join, the later cut's is the one that does.
 - A wire's end or a leg isn't a cell of copper, so it doesn't count toward the two that a bend joins.
-- A track with several cuts is listed once, after the first. It's given from the end that comes first
-  in reading order, as seen from above.
+- A stretch of track with several cuts is listed once, after the first. It's given from the end that
+  comes first in reading order, as seen from above.
 - `--mend` draws pads in the order of [nets], and leaves out one that would join another signal or a
   short. A pad may lie beside a mounting hole, and may take a last place for a wire's end.
 - Whether the copper by a screw reaches a pin is judged after the cuts and the pads. So a ring that a

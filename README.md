@@ -235,12 +235,12 @@ A track is a line of `-`, `|` and bends, where a bend is a `+` that joins exactl
 It's followed both ways from the cut, by the copper as it was before that report's cuts. It stops
 before bare board, a pad, a solid area, any other `+`, or the side of a `-` or `|`. Those stay, and so
 does all other copper, even if it leads nowhere. A cut in a pad, a solid area or any other `+` takes
-only that cell. A track with several cuts is listed once, after the first.
+only that cell. A stretch of track with several cuts is listed once, after the first.
 
-A leg, a wire's end or a branch may stand on the track itself. If pins that were correctly joined
-would come apart without that cell, rubbing stops before it, and the rest of the track stays.
-Otherwise the cell goes too, so read the warnings for a net's pin or a wire end that has lost its
-copper. A leg on a pad always keeps it.
+A leg, a wire's end or a branch may stand on the track itself. Rubbing stops before any cell with a
+leg in it, even an unused one, or with the end of a wire that's still in once that report's cuts are
+made. That cell stays, so legs on neighboring cells of one track may stay shorted. A branch stops it
+only if pins that were correctly joined would come apart without that cell.
 
 Without `--mend`, the report suggests single cuts.
 
@@ -285,8 +285,8 @@ report or file:
 - Each suggested bridge reaches the pins of one signal only, even with nothing cut, and ends on the
   copper that it was checked with.
 - A mended file is accepted, keeps every correct join, and joins no signals that the cuts left apart.
-  That's checked by reading back the very bytes that are printed. A leg that no correct join needs can
-  still lose its copper, even on a board that then passes.
+  A leg that had copper under it still has. That's checked by reading back the very bytes that are
+  printed.
 
 It's also proved that you can make any of the suggested cuts and bridges, and skip the rest. No choice
 of cuts loses a correct join. Whatever you cut, no choice of bridges joins signals that the cuts left
@@ -309,8 +309,8 @@ have random holes, margins and comments, and parts and wires that are drawn acro
 - That `--mend` changes nothing but what it lists, makes the report's cuts, draws only where it may,
   picks the best track or wire, spares other nets' last places, and leaves nothing that its rules
   could mend. The model tries every wire, and every track of up to six cells.
-- That a cut's track is rubbed out up to its ends, or else up to a cell that a correct join needs,
-  and that no other copper goes.
+- That a cut's track is rubbed out up to its ends, or else up to a leg, a wire's end or a cell that a
+  correct join needs, and that no other copper goes.
 - That no new track, and no cell for a wire's end, joins copper by a screw that reaches no pin.
 - That mending a second time changes nothing.
 

@@ -51,6 +51,17 @@ pub fn joins_signals(before: Circuit, after: Circuit) -> Bool {
   pins.any(pin => shorted.has(pin.after) and merged.has(pin.after))
 }
 
+pub fn bares_a_leg(before: Board, after: Board) -> Bool {
+  claim result != keeps_legs_on_copper(before, after)
+
+  if before.parts.legs.size != after.parts.legs.size { return true }
+  for pin, leg in before.parts.legs {
+    if before.copper.has(leg.at) and not after.copper.has(after.parts.legs[pin].at) { return true }
+  }
+
+  false
+}
+
 // A pin's signal, and its group on each of the boards.
 data Compared { signal: Size, before: Size, after: Size }
 

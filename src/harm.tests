@@ -25,3 +25,14 @@ test "a board whose pins have other signals fails both checks" {
   other = circuit("o.o.o.o", "X: a c/Y: b d")
   expect loses_a_join(circuit("o.o.o.o"), other) and joins_signals(circuit("o.o.o.o"), other)
 }
+
+fn bared(before: Str, after: Str) -> Bool {
+  boards = [before, after].map(copper => board.read(sketch("P.P", copper, "P: a b")))
+  bares_a_leg(boards[0], boards[1])
+}
+
+test bared {
+  "o-o", "o.o" => false
+  "..-", "o.-" => false
+  "o--", "o.." => true
+}

@@ -47,6 +47,8 @@ pub fn mend(file: [u8], drawn: Board) -> Mended {
     panic("mending would have joined two signals")
   }
 
+  if harm.bares_a_leg(drawn, mended.board) { panic("mending would have taken a leg's copper") }
+
   mended
 }
 

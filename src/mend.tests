@@ -441,15 +441,12 @@ test "a wrong track that runs on from a right one is rubbed out only as far as t
   }
 }
 
-test "a leg that no correct join needs loses its copper with the track, and gets a warning"
-    with scenarios {
+test "a leg that no correct join needs keeps its copper too" with scenarios {
   expect mended(sketch("P.P.P", "o---o", "P: a b c", "X: b")) == CommandResult {
     exit_code: 0,
-    stdout: sketch("P.P.P", "o...o", "P: a b c", "X: b"),
+    stdout: sketch("P.P.P", "o.-.o", "P: a b c", "X: b"),
     stderr: "Cut the copper at row 2, column 4, to separate unused pin c from unused pin a and X.\n"
-      + "Rubbed out the track from row 2, column 2 to row 2, column 4.\n"
-      + "Cut the copper at row 2, column 2, to separate unused pin a from X.\n"
-      + "Warning: b has no copper under it, at row 2, column 3.\n{symmetric}{passes}",
+      + "Cut the copper at row 2, column 2, to separate unused pin a from X.\n{symmetric}{passes}",
   }
 }
 

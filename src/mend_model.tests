@@ -56,6 +56,21 @@ fn tracked_model(seed: u64) -> Model {
   model
 }
 
+// One track runs along the middle row, and each leg that's above or below it has a branch to it.
+fn branched_model(seed: u64) -> Model {
+  var model = sparse_model(seed)
+  drawable = model.file().in_copper
+  for cell, edit symbol in model.copper {
+    (row, column) = spot_of(cell)
+    if not drawable.has((row, column)) or model.holes.has(cell) { continue }
+    is_on_a_branch =
+      model.legs.map(spot_of).any(leg => through([leg, (2, leg.1)]).has((row, column)))
+    symbol = if row == 2 { '-' } else if is_on_a_branch { '|' } else { '.' }
+  }
+
+  model
+}
+
 // Solid copper lies round the screws, where a track would be glad of it.
 fn ringed_model(seed: u64) -> Model {
   var model = sparse_model(seed), rng = random.new(seed +% 3)
@@ -246,7 +261,7 @@ test "each listed change is the best that the rules allow, and they're all that 
   seed: u64,
 ) {
   set_time_limit(120s)
-  model = each(sparse_model(seed), tracked_model(seed), ringed_model(seed))
+  model = each(sparse_model(seed), tracked_model(seed), branched_model(seed), ringed_model(seed))
   file = model.file()
   outcome = mended(file.text())
   printed = outcome.file.lines().map(line => "{line}")
@@ -324,21 +339,23 @@ fn hazards(model: Model) -> List<Text> {
   replay = Replay { slow, file, printed: [] }
   track = replay.spots_along(line)
   cuts = said.filter(cut => cut.starts_with("Cut the")).flat_map(cut => replay.spots_named(cut))
-  is_cut_short = track.flat_map(spot => slow.along_track(spot)).any(next => not track.has(next))
+  stops = track.flat_map(spot => slow.along_track(spot)).filter(next => not track.has(next))
   found: List<(Text, Bool)> = [
     ("a corner", replay.spots_named(line).size > 2),
-    ("a leg", track.any(spot => slow.legs.has(spot))),
-    ("a wire's end", track.any(spot => slow.is_soldered(spot) and not slow.legs.has(spot))),
+    ("a leg", stops.any(spot => slow.legs.has(spot))),
+    ("a wire's end", stops.any(spot => slow.is_soldered(spot) and not slow.legs.has(spot))),
     ("a branch", track.any(spot => around(spot).count(next => slow.touch(spot, next)) > 2)),
     ("another cut", cuts.count(cut => track.has(cut)) > 1),
-    ("a correct join", is_cut_short),
+    ("a correct join", stops.any(spot => not slow.is_soldered(spot))),
   ]
 
   found.filter_map(((name, is_met)) => if is_met { name } else { none })
 }
 
 test "the random tracks run into everything that makes rubbing out hard" {
+  set_time_limit(120s)
   met = List.filled_by(1000, seed => hazards(tracked_model(u64(seed))))
+    + List.filled_by(2000, seed => hazards(branched_model(u64(seed))))
   for hazard in ["a corner", "a leg", "a wire's end", "a branch", "another cut", "a correct join"] {
     expect met.count(found => found.has(hazard)) >= 10
   }

@@ -21,6 +21,7 @@ pub fn plan(board: Board, cuts: [Node]) -> Map<Node, List<Point>> {
     board,
     neighbors: board.circuit.neighbors(),
     signals: Map.of(board.circuit.pins, pin => (pin.node, pin.signal)),
+    soldered: soldered_after(board, cuts),
     gone: Set.of(cuts),
   }
 
@@ -35,11 +36,23 @@ pub fn plan(board: Board, cuts: [Node]) -> Map<Node, List<Point>> {
   tracks
 }
 
+// Where the legs are, and the ends of the wires that aren't taken out.
+fn soldered_after(board: Board, cuts: [Node]) -> Set<Point> {
+  var soldered = board.parts.soldered()
+  for cut in cuts {
+    :wire(wire) = board.metal(cut) else continue
+    for end in wire.ends { _ = soldered.swap_remove(end) }
+  }
+
+  soldered
+}
+
 // The board stays as it was before the cuts, since one of them could make a bend of a junction.
 type Eraser {
   board: read Board,
   neighbors: graph.Graph,
   signals: Map<Node, Size>,    // of the pin on each node that has one
+  soldered: Set<Point>,        // once the cuts are made
   gone: Set<Node>,             // all the cuts, and what's been rubbed out
   rubbed: Set<Point> = Set(),  // the cells of the arms that have gone
 }
@@ -54,12 +67,15 @@ fn Eraser.rub_track(edit self, cut: Point) -> List<Point> {
   if (first.row, first.column) < (last.row, last.column) { track } else { track.reversed() }
 }
 
-// Rubs outward from a cut, and stops before the first cell that a correct join needs.
+// Rubs outward from a cut, and stops before the first cell that's soldered, or that a correct join
+// needs.
 fn Eraser.rub_arm(edit self, arm: [Point]) -> List<Point> {
   claim identical(@board, old @board) and every at in result { arm.has(at) }
 
+  reach = arm.find_where(at => @soldered.has(at)) else arm.size
+
   // The first arm of a ring may have taken all of the second.
-  cells = arm.filter(at => not @rubbed.has(at))
+  cells = arm[..reach].filter(at => not @rubbed.has(at))
   nodes: List<Node> = cells.map(at => @board.copper.position(at) else panic("a track is copper"))
 
   count = @spare_count(nodes)
@@ -68,23 +84,20 @@ fn Eraser.rub_arm(edit self, arm: [Point]) -> List<Point> {
   cells[..count]
 }
 
-// How many of an arm's cells can go. One that isn't tapped is a dead end once the one before it has
+// How many of an arm's cells can go. One with no branch is a dead end once the one before it has
 // gone, so most arms need no search, and most of the rest need one.
 fn Eraser.spare_count(self, arm: [Node]) -> Size {
-  taps = List.filled_by(arm.size, index => index).filter(index => @is_tapped(arm[index]))
-  if taps.is_empty() or not @is_needed(arm) { return arm.size }
-  taps[taps.partition_point(index => not @is_needed(arm[..index + 1]))]
+  forks = List.filled_by(arm.size, index => index).filter(index => @is_fork(arm[index]))
+  if forks.is_empty() or not @is_needed(arm) { return arm.size }
+  forks[forks.partition_point(index => not @is_needed(arm[..index + 1]))]
 }
 
-// Whether a cell of track has a leg, or leads more than two ways, by a wire or a branch.
-fn Eraser.is_tapped(self, node: Node) -> Bool {
-  @signals.has(node) or @neighbors.successors(node).size > 2
-}
+fn Eraser.is_fork(self, node: Node) -> Bool { @neighbors.successors(node).size > 2 }
 
 // Whether pins of one signal would come apart without a stretch of track. It searches only the
 // copper that's joined to the stretch, since a large board may have thousands of cuts.
 fn Eraser.is_needed(self, stretch: [Node]) -> Bool {
-  // Each node's piece is named by its first node. A leg on the stretch is left on its own.
+  // Each node's piece is named by its first node.
   var pieces = Map.of(stretch, node => (node, node))
   for start in stretch.flat_map(node => @neighbors_left(node)) {
     var pending: List<Node> = [start]
