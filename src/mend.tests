@@ -548,3 +548,54 @@ test "rubbing out leaves the end of a wire its copper" with scenarios {
     "A: a/B: b",
   )
 }
+
+fn wire_on_a_track() -> Text {
+  file_of(
+    "@@...../.P1P.../......./@.1..P.",
+    ".....@@/...o-o./......./.o--o.@",
+    "P: a b c/1: wire",
+    "A: a/B: b/C: c",
+  )
+}
+
+test "the report cuts under the end of a wire that it has taken out" with scenarios {
+  scenarios.run(main.main, autostart: false, files: [("board", wire_on_a_track())], () => {
+    run = run_command("board")
+    expect run.exit_code == 1 and run.stderr == ""
+    expect run.stdout == """
+      Seen from ABOVE, the parts side, with the copper showing through.
+
+         1 2 3 4 5 6 7
+      1  @ @ . . . . .
+      2  . P!1%P!. . .   <- short 1
+      3  . . . . . . .
+      4  @ . 1%-!-!P!.   <- short 1
+
+         ! follows the path of a short
+         % follows a place to cut
+
+      Short 1: A (a), B (b) and C (c) are joined.
+        Take out wire 1,
+          to separate C from A and B.
+        Cut the copper at row 2, column 3 (file line 8, column 5),
+          to separate A from B.
+
+      1 short and 0 breaks. Don't etch yet.
+
+      """
+  })
+}
+
+test "a wire is taken out, and then the cell under its end is cut" with scenarios {
+  expect mended(wire_on_a_track()) == CommandResult {
+    exit_code: 0,
+    stdout: file_of(
+      "@@...../.P.P.../......./@....P.",
+      ".....@@/...o.o./......./.o--o.@",
+      "P: a b c",
+      "A: a/B: b/C: c",
+    ),
+    stderr: "Took out wire 1, from row 2, column 3 to row 4, column 3, to separate C from A and B.\n"
+      + "Cut the copper at row 2, column 3, to separate A from B.\n{passes}",
+  }
+}
