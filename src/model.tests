@@ -1,5 +1,6 @@
 // Checks the whole report on random boards, against a slow model that shares no code with the
 // program. The model follows the suggestions just as they're printed.
+import random
 import server/scenarios { run_command }
 import ./board
 import ./faults
@@ -101,7 +102,7 @@ fn Model.place(self, cell: Int, drawn: Map<Spot, (Int, Int)> = Map()) -> Text {
 fn Model.follow(edit self, line: Str, original: Model) {
   if line.contains("Cut the copper") {
     cell = original.cells_named(line)[0]
-    expect @copper[cell] != '.' and not original.is_soldered(cell)
+    expect @copper[cell] != '.' and not @legs.has(cell)
     @copper[cell] = '.'
   } else if line.contains("Take out wire") {
     wire = original.wires[numbers_after(line, "wire ")[0]]
@@ -116,6 +117,36 @@ fn is_suggestion(line: Str) -> Bool {
   line.starts_with("  Cut") or line.starts_with("  Take") or line.starts_with("  Add")
 }
 
+// Random copper seldom needs a cut where a wire ended. Here two wires end among the legs, and
+// little else holds those together.
+fn wired_model(seed: u64) -> Model {
+  var model = random_model(seed), rng = random.new(seed +% 1)
+  file = model.file()
+  cells = counting(0, cell_count - 1).filter(cell => {
+    file.in_parts.has(spot_of(cell))
+      and file.in_copper.has(spot_of(cell))
+      and not model.holes.has(cell)
+  })
+
+  ends = cells
+    .filter(cell => not model.legs.has(cell))
+    .sorted_by(cell => -model.legs.count(leg => distance(cell, leg) == 1))
+  model.wires = [(ends[0], ends[2]), (ends[1], ends[3])]
+  for leg, edit net in model.nets {
+    if rng.below(2) == 0 { net = 3 + leg }
+  }
+
+  for cell in cells {
+    if model.is_soldered(cell) {
+      model.copper[cell] = if model.legs.has(cell) { 'o' } else { '+' }
+    } else if rng.below(6) > 0 {
+      model.copper[cell] = '.'
+    }
+  }
+
+  model
+}
+
 test "the shorts and breaks are the model's" (seed: u64) {
   model = random_model(seed)
   text = report_on(model)
@@ -126,7 +157,7 @@ test "the shorts and breaks are the model's" (seed: u64) {
 }
 
 test "any choice among the printed suggestions does no harm" (seed: u64, skipped: u8) {
-  model = random_model(seed)
+  model = each(random_model(seed), wired_model(seed))
   text = report_on(model)
   var changed = copy model, only_cut = copy model
   for index, line in text.lines().filter(is_suggestion) {
@@ -141,10 +172,11 @@ test "any choice among the printed suggestions does no harm" (seed: u64, skipped
 }
 
 test "each suggestion helps, and together they leave nothing that one more would mend" (seed: u64) {
-  model = random_model(seed)
+  model = each(random_model(seed), wired_model(seed))
   text = report_on(model)
   var changed = copy model
   for line in text.lines().filter(is_suggestion) {
+    if line.starts_with("  Cut") { expect not changed.is_soldered(model.cells_named(line)[0]) }
     score = changed.joins(true).size - changed.joins(false).size
     changed.follow(line, model)
     expect changed.joins(true).size - changed.joins(false).size > score
@@ -154,7 +186,7 @@ test "each suggestion helps, and together they leave nothing that one more would
   wrong = changed.joins(false)
   expect text.contains("No single safe cut") == not wrong.is_empty()
   for cell in 0..cell_count {
-    if model.is_soldered(cell) { continue }
+    if changed.is_soldered(cell) { continue }
     var tried = copy changed
     tried.copper[cell] = '.'
     expect tried.joins(false) == wrong or tried.joins(true) != right
@@ -203,7 +235,7 @@ fn signals_named(words: Str) -> Set<Text> {
 }
 
 test "each cut says just what it separates" (seed: u64) {
-  model = random_model(seed)
+  model = each(random_model(seed), wired_model(seed))
   var changed = copy model
   for line in report_on(model).lines().filter(is_suggestion) {
     (_, some(words)) = line.cut_text(" to separate ") else continue
@@ -240,7 +272,7 @@ fn Model.best_cuts(self, original: Model, group: Int) -> List<Model> {
   }
 
   for cell in 0..cell_count {
-    if groups[cell] != group or original.is_soldered(cell) { continue }
+    if groups[cell] != group or @is_soldered(cell) { continue }
     choices.push((copy self, if @copper[cell] is '-' | '|' { 1 } else { 2 }))
     choices[choices.size - 1].0.copper[cell] = '.'
   }
@@ -262,7 +294,7 @@ fn Model.pieces_by_best_cuts(self, original: Model, group: Int) -> Int {
 }
 
 test "a short's first cut is one of the best, unless the best would leave more joined" (seed: u64) {
-  model = random_model(seed)
+  model = each(random_model(seed), wired_model(seed))
   for paragraph in report_on(model).split_text("\n\n") {
     lines = paragraph.lines()
     if not paragraph.starts_with("Short ") or not is_suggestion(lines[1]) { continue }
@@ -591,6 +623,15 @@ test "the random boards call for every kind of advice" {
   advice =
     each("Cut the", "Take out", "No single", "Add a", "is in a short", "Draw a pad", "matches its")
   expect reports.count(text => text.contains(advice)) >= 5
+}
+
+test "many of the wired boards call for a cut under the end of a wire" {
+  count = List.filled_by(300, seed => wired_model(u64(seed))).count(model => {
+    cuts = report_on(model).lines().filter(line => line.starts_with("  Cut"))
+    cuts.any(line => model.is_soldered(model.cells_named(line)[0]))
+  })
+
+  expect count >= 15
 }
 
 test "a damaged file gets a report or a mistake, and no panic" (
