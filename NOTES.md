@@ -28,12 +28,14 @@
 15. Without `--mend`, a report suggests single cuts, and never a whole track.
 16. No new track joins copper by a screw that carried no signal.
 17. A leg that had copper under it still has after `--mend`.
+18. The report never says that no safe cut is left when one is.
 
 ## Other rules
 - The board turns over from left to right. Copper whose holes only fit another way is refused, and
   holes that can't confirm it get a warning.
-- A single cut is one cell of copper with no leg or wire end in it, or one wire. A short that needs
-  more is reported with no cut.
+- A single cut is one cell of copper with no leg or wire end in it, or one wire. A wire that the
+  report has taken out no longer counts. A short that needs more is reported with no cut, so a wire
+  isn't taken out just to free the cell under its end.
 - A pin in no net is unused. Joining it to another pin is a short, and it gets no warning when it's
   joined to nothing.
 - A mounting hole conducts nothing.

@@ -141,10 +141,11 @@ and add it to [key]. If a comment is in the way, move it to the right. If a brid
 hole with a leg, solder it to that pad. To draw such a bridge, first give the pad a cell of track for
 the wire to end on.
 
-A single cut is one cell of copper with no leg or wire end in it, or one wire to take out. A short
-that no such cut helps is reported with none. Only a short's shortest paths are marked, so a second
-place where its signals touch may not show until the first is mended, and a later cut may lie off
-the marked path.
+A single cut is one cell of copper with no leg or wire end in it, or one wire to take out. Once the
+report has taken a wire out, the cells under its ends may be cut like any others. A short that no
+such cut helps is reported with none. Only a short's shortest paths are marked, so a second place
+where its signals touch may not show until the first is mended, and a later cut may lie off the
+marked path.
 
 It's safe to make any of the suggested cuts and bridges and skip the rest, though a short's later cut
 may only help once its earlier ones are made. A pad or a cell of track that you add may make a short,

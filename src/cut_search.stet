@@ -6,6 +6,9 @@ import ./circuit { Node }
 // A safe cut, and the pieces that it leaves. A piece lists indexes into the signals.
 pub data Split { node: Node, pieces: List<List<Size>> }
 
+// How hard a node is to cut. If a wire ends in it, it can't be cut until that `wire` is gone.
+pub data Effort { amount: Int, wire: Node? = none }
+
 // Stray copper is on no route between two pins of one signal.
 pub type Priority = most_pieces | stray_copper
 
@@ -33,7 +36,7 @@ pub fn best(
   neighbors: graph.Graph,
   gone: Set<Node>,
   signals: [List<Node>],
-  effort: [Int?],
+  effort: [Effort?],
   priority: Priority,
 ) -> Split? {
   var visits = search(neighbors, gone, signals[0][0])
@@ -62,7 +65,9 @@ pub fn best(
   choices = branches.filter_map((at, falling) => {
     if ruled_out.has(at) { return none }
     node = visits.key_at(at)
-    (spared.has(at), -falling.size, try effort[node], node)
+    needed = try effort[node]
+    if needed.wire is some(wire) and not gone.has(wire) { return none }
+    (spared.has(at), -falling.size, needed.amount, node)
   })
 
   (_, _, _, node) = try choices.min()

@@ -2,6 +2,7 @@
 import graph
 import ./circuit { Circuit, Node, is_joined }
 import ./cut_search
+import ./cut_search { Effort }
 import ./faults { Short, keys_that_disagree }
 
 // `short` is an index into the shorts, and `pieces` has the signals that end up in each piece.
@@ -31,7 +32,7 @@ pub spec fn keeps_joins(circuit: Circuit, cuts: [Node]) -> Bool {
 }
 
 // `effort` says how hard a node is to cut, and is none if it can't be.
-pub fn suggest(circuit: Circuit, shorts: [Short], effort: [Int?]) -> Plan {
+pub fn suggest(circuit: Circuit, shorts: [Short], effort: [Effort?]) -> Plan {
   claim keeps_joins(circuit, result.nodes())
 
   plan = propose(circuit, shorts, effort)
@@ -50,7 +51,7 @@ fn is_safe(circuit: Circuit, cuts: [Node]) -> Bool {
 
 // Opening a signal's ring can make a later cut enough, but it can also make one unsafe. So if the
 // first plan for a short leaves signals joined, it's compared with one that opens rings last.
-fn propose(circuit: Circuit, shorts: [Short], effort: [Int?]) -> Plan {
+fn propose(circuit: Circuit, shorts: [Short], effort: [Effort?]) -> Plan {
   planner = Planner { circuit, neighbors: circuit.neighbors(), shorts, effort }
   var plan = Plan {}
   for short in 0..shorts.size {
@@ -70,7 +71,7 @@ fn propose(circuit: Circuit, shorts: [Short], effort: [Int?]) -> Plan {
 // How many more times a signal would have to be parted from the others.
 fn Plan.joins_left(self) -> Int { @tangles.sum(tangle => tangle.signals.size - 1) }
 
-type Planner { circuit: read Circuit, neighbors: graph.Graph, shorts: [Short], effort: [Int?] }
+type Planner { circuit: read Circuit, neighbors: graph.Graph, shorts: [Short], effort: [Effort?] }
 
 // Each cut is chosen with the earlier ones made, since two that are safe alone could open a ring.
 fn Planner.plan(self, short: Size, priority: cut_search.Priority) -> Plan {

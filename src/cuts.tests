@@ -11,7 +11,7 @@ fn circuit_of(node_count: Node, links: [(Int, Int)], pins: [(Int, Int)]) -> Circ
 
 // Every node is as easy to cut as any other.
 fn plan_for(circuit: Circuit) -> Plan {
-  effort: List<Int?> = List.filled(circuit.node_count, 0)
+  effort: List<Effort?> = List.filled(circuit.node_count, Effort { amount: 0 })
   suggest(circuit, faults.find(circuit).list_shorts(circuit), effort)
 }
 
@@ -81,9 +81,11 @@ test "signals that hang from another's ring are all freed, if any set of safe cu
   links = List.filled_by(6, node => (node, (node + 1) % 6))
     + [0, 1, 2].flat_map(stub => [(Int(roots[stub]), 6 + stub), (6 + stub, 9 + stub)])
   circuit = circuit_of(12, links, [(0, 0), (3, 0), (9, 1), (10, 2), (11, 3)])
-  var effort: List<Int?> = List.filled(12, none)
-  for node in [1, 2, 4, 5] { effort[node] = ring_efforts[node] }
-  for stub in 0..3 { effort[6 + stub] = stub_efforts[stub].map(few => Int(few)) }
+  var effort: List<Effort?> = List.filled(12, none)
+  for node in [1, 2, 4, 5] { effort[node] = Effort { amount: ring_efforts[node] } }
+  for stub in 0..3 {
+    effort[6 + stub] = stub_efforts[stub].map(amount => Effort { amount })
+  }
 
   var sets: List<List<Node>> = [[]]
   for node in 0..12 {

@@ -5,7 +5,9 @@ import ./circuit {
   Circuit, Link, Node, is_joined, joins_both_ways, joins_chain, link_joins_its_ends,
   more_metal_keeps_joins,
 }
+import ./cut_search { Effort }
 import ./cuts
+import ./drawing { Point }
 import ./faults { Break, Faults, Short }
 
 pub data Fixes { cuts: cuts.Plan, bridges: bridges.Plan }
@@ -91,14 +93,22 @@ pub proof fn bridges_join_no_signals(
   }
 }
 
-// A wire is the easiest to take out, and then a thin track. Copper with a leg or a wire end in it
-// stays.
-fn cut_efforts(board: Board) -> List<Int?> {
-  soldered = board.parts.soldered()
+// A wire is the easiest to take out, and then a thin track. Copper with a leg in it stays, and so
+// does copper with a wire's end, for as long as that wire does.
+fn cut_efforts(board: Board) -> List<Effort?> {
+  legs = Set.of(board.parts.legs.map(leg => leg.at))
+  var wire_ends = Map<Point, Node>()
+  for index, wire in board.parts.wires {
+    for end in wire.ends { wire_ends[end] = board.copper.size + index }
+  }
+
   List.filled_by(board.circuit.node_count, node => match board.metal(node) {
-    :wire(_) => 0
-    :copper(at) if soldered.has(at) => none
-    :copper(at) => if board.copper[at] is :horizontal | :vertical { 1 } else { 2 }
+    :wire(_) => Effort { amount: 0 }
+    :copper(at) if legs.has(at) => none
+    :copper(at) => Effort {
+      amount: if board.copper[at] is :horizontal | :vertical { 1 } else { 2 },
+      wire: wire_ends.get(at),
+    }
     :loose_leg(_) => none
   })
 }
