@@ -599,3 +599,9 @@ test "a wire is taken out, and then the cell under its end is cut" with scenario
       + "Cut the copper at row 2, column 3, to separate A from B.\n{passes}",
   }
 }
+
+test "cells that were laid for a wire's ends, and join by themselves, are a track with no wire"
+    with scenarios {
+  said = expect_copper("@..P/..P./P..P", "o..@/.o../o..o", "o..@/.o../o|-o", "P: a b c d", "N: b c")
+  expect said == "Laid a track for N from row 3, column 3 to row 3, column 2.\n{symmetric}{passes}"
+}
