@@ -4,9 +4,9 @@ import ./board
 import ./changes
 import ./faults
 import ./mend
-import ./random_board { File, Model, Spot, cell_of, random_model, spot_of }
+import ./random_board { File, Model, Spot, cell_count, cell_of, random_model, spot_of }
 import ./report
-import ./slow_board { Slow, around }
+import ./slow_board { Place, Slow, around }
 
 // The model tries every track of up to this many cells.
 const longest_tried = 6
@@ -84,6 +84,26 @@ fn ringed_model(seed: u64) -> Model {
   model
 }
 
+// One net's pads stand among many unused ones, so a track can seldom turn, and wires need cells.
+fn crowded_model(seed: u64) -> Model {
+  model = random_model(seed)
+  file = model.file()
+  var rng = random.new(seed +% 4)
+  legs = List.filled_by(cell_count, cell => cell).filter(cell => {
+    is_drawn = file.in_parts.has(spot_of(cell)) and file.in_copper.has(spot_of(cell))
+    is_drawn and not model.holes.has(cell) and rng.below(2) == 0
+  })
+
+  Model {
+    ..model,
+    copper: List.filled_by(cell_count, cell => if legs.has(cell) { 'o' } else { '.' }),
+    legs,
+    letters: legs.map(_ => 'P'),
+    nets: legs.map(cell => if rng.below(3) == 0 { 0 } else { 3 + cell }),
+    wires: [],
+  }
+}
+
 // Every spot of a run that's given by its ends and corners.
 fn through(corners: [Spot]) -> List<Spot> {
   var at = corners[0], spots: List<Spot> = [at]
@@ -111,7 +131,13 @@ fn report_on(file: Str) -> Text {
 }
 
 // The board and its file, with the changes so far.
-type Replay { slow: Slow, file: File, printed: List<Text>, stubs: List<(Spot, Char)> = [] }
+type Replay {
+  slow: Slow,
+  file: File,
+  printed: List<Text>,
+  stubs: List<(Spot, Char)> = [],
+  wired: Set<Int> = Set(),  // the nets that have been given a wire
+}
 
 fn Replay.spots_named(self, words: Str) -> List<Spot> {
   (top, left) = @file.corner()
@@ -215,9 +241,12 @@ fn cost(track: [(Spot, Char)]) -> (Int, Int) { (track.size, track.count(cell => 
 fn Replay.track(edit self, net: Int, line: Str) {
   spots = line.split_text(", and").list().flat_map(run => @spots_along(run))
   cells = spots.map(spot => (spot, @printed_at(spot)))
-  possible = @slow.tracks(net, min(cells.size, longest_tried))
-  expect cells.size > longest_tried or possible.any(track => track.sorted() == cells.sorted())
-  expect possible.all(track => cost(track) >= cost(cells) or not @slow.spares_places(net, track))
+  if not @next_wires(net).any(((a, b)) => (a.stub + b.stub).sorted() == cells.sorted()) {
+    possible = @slow.tracks(net, min(cells.size, longest_tried))
+    expect cells.size > longest_tried or possible.any(track => track.sorted() == cells.sorted())
+    expect possible.all(track => cost(track) >= cost(cells) or not @slow.spares_places(net, track))
+  }
+
   expect @slow.spares_places(net, cells)
   piece_count = @slow.pieces(net).size
   @lay(cells)
@@ -228,23 +257,26 @@ fn Replay.wire_cost(self, a: Spot, b: Spot) -> (Int, Int) {
   ([a, b].count(end => @slow.bodies.has(end)), (a.0 - b.0).abs() + (a.1 - b.1).abs())
 }
 
+// The best wires that the net may have. It gets none while there's a track to lay first.
+fn Replay.next_wires(self, net: Int) -> List<(Place, Place)> {
+  if not @wired.has(net) and @has_track(net) { return [] }
+  allowed = @slow.possible_wires(net).filter(((a, b)) => @slow.spares_places(net, a.stub + b.stub))
+  least = allowed.map(((a, b)) => @wire_cost(a.spot, b.spot)).min()
+  allowed.filter(((a, b)) => @wire_cost(a.spot, b.spot) == least)
+}
+
 fn Replay.wire(edit self, net: Int, name: Str, ends: [Spot]) {
   stubs = replace(edit @stubs, [])
-  possible = @slow.possible_wires(net)
-  expect possible.any(((a, b)) => {
+  expect @next_wires(net).any(((a, b)) => {
     [a.spot, b.spot].sorted() == ends.sorted() and (a.stub + b.stub).sorted() == stubs.sorted()
   })
 
-  expect possible.all(((a, b)) => {
-    @wire_cost(a.spot, b.spot) >= @wire_cost(ends[0], ends[1])
-      or not @slow.spares_places(net, a.stub + b.stub)
-  })
-
-  expect @slow.spares_places(net, stubs)
   expect "123456789".char_list().first_where(digit => not @file.text().contains("{digit}: wire"))
     == name.char_list()[0]
 
   @lay(stubs)
+  expect not @slow.piece(ends[0]).has(ends[1])
+  @wired.add(net)
   @slow.wires.push((ends[0], ends[1]))
   for end in ends { @write(@file.in_parts[end], name.char_list()[0]) }
   last_entry = @file.lines.find_last_where(
@@ -261,11 +293,17 @@ test "each listed change is the best that the rules allow, and they're all that 
   seed: u64,
 ) {
   set_time_limit(120s)
-  model = each(sparse_model(seed), tracked_model(seed), branched_model(seed), ringed_model(seed))
+  model = each(
+    sparse_model(seed),
+    tracked_model(seed),
+    branched_model(seed),
+    ringed_model(seed),
+    crowded_model(seed),
+  )
   file = model.file()
   outcome = mended(file.text())
   printed = outcome.file.lines().map(line => "{line}")
-  var replay = Replay { slow: Slow(model, file), file, printed }, wired = Set<Int>()
+  var replay = Replay { slow: Slow(model, file), file, printed }
   var said = Deque.of(outcome.said)
   while replay.follow_report(edit said) {}
   for line in said {
@@ -279,16 +317,12 @@ test "each listed change is the best that the rules allow, and they're all that 
       }
       ("Laid a", some(owner)) if word[2] == "track" => replay.track(owner, line)
       ("Laid a", _) => replay.stubs.push((spots[0], replay.printed_at(spots[0])))
-      ("Added wire", some(owner)) => {
-        expect wired.has(owner) or not replay.has_track(owner)
-        wired.add(owner)
-        replay.wire(owner, word[2], spots)
-      }
+      ("Added wire", some(owner)) => replay.wire(owner, word[2], spots)
       else => expect report_on(outcome.file).contains(line)
     }
   }
 
-  expect outcome.file == replay.text()
+  expect outcome.file == replay.text() and replay.stubs.is_empty()
 
   // Nothing is left that the rules could mend.
   slow = replay.slow
@@ -358,6 +392,23 @@ test "the random tracks run into everything that makes rubbing out hard" {
     + List.filled_by(2000, seed => hazards(branched_model(u64(seed))))
   for hazard in ["a corner", "a leg", "a wire's end", "a branch", "another cut", "a correct join"] {
     expect met.count(found => found.has(hazard)) >= 10
+  }
+}
+
+test "no wire that's added could be taken out again" (seed: u64) {
+  model = each(sparse_model(seed), crowded_model(seed))
+  file = model.file().text()
+  done = mend.mend(file, board.read(file))
+  circuit = done.board.circuit
+  for index, wire in done.board.parts.wires {
+    if not done.changes.any(change => change is :wire(_, added) and added.symbol == wire.symbol) {
+      continue
+    }
+
+    groups = circuit.trace([done.board.copper.size + index])
+    ends =
+      wire.ends.map(end => groups[done.board.copper.position(end) else panic("it's on copper")])
+    expect ends[0] != ends[1]
   }
 }
 
