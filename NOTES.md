@@ -5,6 +5,10 @@
   make a screw live, and `--mend` may still exit with 0. That copper then reaches a pin, so tracks may
   join it. If they couldn't, a second `--mend` would lay them, against rule 13.
 
+- **Should a wire be dropped if later copper makes it idle?** A wire is left out if the cells for its own
+  ends join its pieces. A cell that's laid afterwards, for another wire's end, can also join them. That
+  wire stays, as the ticket doesn't name it, and dropping it would rename the later ones.
+
 ## What must always hold
 1. My board passes only if the pins of each net are all joined, and no pin is joined to another
    signal. If that's so, it does pass.
@@ -79,6 +83,8 @@
   character of the part's picture.
 - Of all the wires between a net's pieces, the next has the fewest ends under parts, and then is the
   shortest in rows plus columns. Once the 61 letters and digits are used up, no more are added.
+- Cells for a wire's ends that join its pieces by themselves use up no letter or digit. The net is then
+  tried for tracks again, before its next wire.
 - A net whose turn has passed is "still to be joined" for as long as a wire could join two of its
   pieces. So two nets that each need the other's last place both stay faults.
 - A net with only one piece that has copper and isn't in a short isn't "still to be joined".

@@ -196,7 +196,8 @@ the last line of the mended file's report, and the exit code is that report's. I
    - **Wires** join what's left. Their ends go on copper with no leg or wire end in it, and a piece
      with no such cell gets one cell of track. Ends that are clear of parts are preferred, and then
      the shortest wire. Each takes the first of 1–9, A–Z and a–z that [key] lacks, and gets a line
-     after [key]'s last entry.
+     after [key]'s last entry. If the cells for a wire's ends join the two pieces by themselves, they're
+     listed as a track, and no wire is added. A wire that only a later cell makes needless stays.
    - Neither takes the last place for a wire's end from another net that's still to be joined. A net
      that this holds back is tried again after the others. Two nets that each need the other's last
      place both stay faults.
@@ -313,6 +314,7 @@ have random holes, margins and comments, and parts and wires that are drawn acro
 - That a cut's track is rubbed out up to its ends, or else up to a leg, a wire's end or a cell that a
   correct join needs, and that no other copper goes.
 - That no new track, and no cell for a wire's end, joins copper by a screw that reaches no pin.
+- That each new wire joins pieces that are still apart once the cells for its ends are laid.
 - That mending a second time changes nothing.
 
 How `--mend` treats short rows, comments that are in the way and line endings, and its speed, are only

@@ -15,8 +15,8 @@ pub fn plan(board: Board) -> List<Change> {
   broken = planner.layout.broken.keys()
   for signal in broken { planner.draw_pads(signal) }
   for signal in broken {
-    while tracks.best(planner.layout, signal) is some(track) { planner.lay(signal, track) }
-    while wires.best(planner.layout, signal) is some(ends) { planner.add_wire(signal, ends) }
+    planner.lay_tracks(signal)
+    while wires.best(planner.layout, signal) is some(ends) { planner.join_ends(signal, ends) }
   }
 
   planner.changes
@@ -32,16 +32,23 @@ fn Planner.draw_pads(edit self, signal: Size) {
   }
 }
 
-fn Planner.lay(edit self, signal: Size, track: [Patch]) {
-  for patch in track { @layout.lay(signal, patch) }
-  @changes.push(:track(signal, track))
+fn Planner.lay_tracks(edit self, signal: Size) {
+  while tracks.best(@layout, signal) is some(track) {
+    for patch in track { @layout.lay(signal, patch) }
+    @changes.push(:track(signal, track))
+  }
 }
 
-fn Planner.add_wire(edit self, signal: Size, ends: [End; 2]) {
-  for stub in ends.filter_map(end => end.patch()) {
-    @layout.lay(signal, stub)
-    @changes.push(:stub(signal, stub))
+// The stubs may join the two pieces by themselves. They're then a track, which may lead to more.
+fn Planner.join_ends(edit self, signal: Size, ends: [End; 2]) {
+  stubs = ends.filter_map(end => end.patch())
+  for stub in stubs { @layout.lay(signal, stub) }
+  if @layout.are_joined(ends[0].at, ends[1].at) {
+    @changes.push(:track(signal, stubs))
+    @lay_tracks(signal)
+    return
   }
 
+  for stub in stubs { @changes.push(:stub(signal, stub)) }
   @changes.push(:wire(signal, @layout.add_wire(signal, [ends[0].at, ends[1].at])))
 }

@@ -222,6 +222,11 @@ pub fn Layout.allows_wire(self, ends: [Point; 2]) -> Bool {
   })
 }
 
+// There has to be copper in both cells.
+pub fn Layout.are_joined(self, a: Point, b: Point) -> Bool {
+  @copper_in(a).group == @copper_in(b).group
+}
+
 // There has to be copper under both ends.
 pub fn Layout.add_wire(edit self, signal: Size, ends: [Point; 2]) -> Wire {
   symbol = @unused_symbols.pop_front() else panic("the wire was allowed")

@@ -605,3 +605,19 @@ test "cells that were laid for a wire's ends, and join by themselves, are a trac
   said = expect_copper("@..P/..P./P..P", "o..@/.o../o..o", "o..@/.o../o|-o", "P: a b c d", "N: b c")
   expect said == "Laid a track for N from row 3, column 3 to row 3, column 2.\n{symmetric}{passes}"
 }
+
+test "a track may lead on from such cells, in place of another wire" with scenarios {
+  _ = expect_copper(
+    "@.xxx/A.A../....x/.xxA.",
+    "ooo.@/..o.o/o..../.ooo.",
+    "ooo.@/.-o.o/o|--+/.ooo.",
+    "A: a b c/x: 1 2 3 4 5 6",
+    "N: a b c",
+  )
+}
+
+test "a wire stays if it's only the cell for a later wire that joins its ends" with scenarios {
+  key = "A: a b c/x: 1 2 3 4 5"
+  expect mended(file_of("@..Ax/xAxAx/....x", "oo..@/ooooo/o....", key, "N: a b c")).stdout
+    == file_of("@.2Ax/xAxAx/.121x", "oo-.@/ooooo/o|-|.", "{key}/1: wire/2: wire", "N: a b c")
+}

@@ -6,6 +6,7 @@ import ./faults
 import ./mend
 import ./random_board { File, Model, Spot, cell_count, cell_of, random_model, spot_of }
 import ./report
+import ./rewrite
 import ./slow_board { Place, Slow, around }
 
 // The model tries every track of up to this many cells.
@@ -395,20 +396,16 @@ test "the random tracks run into everything that makes rubbing out hard" {
   }
 }
 
-test "no wire that's added could be taken out again" (seed: u64) {
-  model = each(sparse_model(seed), crowded_model(seed))
-  file = model.file().text()
-  done = mend.mend(file, board.read(file))
-  circuit = done.board.circuit
-  for index, wire in done.board.parts.wires {
-    if not done.changes.any(change => change is :wire(_, added) and added.symbol == wire.symbol) {
-      continue
-    }
-
-    groups = circuit.trace([done.board.copper.size + index])
-    ends =
-      wire.ends.map(end => groups[done.board.copper.position(end) else panic("it's on copper")])
-    expect ends[0] != ends[1]
+test "each wire joins something that's apart without it, when it's added" (seed: u64) {
+  file = each(sparse_model(seed), crowded_model(seed)).file().text()
+  drawn = board.read(file)
+  made = mend.mend(file, drawn).changes
+  for index, change in made {
+    :wire(_, wire) = change else continue
+    so_far = board.read(rewrite.apply(file, drawn, made[..index]))
+    groups = so_far.circuit.trace([])
+    nodes = wire.ends.map(end => so_far.copper.position(end) else panic("an end is on copper"))
+    expect groups[nodes[0]] != groups[nodes[1]]
   }
 }
 
