@@ -85,8 +85,9 @@
   shortest in rows plus columns. Once the 61 letters and digits are used up, no more are added.
 - Cells for a wire's ends that join its pieces by themselves use up no letter or digit. The net is then
   tried for tracks again, before its next wire.
-- A net whose turn has passed is "still to be joined" for as long as a wire could join two of its
-  pieces. So two nets that each need the other's last place both stay faults.
+- A broken net that's later in [nets] is "still to be joined", even if no wire could join it. One that's
+  earlier is for as long as a wire could join two of its pieces. So two nets that each need the other's
+  last place both stay faults.
 - A net with only one piece that has copper and isn't in a short isn't "still to be joined".
 - White space of any kind doesn't widen a drawing's rectangle. A tab after a row counts as one
   column, and becomes a space if the row grows past it.

@@ -199,8 +199,8 @@ the last line of the mended file's report, and the exit code is that report's. I
      after [key]'s last entry. If the cells for a wire's ends join the two pieces by themselves, they're
      listed as a track, and no wire is added. A wire that only a later cell makes needless stays.
    - Neither takes the last place for a wire's end from another net that's still to be joined. A net
-     that this holds back is tried again after the others. Two nets that each need the other's last
-     place both stay faults.
+     that this holds back is tried again after the others, though a later net that can't be joined
+     still holds it back. Two nets that each need the other's last place both stay faults.
 
 Anything new stays within the smallest rectangle round all that its drawing has, so draw dots to give
 it room. New copper goes only on bare cells, and never joins another signal or a short. A new track
@@ -245,6 +245,17 @@ made. That cell stays, so legs on neighboring cells of one track may stay shorte
 only if pins that were correctly joined would come apart without that cell.
 
 Without `--mend`, the report suggests single cuts.
+
+## Limits
+
+- The report's advice to draw a pad isn't checked. That pad may make a short, so check again.
+- Net names that only look alike are two nets, such as `VCC` in Latin and in Cyrillic letters. A net of
+  one pin gets no warning, so `N: a; b`, where `; b` is a comment, passes with a and b apart.
+- A lone carriage return doesn't end a comment, even if your editor shows it as a line break. A row
+  that follows it is part of the comment.
+- A large maze of stray copper can take minutes to mend.
+- With `--mend`, a net can be held back by a later one that no wire could join. Putting that one first
+  in [nets] frees it.
 
 ## What's proved, and what's tested
 
