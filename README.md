@@ -210,7 +210,8 @@ after 200 tries, and may then miss the best one.
 
 Copper that reaches no pin is out of bounds if any of it lies in those eight cells, where a screw may
 touch it. So is all that's joined to it. No new track joins it, and nor does a cell that's laid for a
-wire's end. A pad may, and copper that reaches a pin is used even by a screw, so look at those yourself.
+wire's end. A new pad may still join it, and copper that reaches a pin is used wherever it lies, so
+check those yourself.
 
 A short row is filled out with spaces, and a comment that's in the way moves right. It stays put if
 the row only grows up to its `;`. All else stays byte for byte. A board that passes comes back
