@@ -197,7 +197,7 @@ the last line of the mended file's report, and the exit code is that report's. I
      with no such cell gets one cell of track. Ends that are clear of parts are preferred, and then
      the shortest wire. Each takes the first of 1–9, A–Z and a–z that [key] lacks, and gets a line
      after [key]'s last entry. If the cells for a wire's ends join the two pieces by themselves, they're
-     listed as a track, and no wire is added. A wire that only a later cell makes needless stays.
+     listed as a track, and no wire is added.
    - Neither takes the last place for a wire's end from another net that's still to be joined. A net
      that this holds back is tried again after the others, though a later net that can't be joined
      still holds it back. Two nets that each need the other's last place both stay faults.
@@ -257,6 +257,9 @@ Without `--mend`, the report suggests single cuts.
 - A large maze of stray copper can take minutes to mend.
 - With `--mend`, a net can be held back by a later one that no wire could join. Putting that one first
   in [nets] frees it.
+- A pad that `--mend` draws may join the copper by a screw, and gets no warning. That screw is then
+  live, and new tracks may use its copper.
+- A wire that `--mend` adds stays if only later copper makes it idle, so it may be one that you don't need.
 
 ## What's proved, and what's tested
 
