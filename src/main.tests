@@ -38,6 +38,101 @@ test "the report begins with the side that it shows" with scenarios {
   })
 }
 
+// K's track runs between J's two pins.
+fn crossed(parts_row: Str, key: Str) -> Text {
+  "[parts]\n@@.....\n.A.B.A.\n{parts_row}\n@..B...\n[copper]\n.....@@\n.o.o.o.\n.|.|.|.\n...o..@\n"
+    + "[key]\n{key}\n[nets]\nSIG: J.1 J.2\nGND: K.1 K.2\n"
+}
+
+const crossed_key = "A: J.1 J.2\nB: K.1 K.2"
+
+test "from below, a bridge has the same row and column numbers as from above" with scenarios {
+  with_tool(() => {
+    run = run_command("--side below", input: crossed(".......", crossed_key))
+    expect run.exit_code == 1 and run.stderr == ""
+    expect run.stdout == """
+      Seen from BELOW, the copper side, with the legs showing through.
+
+         7 6 5 4 3 2 1
+      1  . . . . . @ @
+      2  . A?. B . A?.   <- break 1
+      3  . |*. | . |*.   <- break 1
+      4  . . . B . . @
+
+         ? follows a pin of a broken net
+         * follows an end of a new bridge
+
+      Break 1: SIG is in 2 pieces, (J.1) and (J.2).
+        Add a wire bridge from row 3, column 2 (file line 4, column 2)
+          to row 3, column 6 (file line 4, column 6).
+
+      0 shorts and 1 break. Don't etch yet.
+
+      """
+  })
+}
+
+test "a board passes once that bridge is drawn, across another net's track" with scenarios {
+  with_tool(() => {
+    expect run_command("-", input: crossed(".1---1.", "{crossed_key}\n1: wire")) == pass([
+      "   1 2 3 4 5 6 7",
+      "1  @ @ . . . . .",
+      "2  . A . B . A .",
+      "3  . 1 : | : 1 .",
+      "4  @ . . B . . .",
+    ])
+  })
+}
+
+test "a report with nothing to suggest says why, for each fault" with scenarios {
+  file = "[parts]\n@@......\n.P.PP.P.\n@.......\n[copper]\n......@@\n...##.o.\n.......@\n"
+    + "[key]\nP: a b c d\n[nets]\nVCC: a b d\n"
+  with_tool(() => {
+    run = run_command("", input: file)
+    expect run.exit_code == 1 and run.stderr == ""
+    expect run.stdout == """
+      Seen from ABOVE, the parts side, with the copper showing through.
+
+         1 2 3 4 5 6 7 8
+      1  @ @ . . . . . .
+      2  . P?. P!P!. P?.   <- short 1, break 1
+      3  @ . . . . . . .
+
+         ? follows a pin of a broken net
+         ! follows the path of a short
+
+      Short 1: VCC (b) and unused pin c are joined.
+        No single safe cut separates VCC and unused pin c. Redraw the copper there.
+
+      Break 1: VCC is in 3 pieces, (a), (b) and (d).
+        (b) is in a short. Mend that first, and check again.
+        (d) has no copper under it. Draw a pad there, and check again.
+
+      Warning: d has no copper under it, at row 2, column 7.
+
+      1 short and 1 break. Don't etch yet.
+
+      """
+  })
+}
+
+test "copper that's drawn from above is refused" with scenarios {
+  file = crossed(".......", crossed_key).replace(".....@@", "@@.....").replace("...o..@", "@..o...")
+  with_tool(() => {
+    expect run_command("", input: file) == refusal(
+      "the mounting holes don't line up: it looks as if [copper] is drawn from above, "
+        + "and it has to be drawn from below"
+    )
+  })
+}
+
+test "a key that names too many pins is refused, with or without --mend" with scenarios {
+  with_tool(() => {
+    expect run_command(each("", "--mend"), input: crossed(".......", "A: J.1 J.2 J.3\nB: K.1 K.2"))
+      == refusal("line 12: [key] names 3 pins, but A is drawn 2 times in [parts]")
+  })
+}
+
 test "a short or a break exits with 1" with scenarios {
   with_tool(() => {
     expect run_command("", input: sketch("P.P", "o-o", "P: a b")).exit_code == 1

@@ -202,6 +202,14 @@ test "a wire's ends are clear of parts if they can be, and then as near as they 
   expect wired("A==.x...A", "o--.o.--o") == "A=1.x.1.A"
 }
 
+test "a wire whose pieces have room for its ends is the only change" with scenarios {
+  expect mended(sketch("A.=.x...A", "o--.o.--o", "A: a b/x: c", "N: a b")) == CommandResult {
+    exit_code: 0,
+    stdout: sketch("A1=.x.1.A", "o--.o.--o", "A: a b/x: c/1: wire", "N: a b"),
+    stderr: "Added wire 1 for N, from row 2, column 2 to row 2, column 7.\n{symmetric}{passes}",
+  }
+}
+
 test "a wire's end stays within the parts' drawing, which white space doesn't widen"
     with scenarios {
   parts = "\u{a0}/ ; an indented comment/  A.x.A/@....."
@@ -288,7 +296,12 @@ fn nets_mended(parts: Str, order: Str) -> Text {
 }
 
 test "two nets that each need the other's last place both stay faults" with scenarios {
-  expect nets_mended("@.xAx/.xB.B/..xAx", each("AB", "BA")) == ""
+  file = pads_only("@.xAx/.xB.B/..xAx", each("AB", "BA"))
+  expect mended(file) == CommandResult {
+    exit_code: 1,
+    stdout: file,
+    stderr: "{symmetric}0 shorts and 2 breaks. Don't etch yet.\n",
+  }
 }
 
 test "a net whose turn has passed keeps its last place only if a wire could join it"
@@ -484,6 +497,19 @@ test "no cell is laid for a wire's end where it would join the copper by a screw
 test "a pad may join the copper by a screw, which then reaches a pin like any other"
     with scenarios {
   _ = expect_copper("@.A...A", "o..#.#@", "o--#o#@", "A: a b", "N: a b")
+}
+
+test "a pad that makes a screw live gets no warning" with scenarios {
+  said = expect_copper(
+    "......./.@.A..A/......./@.....@",
+    "....###/o...#@#/....###/@.....@",
+    "....###/o--o#@#/....###/@.....@",
+    "A: a b",
+    "GND: a b",
+  )
+
+  expect said.starts_with("Drew a pad for GND at row 2, column 4.\n")
+    and not said.contains("Warning")
 }
 
 test "copper by a screw is out of bounds once a cut frees it, and so is what a wire joins to it"
