@@ -1,8 +1,9 @@
 // Keeps a place for a wire's end for each piece of the nets that are still to be joined. A piece's
 // own copper can't be taken from it, so this is only about those that would need a stub.
-import ./layout { Heading, Layout, Patch }
 import ./copper
 import ./copper { Shape }
+import ./direction { Direction }
+import ./layout { Layout, Patch }
 
 // What a net's new copper may not do.
 pub data Bans {
@@ -15,7 +16,7 @@ pub fn Bans.plus(self, more: Bans) -> Bans {
 }
 
 pub fn Bans.rule_out(self, layout: Layout, patch: Patch) -> Bool {
-  @patches.has(patch) or Heading.all.any(edge => {
+  @patches.has(patch) or Direction.all.any(edge => {
     layout.touched(patch, edge) is some(group) and @groups.has(group)
   })
 }
@@ -75,7 +76,7 @@ fn Bans.keep(edit self, layout: Layout, stub: Patch) {
 // The patches that would lie in a stub's cell, or join it.
 fn clashes(stub: Patch) -> List<Patch> {
   var patches = Shape.all.map(shape => Patch { at: stub.at, shape })
-  for edge in Heading.all {
+  for edge in Direction.all {
     for shape in Shape.all {
       if copper.touches(stub.shape, shape, edge.track) {
         patches.push(Patch { at: edge.from(stub.at), shape })
@@ -87,6 +88,6 @@ fn clashes(stub: Patch) -> List<Patch> {
 }
 
 fn strays_joined(layout: Layout, patch: Patch) -> List<Size> {
-  joined = Heading.all.filter_map(edge => layout.touched(patch, edge))
+  joined = Direction.all.filter_map(edge => layout.touched(patch, edge))
   joined.filter(group => layout.groups[group].owner == :stray)
 }

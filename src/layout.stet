@@ -2,22 +2,11 @@
 import ./board { Board }
 import ./copper
 import ./copper { Shape }
+import ./direction { Direction }
 import ./drawing { Point, bare }
 import ./faults { Faults }
 import ./parts { Wire }
 import ./source
-
-// `track` is the one that runs that way.
-pub table Heading | down: Int | right: Int | track: Shape {
-  north           | -1        | 0          | :vertical
-  east            | 0         | 1          | :horizontal
-  south           | 1         | 0          | :vertical
-  west            | 0         | -1         | :horizontal
-}
-
-pub fn Heading.from(self, at: Point) -> Point { at.moved(@down, @right) }
-pub fn Heading.turned(self) -> Heading { Heading.all[(Int(self) + 1) % 4] }
-pub fn Heading.reversed(self) -> Heading { Heading.all[(Int(self) + 2) % 4] }
 
 // A new cell of copper.
 pub data Patch { at: Point, shape: Shape }
@@ -145,14 +134,14 @@ pub fn Layout.is_open(self, at: Point) -> Bool {
 pub fn Layout.copper_at(self, at: Point) -> Copper? { @cells[try @bounds.position(at)].copper }
 
 // The group that a patch would join by one of its edges.
-pub fn Layout.touched(self, patch: Patch, edge: Heading) -> Size? {
+pub fn Layout.touched(self, patch: Patch, edge: Direction) -> Size? {
   beside = try @copper_at(edge.from(patch.at))
   if copper.touches(patch.shape, beside.shape, edge.track) { beside.group } else { none }
 }
 
 // Whether a patch would join no other signal and no short. Only a pad may join a screw's copper.
 pub fn Layout.keeps_apart(self, signal: Size, patch: Patch) -> Bool {
-  Heading.all.all(edge => {
+  Direction.all.all(edge => {
     group = @touched(patch, edge) else return true
     match @groups[group].owner {
       :stray => true
@@ -190,12 +179,12 @@ fn Layout.stubs(self, signal: Size, piece: Size) -> List<Patch> {
   var stubs = Set<Patch>()
   for is_across in [false, true] {
     for from in @groups[piece].cells {
-      for heading in Heading.all {
-        shape = if is_across { heading.turned().track } else { heading.track }
-        stub = Patch { at: heading.from(from), shape }
+      for direction in Direction.all {
+        shape = if is_across { direction.turned().track } else { direction.track }
+        stub = Patch { at: direction.from(from), shape }
         if @is_open(stub.at)
             and @takes_wire_end(stub.at)
-            and @touched(stub, heading.reversed()) == piece
+            and @touched(stub, direction.reversed()) == piece
             and @keeps_apart(signal, stub) {
           stubs.add(stub)
         }
@@ -245,7 +234,7 @@ pub fn Layout.lay(edit self, signal: Size, patch: Patch) {
   @groups.push(Group { owner: :signal(signal), cells: [] })
   var group: Size = @groups.size - 1
   @put(patch, group)
-  for edge in Heading.all {
+  for edge in Direction.all {
     if @touched(patch, edge) is some(other) { group = @join(signal, group, other) }
   }
 }

@@ -1,8 +1,8 @@
 // Follows a track that's already on the board.
 import ./copper
 import ./copper { Shape }
+import ./direction { Direction }
 import ./drawing { Point }
-import ./layout { Heading }
 
 // Whether a cell is a `-`, a `|`, or a `+` that joins exactly two cells of copper.
 pub spec fn is_track(cells: Map<Point, Shape>, at: Point) -> Bool {
@@ -33,25 +33,25 @@ pub fn arms(cells: Map<Point, Shape>, start: Point) -> List<List<Point>> {
     every at in found { is_track(cells, at) }
   }
 
-  ways_along(cells, start).map(heading => arm(cells, start, heading))
+  ways_along(cells, start).map(direction => arm(cells, start, direction))
 }
 
-fn arm(cells: Map<Point, Shape>, start: Point, first: Heading) -> List<Point> {
+fn arm(cells: Map<Point, Shape>, start: Point, first: Direction) -> List<Point> {
   claim every cell in result { is_track(cells, cell) }
 
-  var found = List<Point>(), at = start, heading = first
+  var found = List<Point>(), at = start, direction = first
   loop {
-    at = heading.from(at)
-    back = heading.reversed()
+    at = direction.from(at)
+    back = direction.reversed()
     ways = ways_along(cells, at)
     if at == start or not ways.has(back) { return found }
     found.push(at)
-    heading = if ways[0] == back { ways[1] } else { ways[0] }
+    direction = if ways[0] == back { ways[1] } else { ways[0] }
   }
 }
 
 // The two ways that a track leads out of a `-`, a `|` or a bend. Any other cell has none.
-fn ways_along(cells: Map<Point, Shape>, at: Point) -> List<Heading> {
+fn ways_along(cells: Map<Point, Shape>, at: Point) -> List<Direction> {
   claim result.size == if is_track(cells, at) { 2 } else { 0 }
 
   shape = cells.get(at) else return []
@@ -59,8 +59,9 @@ fn ways_along(cells: Map<Point, Shape>, at: Point) -> List<Heading> {
     :horizontal => [:east, :west]
     :vertical => [:north, :south]
     :junction => {
-      joined = Heading.all.filter(heading => {
-        cells.get(heading.from(at)) is some(beside) and copper.touches(shape, beside, heading.track)
+      joined = Direction.all.filter(direction => {
+        cells.get(direction.from(at)) is some(beside)
+          and copper.touches(shape, beside, direction.track)
       })
 
       if joined.size == 2 { joined } else { [] }

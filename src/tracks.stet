@@ -1,9 +1,10 @@
 // Finds the track with the fewest new cells, and then the fewest turns, between any two of a net's
 // pieces.
 import ./copper { Shape }
+import ./direction { Direction }
 import ./drawing { Point }
 import ./last_places { Bans, LastPlaces }
-import ./layout { Heading, Layout, Patch }
+import ./layout { Layout, Patch }
 
 // Each ban can double the searches that are left. After this many for one track, only the most
 // promising ban is followed, so that a maze can't keep the program busy for ever.
@@ -53,7 +54,7 @@ fn laid_twice(track: [Patch]) -> List<Bans>? {
 }
 
 // Where a trail has got to: into copper that's there already, or into a bare cell.
-type Front = group(Size) | cell(Point, Heading)
+type Front = group(Size) | cell(Point, Direction)
 
 // The start of a track from the piece `source`. `last` is an index into the search's steps.
 data Trail { source: u32, turns: Int, last: Size?, front: Front }
@@ -76,7 +77,7 @@ type Search {
 
 fn cheapest(layout: Layout, signal: Size, bans: Bans) -> List<Patch>? {
   pieces = layout.pieces(signal)
-  fronts = layout.area() * Heading.all.size + layout.groups.size
+  fronts = layout.area() * Direction.all.size + layout.groups.size
   var search = Search { layout, signal, bans, visits: List.filled(fronts, Visits.unvisited) }
   var trails =
     pieces.map(piece => Trail { source: u32(piece), turns: 0, last: none, front: :group(piece) })
@@ -99,8 +100,8 @@ fn Search.has_arrived(self, trail: Trail) -> Bool {
 
 fn Search.number(self, front: Front) -> Int {
   match front {
-    :cell(at, heading) => @layout.position(at) * Heading.all.size + Int(heading)
-    :group(group) => @layout.area() * Heading.all.size + group
+    :cell(at, direction) => @layout.position(at) * Direction.all.size + Int(direction)
+    :group(group) => @layout.area() * Direction.all.size + group
   }
 }
 
@@ -110,34 +111,34 @@ fn Search.follow(edit self, trail: Trail) {
   @visits[number] = if @visits[number] == :unvisited { :once(trail.source) } else { :twice }
 
   match trail.front {
-    :cell(at, heading) => @cross(trail, at, heading)
+    :cell(at, direction) => @cross(trail, at, direction)
     :group(group) => for from in @layout.groups[group].cells {
-      for heading in Heading.all {
-        if @layout.is_open(heading.from(from)) { @cross(trail, heading.from(from), heading) }
+      for direction in Direction.all {
+        if @layout.is_open(direction.from(from)) { @cross(trail, direction.from(from), direction) }
       }
     }
   }
 }
 
 // Lays the cell that the trail has come into, in each way that leads on.
-fn Search.cross(edit self, trail: Trail, at: Point, heading: Heading) {
-  back = heading.reversed()
+fn Search.cross(edit self, trail: Trail, at: Point, direction: Direction) {
+  back = direction.reversed()
   is_first = @layout.copper_at(back.from(at)) is not none
-  for onward in Heading.all {
+  for onward in Direction.all {
     if onward == back { continue }
-    patch = Patch { at, shape: if onward == heading { heading.track } else { :junction } }
+    patch = Patch { at, shape: if onward == direction { direction.track } else { :junction } }
     front = @front_beyond(patch, onward) else continue
     if @visits[@number(front)].is_closed_to(trail.source) { continue }
     if is_first and @layout.touched(patch, back) is none { continue }
     if not @layout.keeps_apart(@signal, patch) or @bans.rule_out(@layout, patch) { continue }
 
     @steps.push(Step { patch, previous: trail.last })
-    turns = trail.turns + if onward == heading { 0 } else { 1 }
+    turns = trail.turns + if onward == direction { 0 } else { 1 }
     @longer.push(Trail { source: trail.source, turns, last: @steps.size - 1, front })
   }
 }
 
-fn Search.front_beyond(self, patch: Patch, onward: Heading) -> Front? {
+fn Search.front_beyond(self, patch: Patch, onward: Direction) -> Front? {
   next = onward.from(patch.at)
   if @layout.is_open(next) {
     :cell(next, onward)
