@@ -65,6 +65,13 @@ pub fn Drawing.holes(self) -> List<Point> {
   @cells.filter_map((point, symbol) => if symbol == hole { point } else { none })
 }
 
+// The cells that aren't white space of any kind. Only these give new things room, since a row with
+// nothing else may have an indented comment beside it, which would be refused if anything were
+// drawn there.
+pub fn Drawing.visible(self) -> List<Point> {
+  @cells.filter_map((point, symbol) => if symbol.is_space() { none } else { point })
+}
+
 pub fn Drawing.mistake_at(self, point: Point, message: Str) -> Mistake {
   Mistake { message, line: @line_numbers[point.row], column: point.column + 1 }
 }

@@ -5,6 +5,11 @@ test "a column is a character, and a space is no cell" {
   expect drawing_of("é @.").holes() == [Point { row: 0, column: 2 }]
 }
 
+test "a no-break space is a cell, but not a visible one" {
+  drawing = drawing_of("\u{a0}.")
+  expect drawing.cells.size == 2 and drawing.visible() == [Point { row: 0, column: 1 }]
+}
+
 test "characters that would shift the columns are refused" {
   expect drawing_of("@\t@") fails Mistake {
     message: "a tab isn't one column wide",

@@ -6,6 +6,7 @@ import ./direction { Direction }
 import ./drawing { Point, bare }
 import ./faults { Faults }
 import ./parts { Wire }
+import ./rectangle { Rectangle }
 import ./source
 
 // A new cell of copper.
@@ -32,32 +33,6 @@ data Cell {
   is_soldered: Bool = false,
 }
 
-data Rectangle { corner: Point, height: Int, width: Int }
-
-// The position of a point among the rectangle's cells, in reading order.
-fn Rectangle.position(self, at: Point) -> Size? {
-  down = at.row - @corner.row
-  right = at.column - @corner.column
-  if 0 <= down < @height and 0 <= right < @width { down * @width + right } else { none }
-}
-
-// White space isn't something drawn. A row with nothing else may have an indented comment beside
-// it, which would be refused if anything were drawn there.
-fn rectangle_around(cells: Map<Point, Char>, from_above: fn(Point) -> Point) -> Rectangle {
-  points = cells.filter_map((at, symbol) => if symbol.is_space() { none } else { from_above(at) })
-  var first = points[0], last = points[0]  // There's always a mounting hole.
-  for at in points {
-    first = Point { row: min(first.row, at.row), column: min(first.column, at.column) }
-    last = Point { row: max(last.row, at.row), column: max(last.column, at.column) }
-  }
-
-  Rectangle {
-    corner: first,
-    height: last.row - first.row + 1,
-    width: last.column - first.column + 1,
-  }
-}
-
 pub type Layout {
   bounds: Rectangle,  // of the copper drawing, seen from above
   cells: List<Cell>,
@@ -69,12 +44,12 @@ pub type Layout {
 }
 
 pub fn Layout.new(board: Board, found: Faults) -> Layout {
-  bounds = rectangle_around(board.below.cells, drawn => board.alignment.from_above(drawn))
+  bounds = Rectangle.around(board.below.visible().map(drawn => board.alignment.from_above(drawn)))
   in_key = board.parts.legs.map(leg => leg.symbol) + board.parts.wires.map(wire => wire.symbol)
   var layout = Layout {
     bounds,
-    cells: List.filled(bounds.height * bounds.width, Cell {}),
-    parts_bounds: rectangle_around(board.above.cells, at => at),
+    cells: List.filled(bounds.area(), Cell {}),
+    parts_bounds: Rectangle.around(board.above.visible()),
     above: board.above.cells,
     unused_symbols: Deque.of(wire_symbols.char_list().filter(symbol => not in_key.has(symbol))),
     groups: List.filled(board.circuit.node_count, Group { owner: :stray, cells: [] }),

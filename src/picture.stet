@@ -28,7 +28,7 @@ pub spec fn is_shown(board: Board, point: Point, symbol: Char) -> Bool {
 
 // Whether every other character of `row` is the cell that belongs there, as seen from `side`.
 pub spec fn is_row(row: Str, board: Board, frame: Frame, side: Side, down: Int) -> Bool {
-  every right in 0..frame.width {
+  every right in 0..frame.bounds.width {
     every point: Point {
       if frame.puts(side, down, right, point) {
         row.chars.remaining().get(2 * right) is some(symbol) and is_shown(board, point, symbol)
@@ -48,10 +48,10 @@ fn trimmed(lines: [Text]) -> Text { lines.map(line => line.trim_end()).join("\n"
 
 // The ruler, then each row after its number, and then what the signs mean.
 fn lines_of(board: Board, frame: Frame, side: Side, marks: [Mark]) -> List<Text> {
-  spec top = "{frame.width}".size
-  claim result.size >= top + frame.height
-  claim every down in 0..frame.height {
-    number = "{down + 1}".pad_start("{frame.height}".size)
+  spec top = "{frame.bounds.width}".size
+  claim result.size >= top + frame.bounds.height
+  claim every down in 0..frame.bounds.height {
+    number = "{down + 1}".pad_start("{frame.bounds.height}".size)
     row = row_of(board, symbols_of(board), signs_of(marks), frame, side, down)
     result[top + down].starts_with("{number}  {row}") and is_row(row, board, frame, side, down)
   }
@@ -59,11 +59,11 @@ fn lines_of(board: Board, frame: Frame, side: Side, marks: [Mark]) -> List<Text>
   symbols = symbols_of(board)
   signs = signs_of(marks)
   marks_by_row = marks.group_by(mark => mark.at.row)
-  margin = "{frame.height}".size
+  margin = "{frame.bounds.height}".size
   var lines = List<Text>()
   for digits in ruler(frame, side) { lines.push("{" ".repeat(margin)}  {digits}") }
 
-  for down in 0..frame.height {
+  for down in 0..frame.bounds.height {
     first = frame.shown_at(side, down, 0)
     var line = "{frame.row_number(first)}".pad_start(margin) + "  "
     line.add(row_of(board, symbols, signs, frame, side, down))
@@ -93,7 +93,7 @@ fn row_of(
   }
 
   var row = ""
-  for right in 0..frame.width {
+  for right in 0..frame.bounds.width {
     invariant row.chars.remaining().size == 2 * right
     invariant every done in 0..right {
       every at: Point {
@@ -189,10 +189,10 @@ fn copper_between(board: Board, point: Point, next: Point) -> Char {
 
 // The columns' numbers, written downward with a line for each digit.
 fn ruler(frame: Frame, side: Side) -> List<Text> {
-  claim result.size == "{frame.width}".size
+  claim result.size == "{frame.bounds.width}".size
 
-  digits = "{frame.width}".size
-  numbers = List.filled_by(frame.width, right => {
+  digits = "{frame.bounds.width}".size
+  numbers = List.filled_by(frame.bounds.width, right => {
     "{frame.column_number(frame.shown_at(side, 0, right))}".pad_start(digits)
   })
 

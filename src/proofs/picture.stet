@@ -3,10 +3,10 @@ part of picture
 
 // From above, it has the legs, the wire ends and the holes just where [parts] has them.
 pub proof fn above_is_as_drawn(row: Str, board: Board, frame: Frame, down: Int, point: Point) {
-  spec right = point.column - frame.corner.column
+  spec right = point.column - frame.bounds.corner.column
 
   require is_row(row, board, frame, :above, down)
-  require point.row == frame.corner.row + down, 0 <= right < frame.width
+  require point.row == frame.bounds.corner.row + down, 0 <= right < frame.bounds.width
 
   claim if board.above.cells.get(point) is some(symbol) {
     if symbol == hole or parts.is_letter_or_digit(symbol) {
@@ -26,11 +26,11 @@ pub proof fn below_is_as_drawn(
   drawn: Point,
   point: Point,
 ) {
-  spec first = board.alignment.column_sum - (frame.corner.column + frame.width - 1)
+  spec first = board.alignment.column_sum - (frame.bounds.corner.column + frame.bounds.width - 1)
   spec right = drawn.column - first
 
   require is_row(row, board, frame, :below, down), board.alignment.pairs(drawn, point)
-  require point.row == frame.corner.row + down, 0 <= right < frame.width
+  require point.row == frame.bounds.corner.row + down, 0 <= right < frame.bounds.width
 
   claim if not board.parts.is_soldered_at(point) {
     every shape: Shape {
