@@ -2,15 +2,11 @@
 import ./board { Board }
 import ./circuit { Circuit, Link, Node, is_joined }
 import ./drawing { Point }
+import ./ends { End }
 import ./faults { Break, Faults, keys_that_disagree }
 
-// What's on the parts side of a cell, from the best place for a wire's end to the worst.
-pub type Crowding = clear | under_a_part | soldered
-
-pub data End { node: Node, at: Point, crowding: Crowding }
-
-// `gap` is an index into the breaks.
-pub data Bridge { gap: Size, from: End, to: End }
+// `gap` is an index into the breaks. A bridge is printed by its ends, and checked by its link.
+pub data Bridge { gap: Size, from: End, to: End, link: Link }
 
 // Why a piece of a net gets no bridge.
 pub type Obstacle = shorted | no_copper
@@ -21,11 +17,9 @@ pub data Plan { bridges: List<Bridge> = [], stranded: List<Stranded> = [] }
 
 pub fn Plan.links(self) -> List<Link> {
   // The check and its claim both go by this list, so no bridge may be missing from it.
-  claim every bridge in @bridges {
-    result.has(Link { from: bridge.from.node, to: bridge.to.node })
-  }
+  claim every bridge in @bridges { result.has(bridge.link) }
 
-  @bridges.map(bridge => Link { from: bridge.from.node, to: bridge.to.node })
+  @bridges.map(bridge => bridge.link)
 }
 
 // With all the bridges added and nothing cut, the pins that a bridge reaches are of one signal. So
@@ -43,11 +37,11 @@ pub spec fn each_carries_one_signal(circuit: Circuit, bridges: [Link]) -> Bool {
   }
 }
 
-// Each end is printed by its point and checked by its node, so those have to be the same copper.
+// Each bridge is printed and checked with the same two cells of copper.
 pub spec fn Plan.ends_are_on_copper(self, board: Board) -> Bool {
   every bridge in @bridges {
-    board.copper.position(bridge.from.at) == bridge.from.node
-      and board.copper.position(bridge.to.at) == bridge.to.node
+    board.copper.position(bridge.from.at) == bridge.link.from
+      and board.copper.position(bridge.to.at) == bridge.link.to
   }
 }
 
@@ -56,15 +50,9 @@ pub fn suggest(board: Board, found: Faults, breaks: [Break]) -> Plan {
   claim result.ends_are_on_copper(board)
 
   plan = propose(board, found, breaks)
-  if not plan.bridges.all(bridge => bridge.from.is_on(board) and bridge.to.is_on(board)) {
-    panic("a bridge would have ended in the wrong place")
-  }
-
   if not is_safe(board.circuit, plan.links()) { panic("a bridge would have joined two signals") }
   plan
 }
-
-fn End.is_on(self, board: Board) -> Bool { board.copper.position(@at) == @node }
 
 fn is_safe(circuit: Circuit, bridges: [Link]) -> Bool {
   claim result == each_carries_one_signal(circuit, bridges)
@@ -77,7 +65,9 @@ fn is_safe(circuit: Circuit, bridges: [Link]) -> Bool {
 // A shorted piece gets no bridge, even if a cut would mend it, since the user may not make that
 // cut.
 fn propose(board: Board, found: Faults, breaks: [Break]) -> Plan {
-  ends = possible_ends(board).group_by(end => found.groups[end.node])
+  claim result.ends_are_on_copper(board)
+
+  ends = possible_ends(board, found)
   var plan = Plan {}
   for gap, broken in breaks {
     var pieces = List<List<End>>()
@@ -92,38 +82,42 @@ fn propose(board: Board, found: Faults, breaks: [Break]) -> Plan {
       }
     }
 
-    plan.bridges.append(join_all(gap, pieces))
+    for pair in join_all(pieces) {
+      link = Link { from: node_under(board, pair.from), to: node_under(board, pair.to) }
+      plan.bridges.push(Bridge { gap, from: pair.from, to: pair.to, link })
+    }
   }
 
   plan
 }
 
-// Every cell of copper, in order of rows.
-fn possible_ends(board: Board) -> List<End> {
-  soldered = board.parts.soldered()
-  ends = List.filled_by(board.copper.size, node => {
-    at = board.copper.key_at(node)
-    crowding: Crowding = if soldered.has(at) {
-      :soldered
-    } else if board.parts.bodies.has(at) {
-      :under_a_part
-    } else {
-      :clear
-    }
-
-    End { node, at, crowding }
-  })
-
-  ends.sorted_by(end => end.at.row)
+fn node_under(board: Board, end: End) -> Node {
+  board.copper.position(end.at) else panic("a bridge would have ended off the copper")
 }
 
+// Every cell of each group of copper, in order of rows.
+fn possible_ends(board: Board, found: Faults) -> Map<Size, List<End>> {
+  crowded = board.parts.crowding()
+  nodes = List.filled_by(board.copper.size, node => node)
+  var groups = Map<Size, List<End>>()
+  for node in nodes.sorted_by(node => board.copper.key_at(node).row) {
+    at = board.copper.key_at(node)
+    end = End { at, crowding: crowded.get(at) else :clear }
+    groups.get_or_insert(found.groups[node], []).push(end)
+  }
+
+  groups
+}
+
+data Pair { from: End, to: End }
+
 // Bridges the smallest piece to its nearest neighbor, until there's only one.
-fn join_all(gap: Size, take pieces: List<List<End>>) -> List<Bridge> {
-  var bridges = List<Bridge>()
+fn join_all(take pieces: List<List<End>>) -> List<Pair> {
+  var bridges = List<Pair>()
   while pieces.size > 1 {
     smallest = pieces.remove(pieces.find_min_by(piece => piece.size) else panic("there are pieces"))
     starts = least_crowded(smallest)
-    choices = pieces.map(piece => shortest_bridge(gap, starts, least_crowded(piece)))
+    choices = pieces.map(piece => shortest_bridge(starts, least_crowded(piece)))
     nearest = choices.find_min_by(bridge => bridge.length()) else panic("there's another piece")
     bridge = choices[nearest]
     bridges.push(bridge)
@@ -132,7 +126,7 @@ fn join_all(gap: Size, take pieces: List<List<End>>) -> List<Bridge> {
     joined.append(smallest)
     joined.sort_by(end => end.at.row)
     for edit end in joined {
-      if end.node == bridge.from.node or end.node == bridge.to.node { end.crowding = :soldered }
+      if end.at == bridge.from.at or end.at == bridge.to.at { end.crowding = :soldered }
     }
   }
 
@@ -145,14 +139,14 @@ fn least_crowded(piece: [End]) -> List<End> {
 }
 
 // `goals` are in order of rows, so only the rows that could beat the best so far are tried.
-fn shortest_bridge(gap: Size, starts: [End], goals: [End]) -> Bridge {
+fn shortest_bridge(starts: [End], goals: [End]) -> Pair {
   require goals.map(to => to.at.row).is_sorted()
   claim starts.has(result.from) and goals.has(result.to)
   claim every from in starts {
     every to in goals { result.length() <= distance(from.at, to.at) }
   }
 
-  var best = Bridge { gap, from: starts[0], to: goals[0] }
+  var best = Pair { from: starts[0], to: goals[0] }
   for index, from in starts {
     invariant every done in starts[..index] {
       every to in goals {
@@ -174,7 +168,7 @@ fn shortest_bridge(gap: Size, starts: [End], goals: [End]) -> Bridge {
 
       to = goals[at]
       if to.at.row - from.at.row >= best.length() { break }
-      bridge = Bridge { gap, from, to }
+      bridge = Pair { from, to }
       if bridge.length() < best.length() { best = bridge }
     }
   }
@@ -183,8 +177,6 @@ fn shortest_bridge(gap: Size, starts: [End], goals: [End]) -> Bridge {
 }
 
 // In rows and columns, as a wire that's bent once would run.
-fn Bridge.length(self) -> Int {
-  (@from.at.row - @to.at.row).abs() + (@from.at.column - @to.at.column).abs()
-}
+fn Pair.length(self) -> Int { @from.at.distance(@to.at) }
 
 spec fn distance(a: Point, b: Point) -> Int { (a.row - b.row).abs() + (a.column - b.column).abs() }

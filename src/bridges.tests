@@ -66,21 +66,19 @@ test "the check refuses a bridge from a short to spare copper, which could get r
 
 test "each bridge is the shortest between its pieces, however those have grown" (seed: u64) {
   var rng = random.new(seed)
-  ends = List.filled_by(24, node => {
-    End { node, at: Point { row: rng.below(30), column: rng.below(6) }, crowding: :clear }
-  })
+  var cells = List.filled_by(30 * 6, cell => Point { row: cell / 6, column: cell % 6 })
+  rng.shuffle(edit cells)
+  ends = cells[..24].map(at => End { at, crowding: :clear })
 
   var pieces = ends.chunks(4).map(piece => piece.sorted_by(end => end.at.row))
-  bridges = join_all(0, pieces)
+  bridges = join_all(pieces)
   expect bridges.size == 5
   for bridge in bridges {
     [starts, goals] = [bridge.from, bridge.to].map(end => {
       pieces.remove(pieces.find_where(piece => piece.has(end)) else panic("the end isn't free"))
     }) else panic("a bridge has two ends")
 
-    expect starts.all(
-      from => goals.all(to => Bridge { gap: 0, from, to }.length() >= bridge.length())
-    )
+    expect starts.all(from => goals.all(to => from.at.distance(to.at) >= bridge.length()))
     pieces.push((starts + goals).filter(end => end != bridge.from and end != bridge.to))
   }
 }

@@ -1,8 +1,9 @@
 // Decides what to add to a board, to join its broken nets.
 import ./board { Board }
 import ./changes { Change }
+import ./ends { End }
 import ./faults
-import ./layout { End, Layout, Patch }
+import ./layout { Layout, Patch, stub_of }
 import ./tracks
 import ./wires
 
@@ -41,7 +42,7 @@ fn Planner.lay_tracks(edit self, signal: Size) {
 
 // The stubs may join the two pieces by themselves. They're then a track, which may lead to more.
 fn Planner.join_ends(edit self, signal: Size, ends: [End; 2]) {
-  stubs = ends.filter_map(end => end.patch())
+  stubs = ends.filter_map(stub_of)
   for stub in stubs { @layout.lay(signal, stub) }
   if @layout.are_joined(ends[0].at, ends[1].at) {
     @changes.push(:track(signal, stubs))

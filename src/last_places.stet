@@ -3,7 +3,7 @@
 import ./copper
 import ./copper { Shape }
 import ./direction { Direction }
-import ./layout { Layout, Patch }
+import ./layout { Layout, Patch, stub_of }
 
 // What a net's new copper may not do.
 pub data Bans {
@@ -35,7 +35,7 @@ pub fn LastPlaces.new(layout: Layout, signal: Size) -> LastPlaces {
     // A net that has had its turn only gets anywhere in another if it was held back.
     if other < signal and (placed.size < 2 or layout.next_symbol() is none) { continue }
     for ends in placed {
-      if ends[0].stub is not none { stubs.push(ends.filter_map(end => end.patch())) }
+      if ends[0].stub is not none { stubs.push(ends.filter_map(stub_of)) }
     }
   }
 

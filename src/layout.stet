@@ -3,19 +3,18 @@ import ./board { Board }
 import ./copper
 import ./copper { Shape }
 import ./direction { Direction }
-import ./drawing { Point, bare }
+import ./drawing { Point }
+import ./ends { End }
 import ./faults { Faults }
-import ./parts { Wire }
+import ./parts { Crowding, Wire }
 import ./rectangle { Rectangle }
 import ./source
 
 // A new cell of copper.
 pub data Patch { at: Point, shape: Shape }
 
-// A place for a wire's end. `stub` is the cell of track that it needs, if there's no copper yet.
-pub data End { at: Point, is_under_a_part: Bool, stub: Shape? }
-
-pub fn End.patch(self) -> Patch? { Patch { at: @at, shape: try @stub } }
+// The cell of track that an end needs.
+pub fn stub_of(end: End) -> Patch? { Patch { at: end.at, shape: try end.stub } }
 
 const wire_symbols = "123456789ABCDEFGHIJKLMNOPQRSTUVWXYZabcdefghijklmnopqrstuvwxyz"
 
@@ -30,7 +29,6 @@ pub data Copper { shape: Shape, group: Size }
 data Cell {
   copper: Copper? = none,
   allows_track: Bool = true,  // It doesn't under a leg or a wire end, or where a screw sits.
-  is_soldered: Bool = false,
 }
 
 pub type Layout {
@@ -38,6 +36,7 @@ pub type Layout {
   cells: List<Cell>,
   parts_bounds: Rectangle,
   above: Map<Point, Char>,  // the parts drawing
+  crowded: Map<Point, Crowding>,
   unused_symbols: Deque<Char>,
   pub readonly groups: List<Group>,  // One that's been joined to another is left with no cells.
   pub readonly broken: Map<Size, List<Point>>,  // the legs of each broken net, in order of [nets]
@@ -51,6 +50,7 @@ pub fn Layout.new(board: Board, found: Faults) -> Layout {
     cells: List.filled(bounds.area(), Cell {}),
     parts_bounds: Rectangle.around(board.above.visible()),
     above: board.above.cells,
+    crowded: board.parts.crowding(),
     unused_symbols: Deque.of(wire_symbols.char_list().filter(symbol => not in_key.has(symbol))),
     groups: List.filled(board.circuit.node_count, Group { owner: :stray, cells: [] }),
     broken: Map.of(found.breaks.keys().sorted(), signal => (signal, List<Point>())),
@@ -69,7 +69,7 @@ pub fn Layout.new(board: Board, found: Faults) -> Layout {
     if edit layout.broken.get(pin.signal) is some(legs) { legs.push(board.parts.legs[index].at) }
   }
 
-  for at in board.parts.soldered() { layout.solder(at) }
+  for at in board.parts.soldered() { layout.bar_tracks(at) }
   for hole in board.above.holes() {
     for down in -1..=1 {
       for right in -1..=1 { layout.leave_to_screw(hole.moved(down, right)) }
@@ -77,11 +77,6 @@ pub fn Layout.new(board: Board, found: Faults) -> Layout {
   }
 
   layout
-}
-
-fn Layout.solder(edit self, at: Point) {
-  @bar_tracks(at)
-  if @bounds.position(at) is some(cell) { @cells[cell].is_soldered = true }
 }
 
 fn Layout.leave_to_screw(edit self, at: Point) {
@@ -136,17 +131,16 @@ pub fn Layout.allows_pad(self, signal: Size, leg: Point) -> Bool {
 
 // The piece's own cells that could take a wire's end, or else the stubs that it could get for one.
 pub fn Layout.wire_ends(self, signal: Size, piece: Size) -> List<End> {
-  own = @groups[piece].cells.filter(at => @takes_wire_end(at))
-  if not own.is_empty() { return own.map(at => @end(at, none)) }
-  @stubs(signal, piece).map(stub => @end(stub.at, stub.shape))
+  own = @groups[piece].cells.filter_map(at => @end(at, none))
+  if not own.is_empty() { return own }
+  @stubs(signal, piece).filter_map(stub => @end(stub.at, stub.shape))
 }
 
-fn Layout.takes_wire_end(self, at: Point) -> Bool {
-  @parts_bounds.position(at) is not none and not @cells[@position(at)].is_soldered
-}
-
-fn Layout.end(self, at: Point, stub: Shape?) -> End {
-  End { at, is_under_a_part: (@above.get(at) else bare) != bare, stub }
+// An end has to be drawn in [parts], so it needs a cell there with no leg or other end in it.
+fn Layout.end(self, at: Point, stub: Shape?) -> End? {
+  crowding = @crowded.get(at) else :clear
+  if crowding == :soldered or @parts_bounds.position(at) is none { return none }
+  End { at, crowding, stub }
 }
 
 // Those that lead straight out of the piece come first, and then those across the end of a track.
@@ -158,7 +152,6 @@ fn Layout.stubs(self, signal: Size, piece: Size) -> List<Patch> {
         shape = if is_across { direction.turned().track } else { direction.track }
         stub = Patch { at: direction.from(from), shape }
         if @is_open(stub.at)
-            and @takes_wire_end(stub.at)
             and @touched(stub, direction.reversed()) == piece
             and @keeps_apart(signal, stub) {
           stubs.add(stub)
@@ -195,7 +188,8 @@ pub fn Layout.are_joined(self, a: Point, b: Point) -> Bool {
 pub fn Layout.add_wire(edit self, signal: Size, ends: [Point; 2]) -> Wire {
   symbol = @unused_symbols.pop_front() else panic("the wire was allowed")
   for at in ends {
-    @solder(at)
+    @bar_tracks(at)
+    @crowded[at] = :soldered
     @above[at] = symbol
   }
 

@@ -22,6 +22,17 @@ pub fn Parts.soldered(self) -> Set<Point> {
   points
 }
 
+// What's on the parts side of a cell, from the best place for a wire's end to the worst.
+pub type Crowding = clear | under_a_part | soldered
+
+// Has the cells that aren't clear.
+pub fn Parts.crowding(self) -> Map<Point, Crowding> {
+  var cells = Map<Point, Crowding>()
+  for at in @bodies { cells[at] = :under_a_part }
+  for at in @soldered() { cells[at] = :soldered }
+  cells
+}
+
 const wire_word = "wire"
 
 // A wire's ends are the two cells that have its letter or digit, and no other cell has that.

@@ -25,6 +25,12 @@ test "a wire is its two ends, and the line between them is only a picture" {
   expect parts.bodies.keys() == [Point { row: 0, column: 3 }]
 }
 
+test "a cell is crowded by a leg, a wire's end or a picture, and not by a hole" {
+  crowding = parts_of("@.R=11", "R: a/1: wire").crowding()
+  expect List.filled_by(6, column => crowding.get(Point { row: 0, column }) else :clear)
+    == [:clear, :clear, :soldered, :under_a_part, :soldered, :soldered]
+}
+
 test "the key has to match the drawing" {
   expect refusal("../.R", "") == "line 2, column 2: R isn't in [key]"
   expect refusal("RR", "R: a") == "line 1: [key] names 1 pin, but R is drawn 2 times in [parts]"

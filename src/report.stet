@@ -1,9 +1,9 @@
 // Puts what was found into words.
 import ./alignment
 import ./board { Board }
-import ./bridges { End }
 import ./cuts { Cut }
 import ./drawing { Drawing, Point }
+import ./ends { End }
 import ./faults { Break, Faults, Short }
 import ./fixes
 import ./fixes { Fixes }

@@ -1,6 +1,7 @@
 // Finds the best wire between any two of a net's pieces.
+import ./ends { End }
 import ./last_places { LastPlaces }
-import ./layout { End, Layout, Patch }
+import ./layout { Layout, Patch, stub_of }
 
 // Some places for a wire's end, of one piece and equally crowded, in order of rows.
 data Places { piece: Size, under_parts: Int, ends: List<End> }
@@ -25,8 +26,8 @@ pub fn best(layout: Layout, signal: Size) -> [End; 2]? {
 
 fn places_of(layout: Layout, signal: Size, piece: Size) -> List<Places> {
   ends = layout.wire_ends(signal, piece).sorted_by(end => end.at.row)
-  ends.group_by(end => end.is_under_a_part).map((is_under, alike) => {
-    Places { piece, under_parts: if is_under { 1 } else { 0 }, ends: alike }
+  ends.group_by(end => end.crowding).map((crowding, alike) => {
+    Places { piece, under_parts: if crowding == :clear { 0 } else { 1 }, ends: alike }
   })
 }
 
@@ -43,7 +44,7 @@ fn Search.would_improve(self, under_parts: Int, length: Int) -> Bool {
 }
 
 fn Search.allows(edit self, from: End, to: End) -> Bool {
-  stubs = [from, to].filter_map(end => end.patch())
+  stubs = [from, to].filter_map(stub_of)
   if not @takes_a_place.has(stubs) {
     @takes_a_place[stubs] = @last_places.taken_by(@layout, stubs) is not none
   }
