@@ -1,8 +1,8 @@
-// Suggests wire bridges for breaks.
+// Suggests wire bridges for breaks. ends.stet says how that differs from adding a wire with --mend.
 import ./board { Board }
 import ./circuit { Circuit, Link, Node, is_joined }
-import ./drawing { Point }
-import ./ends { End }
+import ./ends
+import ./ends { End, Pair }
 import ./faults { Break, Faults, keys_that_disagree }
 
 // `gap` is an index into the breaks. A bridge is printed by its ends, and checked by its link.
@@ -67,7 +67,7 @@ fn is_safe(circuit: Circuit, bridges: [Link]) -> Bool {
 fn propose(board: Board, found: Faults, breaks: [Break]) -> Plan {
   claim result.ends_are_on_copper(board)
 
-  ends = possible_ends(board, found)
+  by_group = possible_ends(board, found)
   var plan = Plan {}
   for gap, broken in breaks {
     var pieces = List<List<End>>()
@@ -75,7 +75,7 @@ fn propose(board: Board, found: Faults, breaks: [Break]) -> Plan {
       group = found.groups[board.circuit.pins[pins[0]].node]
       if found.shorts.has(group) {
         plan.stranded.push(Stranded { gap, pins, obstacle: :shorted })
-      } else if ends.get(group) is some(piece) {
+      } else if by_group.get(group) is some(piece) {
         pieces.push(piece)
       } else {
         plan.stranded.push(Stranded { gap, pins, obstacle: :no_copper })
@@ -109,8 +109,6 @@ fn possible_ends(board: Board, found: Faults) -> Map<Size, List<End>> {
   groups
 }
 
-data Pair { from: End, to: End }
-
 // Bridges the smallest piece to its nearest neighbor, until there's only one.
 fn join_all(take pieces: List<List<End>>) -> List<Pair> {
   var bridges = List<Pair>()
@@ -138,45 +136,12 @@ fn least_crowded(piece: [End]) -> List<End> {
   piece.filter(end => end.crowding == best.crowding)
 }
 
-// `goals` are in order of rows, so only the rows that could beat the best so far are tried.
+// `goals` are in order of rows.
 fn shortest_bridge(starts: [End], goals: [End]) -> Pair {
-  require goals.map(to => to.at.row).is_sorted()
   claim starts.has(result.from) and goals.has(result.to)
   claim every from in starts {
-    every to in goals { result.length() <= distance(from.at, to.at) }
+    every to in goals { result.length() <= ends.distance(from, to) }
   }
 
-  var best = Pair { from: starts[0], to: goals[0] }
-  for index, from in starts {
-    invariant every done in starts[..index] {
-      every to in goals {
-        distance(best.from.at, best.to.at) <= distance(done.at, to.at)
-      }
-    }
-
-    first = goals.partition_point(to => from.at.row - to.at.row >= best.length())
-    for at in first..goals.size {
-      invariant every done in starts[..index] {
-        every to in goals {
-          distance(best.from.at, best.to.at) <= distance(done.at, to.at)
-        }
-      }
-
-      invariant every to in goals[..at] {
-        distance(best.from.at, best.to.at) <= distance(from.at, to.at)
-      }
-
-      to = goals[at]
-      if to.at.row - from.at.row >= best.length() { break }
-      bridge = Pair { from, to }
-      if bridge.length() < best.length() { best = bridge }
-    }
-  }
-
-  best
+  ends.nearest(starts, goals, none, (_, _) => true) else panic("a piece has copper")
 }
-
-// In rows and columns, as a wire that's bent once would run.
-fn Pair.length(self) -> Int { @from.at.distance(@to.at) }
-
-spec fn distance(a: Point, b: Point) -> Int { (a.row - b.row).abs() + (a.column - b.column).abs() }

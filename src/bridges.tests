@@ -2,6 +2,7 @@ import random
 import ./board
 import ./faults
 import ./sketch { sketch }
+import ./drawing { Point }
 
 fn plan_for(above: Str, below: Str, key: Str, nets: Str) -> Plan {
   drawn = board.read(sketch(above, below, key, nets))

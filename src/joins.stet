@@ -1,7 +1,7 @@
 // Decides what to add to a board, to join its broken nets.
 import ./board { Board }
 import ./changes { Change }
-import ./ends { End }
+import ./ends { Pair }
 import ./faults
 import ./layout { Layout, Patch, stub_of }
 import ./tracks
@@ -17,7 +17,7 @@ pub fn plan(board: Board) -> List<Change> {
   for signal in broken { planner.draw_pads(signal) }
   for signal in broken {
     planner.lay_tracks(signal)
-    while wires.best(planner.layout, signal) is some(ends) { planner.join_ends(signal, ends) }
+    while wires.best(planner.layout, signal) is some(pair) { planner.join_ends(signal, pair) }
   }
 
   planner.changes
@@ -41,15 +41,15 @@ fn Planner.lay_tracks(edit self, signal: Size) {
 }
 
 // The stubs may join the two pieces by themselves. They're then a track, which may lead to more.
-fn Planner.join_ends(edit self, signal: Size, ends: [End; 2]) {
-  stubs = ends.filter_map(stub_of)
+fn Planner.join_ends(edit self, signal: Size, pair: Pair) {
+  stubs = [pair.from, pair.to].filter_map(stub_of)
   for stub in stubs { @layout.lay(signal, stub) }
-  if @layout.are_joined(ends[0].at, ends[1].at) {
+  if @layout.are_joined(pair.from.at, pair.to.at) {
     @changes.push(:track(signal, stubs))
     @lay_tracks(signal)
     return
   }
 
   for stub in stubs { @changes.push(:stub(signal, stub)) }
-  @changes.push(:wire(signal, @layout.add_wire(signal, [ends[0].at, ends[1].at])))
+  @changes.push(:wire(signal, @layout.add_wire(signal, [pair.from.at, pair.to.at])))
 }
