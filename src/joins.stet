@@ -3,8 +3,9 @@ import ./board { Board }
 import ./changes { Change }
 import ./ends { Pair }
 import ./faults
-import ./layout { Layout, Patch, stub_of }
+import ./layout { Layout, Patch }
 import ./tracks
+import ./wire_places { stub_of }
 import ./wires
 
 // Draws the pads, and then gives each broken net one turn.

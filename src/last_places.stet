@@ -3,7 +3,9 @@
 import ./copper
 import ./copper { Shape }
 import ./direction { Direction }
-import ./layout { Layout, Patch, stub_of }
+import ./layout { Layout, Patch }
+import ./wire_places
+import ./wire_places { stub_of }
 
 // What a net's new copper may not do.
 pub data Bans {
@@ -30,10 +32,12 @@ pub fn LastPlaces.new(layout: Layout, signal: Size) -> LastPlaces {
   for other, _ in layout.broken {
     pieces = layout.pieces(other)
     if other == signal or pieces.size < 2 { continue }
-    placed = pieces.map(piece => layout.wire_ends(other, piece)).filter(ends => not ends.is_empty())
+    placed = pieces
+      .map(piece => wire_places.of_piece(layout, other, piece))
+      .filter(ends => not ends.is_empty())
 
     // A net that has had its turn only gets anywhere in another if it was held back.
-    if other < signal and (placed.size < 2 or layout.next_symbol() is none) { continue }
+    if other < signal and (placed.size < 2 or not layout.parts.has_a_symbol_left()) { continue }
     for ends in placed {
       if ends[0].stub is not none { stubs.push(ends.filter_map(stub_of)) }
     }

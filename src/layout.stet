@@ -4,19 +4,13 @@ import ./copper
 import ./copper { Shape }
 import ./direction { Direction }
 import ./drawing { Point }
-import ./ends { End }
 import ./faults { Faults }
-import ./parts { Crowding, Wire }
+import ./parts { Wire }
+import ./parts_side { PartsSide }
 import ./rectangle { Rectangle }
-import ./source
 
 // A new cell of copper.
 pub data Patch { at: Point, shape: Shape }
-
-// The cell of track that an end needs.
-pub fn stub_of(end: End) -> Patch? { Patch { at: end.at, shape: try end.stub } }
-
-const wire_symbols = "123456789ABCDEFGHIJKLMNOPQRSTUVWXYZabcdefghijklmnopqrstuvwxyz"
 
 // Whose pins some copper reaches. If it reaches none, it's stray, or else a screw may touch it.
 pub type Owner = stray | screw | signal(Size) | short
@@ -34,24 +28,17 @@ data Cell {
 pub type Layout {
   bounds: Rectangle,  // of the copper drawing, seen from above
   cells: List<Cell>,
-  parts_bounds: Rectangle,
-  above: Map<Point, Char>,  // the parts drawing
-  crowded: Map<Point, Crowding>,
-  unused_symbols: Deque<Char>,
+  pub readonly parts: PartsSide,
   pub readonly groups: List<Group>,  // One that's been joined to another is left with no cells.
   pub readonly broken: Map<Size, List<Point>>,  // the legs of each broken net, in order of [nets]
 }
 
 pub fn Layout.new(board: Board, found: Faults) -> Layout {
   bounds = Rectangle.around(board.below.visible().map(drawn => board.alignment.from_above(drawn)))
-  in_key = board.parts.legs.map(leg => leg.symbol) + board.parts.wires.map(wire => wire.symbol)
   var layout = Layout {
     bounds,
     cells: List.filled(bounds.area(), Cell {}),
-    parts_bounds: Rectangle.around(board.above.visible()),
-    above: board.above.cells,
-    crowded: board.parts.crowding(),
-    unused_symbols: Deque.of(wire_symbols.char_list().filter(symbol => not in_key.has(symbol))),
+    parts: PartsSide(board),
     groups: List.filled(board.circuit.node_count, Group { owner: :stray, cells: [] }),
     broken: Map.of(found.breaks.keys().sorted(), signal => (signal, List<Point>())),
   }
@@ -129,56 +116,6 @@ pub fn Layout.allows_pad(self, signal: Size, leg: Point) -> Bool {
     and @keeps_apart(signal, Patch { at: leg, shape: :pad })
 }
 
-// The piece's own cells that could take a wire's end, or else the stubs that it could get for one.
-pub fn Layout.wire_ends(self, signal: Size, piece: Size) -> List<End> {
-  own = @groups[piece].cells.filter_map(at => @end(at, none))
-  if not own.is_empty() { return own }
-  @stubs(signal, piece).filter_map(stub => @end(stub.at, stub.shape))
-}
-
-// An end has to be drawn in [parts], so it needs a cell there with no leg or other end in it.
-fn Layout.end(self, at: Point, stub: Shape?) -> End? {
-  crowding = @crowded.get(at) else :clear
-  if crowding == :soldered or @parts_bounds.position(at) is none { return none }
-  End { at, crowding, stub }
-}
-
-// Those that lead straight out of the piece come first, and then those across the end of a track.
-fn Layout.stubs(self, signal: Size, piece: Size) -> List<Patch> {
-  var stubs = Set<Patch>()
-  for is_across in [false, true] {
-    for from in @groups[piece].cells {
-      for direction in Direction.all {
-        shape = if is_across { direction.turned().track } else { direction.track }
-        stub = Patch { at: direction.from(from), shape }
-        if @is_open(stub.at)
-            and @touched(stub, direction.reversed()) == piece
-            and @keeps_apart(signal, stub) {
-          stubs.add(stub)
-        }
-      }
-    }
-  }
-
-  stubs.keys()
-}
-
-// The letter or digit of the next wire.
-pub fn Layout.next_symbol(self) -> Char? { @unused_symbols.first() }
-
-// A wire's letter could complete a row such as "[ke.]", which would then begin a section.
-pub fn Layout.allows_wire(self, ends: [Point; 2]) -> Bool {
-  symbol = @next_symbol() else return false
-  ends[0] != ends[1] and ends.all(end => {
-    row = List.filled_by(@parts_bounds.width, right => {
-      at = Point { row: end.row, column: @parts_bounds.corner.column + right }
-      if ends.has(at) { symbol } else { @above.get(at) else ' ' }
-    })
-
-    not source.headings.has(Text.from_chars(row).trim())
-  })
-}
-
 // There has to be copper in both cells.
 pub fn Layout.are_joined(self, a: Point, b: Point) -> Bool {
   @copper_in(a).group == @copper_in(b).group
@@ -186,15 +123,9 @@ pub fn Layout.are_joined(self, a: Point, b: Point) -> Bool {
 
 // There has to be copper under both ends.
 pub fn Layout.add_wire(edit self, signal: Size, ends: [Point; 2]) -> Wire {
-  symbol = @unused_symbols.pop_front() else panic("the wire was allowed")
-  for at in ends {
-    @bar_tracks(at)
-    @crowded[at] = :soldered
-    @above[at] = symbol
-  }
-
+  for at in ends { @bar_tracks(at) }
   _ = @join(signal, @copper_in(ends[0]).group, @copper_in(ends[1]).group)
-  Wire { symbol, ends }
+  @parts.add_wire(ends)
 }
 
 fn Layout.copper_in(self, at: Point) -> Copper { @copper_at(at) else panic("the cell has copper") }

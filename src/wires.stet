@@ -3,7 +3,9 @@
 import ./ends
 import ./ends { End, Pair }
 import ./last_places { LastPlaces }
-import ./layout { Layout, Patch, stub_of }
+import ./layout { Layout, Patch }
+import ./wire_places
+import ./wire_places { stub_of }
 
 // Some places for a wire's end, of one piece and equally crowded, in order of rows.
 data Places { piece: Size, under_parts: Int, ends: List<End> }
@@ -14,7 +16,7 @@ data Choice { under_parts: Int, pair: Pair }
 // goes to the first that's found.
 pub fn best(layout: Layout, signal: Size) -> Pair? {
   pieces = layout.pieces(signal)
-  if pieces.size < 2 or layout.next_symbol() is none { return none }
+  if pieces.size < 2 or not layout.parts.has_a_symbol_left() { return none }
 
   all = pieces.flat_map(piece => places_of(layout, signal, piece))
   var rules = Rules { layout, last_places: LastPlaces(layout, signal) }, chosen: Choice? = none
@@ -37,7 +39,7 @@ pub fn best(layout: Layout, signal: Size) -> Pair? {
 }
 
 fn places_of(layout: Layout, signal: Size, piece: Size) -> List<Places> {
-  in_rows = layout.wire_ends(signal, piece).sorted_by(end => end.at.row)
+  in_rows = wire_places.of_piece(layout, signal, piece).sorted_by(end => end.at.row)
   in_rows.group_by(end => end.crowding).map((crowding, alike) => {
     Places { piece, under_parts: if crowding == :clear { 0 } else { 1 }, ends: alike }
   })
@@ -55,5 +57,5 @@ fn Rules.allow(edit self, from: End, to: End) -> Bool {
     @takes_a_place[stubs] = @last_places.taken_by(@layout, stubs) is not none
   }
 
-  not @takes_a_place[stubs] and @layout.allows_wire([from.at, to.at])
+  not @takes_a_place[stubs] and @layout.parts.allows_wire([from.at, to.at])
 }
