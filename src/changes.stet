@@ -1,8 +1,8 @@
 // What mending does to a board, and how that's put into words.
 import ./board { Board }
+import ./copper { Patch }
 import ./drawing { Point }
 import ./faults { Faults }
-import ./layout { Patch }
 import ./nets { Signal }
 import ./parts { Wire }
 import ./report

@@ -10,6 +10,9 @@ pub table Shape | symbol: Char {
   area          | '#'
 }
 
+// A new cell of copper.
+pub data Patch { at: Point, shape: Shape }
+
 // Returns the copper as it lies on the board, seen from above. Nothing else mirrors it.
 pub fn read(below: Drawing, alignment: Alignment) -> Map<Point, Shape> {
   // Each cell of copper that was drawn is on the board, at its mirrored place.

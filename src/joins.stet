@@ -1,9 +1,10 @@
 // Decides what to add to a board, to join its broken nets.
 import ./board { Board }
 import ./changes { Change }
+import ./copper { Patch }
 import ./ends { Pair }
 import ./faults
-import ./layout { Layout, Patch }
+import ./layout { Layout }
 import ./tracks
 import ./wire_places { stub_of }
 import ./wires
@@ -45,7 +46,7 @@ fn Planner.lay_tracks(edit self, signal: Size) {
 fn Planner.join_ends(edit self, signal: Size, pair: Pair) {
   stubs = [pair.from, pair.to].filter_map(stub_of)
   for stub in stubs { @layout.lay(signal, stub) }
-  if @layout.are_joined(pair.from.at, pair.to.at) {
+  if @layout.groups.are_joined(pair.from.at, pair.to.at) {
     @changes.push(:track(signal, stubs))
     @lay_tracks(signal)
     return

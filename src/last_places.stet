@@ -1,9 +1,9 @@
 // Keeps a place for a wire's end for each piece of the nets that are still to be joined. A piece's
 // own copper can't be taken from it, so this is only about those that would need a stub.
 import ./copper
-import ./copper { Shape }
+import ./copper { Patch, Shape }
 import ./direction { Direction }
-import ./layout { Layout, Patch }
+import ./layout { Layout }
 import ./wire_places
 import ./wire_places { stub_of }
 
@@ -19,7 +19,7 @@ pub fn Bans.plus(self, more: Bans) -> Bans {
 
 pub fn Bans.rule_out(self, layout: Layout, patch: Patch) -> Bool {
   @patches.has(patch) or Direction.all.any(edge => {
-    layout.touched(patch, edge) is some(group) and @groups.has(group)
+    layout.groups.touched(patch, edge) is some(group) and @groups.has(group)
   })
 }
 
@@ -92,6 +92,6 @@ fn clashes(stub: Patch) -> List<Patch> {
 }
 
 fn strays_joined(layout: Layout, patch: Patch) -> List<Size> {
-  joined = Direction.all.filter_map(edge => layout.touched(patch, edge))
-  joined.filter(group => layout.groups[group].owner == :stray)
+  joined = Direction.all.filter_map(edge => layout.groups.touched(patch, edge))
+  joined.filter(group => layout.groups.all[group].owner == :stray)
 }

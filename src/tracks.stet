@@ -1,10 +1,10 @@
 // Finds the track with the fewest new cells, and then the fewest turns, between any two of a net's
 // pieces.
-import ./copper { Shape }
+import ./copper { Patch, Shape }
 import ./direction { Direction }
 import ./drawing { Point }
 import ./last_places { Bans, LastPlaces }
-import ./layout { Layout, Patch }
+import ./layout { Layout }
 
 // Each ban can double the searches that are left. After this many for one track, only the most
 // promising ban is followed, so that a maze can't keep the program busy for ever.
@@ -77,7 +77,7 @@ type Search {
 
 fn cheapest(layout: Layout, signal: Size, bans: Bans) -> List<Patch>? {
   pieces = layout.pieces(signal)
-  fronts = layout.area() * Direction.all.size + layout.groups.size
+  fronts = layout.groups.bounds.area() * Direction.all.size + layout.groups.all.size
   var search = Search { layout, signal, bans, visits: List.filled(fronts, Visits.unvisited) }
   var trails =
     pieces.map(piece => Trail { source: u32(piece), turns: 0, last: none, front: :group(piece) })
@@ -95,13 +95,15 @@ fn cheapest(layout: Layout, signal: Size, bans: Bans) -> List<Patch>? {
 }
 
 fn Search.has_arrived(self, trail: Trail) -> Bool {
-  trail.front is :group(group) and group != trail.source and @layout.groups[group].owner != :stray
+  trail.front is :group(group)
+    and group != trail.source
+    and @layout.groups.all[group].owner != :stray
 }
 
 fn Search.number(self, front: Front) -> Int {
   match front {
-    :cell(at, direction) => @layout.position(at) * Direction.all.size + Int(direction)
-    :group(group) => @layout.area() * Direction.all.size + group
+    :cell(at, direction) => @layout.groups.position(at) * Direction.all.size + Int(direction)
+    :group(group) => @layout.groups.bounds.area() * Direction.all.size + group
   }
 }
 
@@ -112,7 +114,7 @@ fn Search.follow(edit self, trail: Trail) {
 
   match trail.front {
     :cell(at, direction) => @cross(trail, at, direction)
-    :group(group) => for from in @layout.groups[group].cells {
+    :group(group) => for from in @layout.groups.all[group].cells {
       for direction in Direction.all {
         if @layout.is_open(direction.from(from)) { @cross(trail, direction.from(from), direction) }
       }
@@ -123,13 +125,13 @@ fn Search.follow(edit self, trail: Trail) {
 // Lays the cell that the trail has come into, in each way that leads on.
 fn Search.cross(edit self, trail: Trail, at: Point, direction: Direction) {
   back = direction.reversed()
-  is_first = @layout.copper_at(back.from(at)) is not none
+  is_first = @layout.groups.at(back.from(at)) is not none
   for onward in Direction.all {
     if onward == back { continue }
     patch = Patch { at, shape: if onward == direction { direction.track } else { :junction } }
     front = @front_beyond(patch, onward) else continue
     if @visits[@number(front)].is_closed_to(trail.source) { continue }
-    if is_first and @layout.touched(patch, back) is none { continue }
+    if is_first and @layout.groups.touched(patch, back) is none { continue }
     if not @layout.keeps_apart(@signal, patch) or @bans.rule_out(@layout, patch) { continue }
 
     @steps.push(Step { patch, previous: trail.last })
@@ -143,7 +145,7 @@ fn Search.front_beyond(self, patch: Patch, onward: Direction) -> Front? {
   if @layout.is_open(next) {
     :cell(next, onward)
   } else {
-    :group(try @layout.touched(patch, onward))
+    :group(try @layout.groups.touched(patch, onward))
   }
 }
 

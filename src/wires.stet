@@ -1,9 +1,10 @@
 // Finds the best wire between any two of a net's pieces. ends.stet says how that differs from
 // suggesting a bridge.
+import ./copper { Patch }
 import ./ends
 import ./ends { End, Pair }
 import ./last_places { LastPlaces }
-import ./layout { Layout, Patch }
+import ./layout { Layout }
 import ./wire_places
 import ./wire_places { stub_of }
 
