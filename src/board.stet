@@ -143,6 +143,13 @@ pub fn Board.metal(self, node: Node) -> Metal {
   :loose_leg(@parts.legs[wire - @parts.wires.size])
 }
 
+// The node of one of the parts' wires.
+pub fn Board.wire_node(self, index: Size) -> Node {
+  claim if index < @parts.wires.size { @metal(result) == :wire(@parts.wires[index]) }
+
+  @copper.size + index
+}
+
 fn circuit_of(cells: Map<Point, Shape>, placed: Parts, leg_signals: [Size]) -> Circuit {
   claim is_circuit_of(result, cells, placed)
   claim every index in 0..placed.legs.size { result.pins[index].signal == leg_signals[index] }

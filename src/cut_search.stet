@@ -2,12 +2,13 @@
 // articulation point, so one depth-first search finds them all.
 import graph
 import ./circuit { Node }
+import ./solder { Solder }
 
 // A safe cut, and the pieces that it leaves. A piece lists indexes into the signals.
 pub data Split { node: Node, pieces: List<List<Size>> }
 
-// How hard a node is to cut. If a wire ends in it, it can't be cut until that `wire` is gone.
-pub data Effort { amount: Int, wire: Node? = none }
+// What a cut goes through, from the easiest to the hardest.
+pub type Effort = wire | track | other_copper
 
 // Stray copper is on no route between two pins of one signal.
 pub type Priority = most_pieces | stray_copper
@@ -29,14 +30,15 @@ data Visit {
   pins: Span? = none,  // all the pins, in the subtree or not, of the signals that it has a pin of
 }
 
-// `signals` has the pins of each signal in one group, once the nodes in `gone` are cut. `effort` is
-// none for a node that can't be cut. Of the safe cuts, it returns the one that `priority` puts
-// first, then leaves the most pieces, and then takes the least effort.
+// `signals` has the pins of each signal in one group, once the nodes in `gone` are cut. A node
+// can't be cut if its `effort` is none, or if `solder` still holds it. Of the safe cuts, it returns
+// the one that `priority` puts first, then leaves the most pieces, and then takes the least effort.
 pub fn best(
   neighbors: graph.Graph,
   gone: Set<Node>,
   signals: [List<Node>],
   effort: [Effort?],
+  solder: Solder,
   priority: Priority,
 ) -> Split? {
   var visits = search(neighbors, gone, signals[0][0])
@@ -65,9 +67,8 @@ pub fn best(
   choices = branches.filter_map((at, falling) => {
     if ruled_out.has(at) { return none }
     node = visits.key_at(at)
-    needed = try effort[node]
-    if needed.wire is some(wire) and not gone.has(wire) { return none }
-    (spared.has(at), -falling.size, needed.amount, node)
+    if solder.holds(node, gone) { return none }
+    (spared.has(at), -falling.size, Int(try effort[node]), node)
   })
 
   (_, _, _, node) = try choices.min()

@@ -4,6 +4,7 @@ import ./circuit { Circuit, Node, is_joined }
 import ./cut_search
 import ./cut_search { Effort }
 import ./faults { Short, keys_that_disagree }
+import ./solder { Solder }
 
 // `short` is an index into the shorts, and `pieces` has the signals that end up in each piece.
 pub data Cut { short: Size, node: Node, pieces: List<List<Size>> }
@@ -32,10 +33,10 @@ pub spec fn keeps_joins(circuit: Circuit, cuts: [Node]) -> Bool {
 }
 
 // `effort` says how hard a node is to cut, and is none if it can't be.
-pub fn suggest(circuit: Circuit, shorts: [Short], effort: [Effort?]) -> Plan {
+pub fn suggest(circuit: Circuit, shorts: [Short], effort: [Effort?], solder: Solder) -> Plan {
   claim keeps_joins(circuit, result.nodes())
 
-  plan = propose(circuit, shorts, effort)
+  plan = propose(circuit, shorts, effort, solder)
   if not is_safe(circuit, plan.nodes()) { panic("a cut would have separated pins of one signal") }
   plan
 }
@@ -51,8 +52,8 @@ fn is_safe(circuit: Circuit, cuts: [Node]) -> Bool {
 
 // Opening a signal's ring can make a later cut enough, but it can also make one unsafe. So if the
 // first plan for a short leaves signals joined, it's compared with one that opens rings last.
-fn propose(circuit: Circuit, shorts: [Short], effort: [Effort?]) -> Plan {
-  planner = Planner { circuit, neighbors: circuit.neighbors(), shorts, effort }
+fn propose(circuit: Circuit, shorts: [Short], effort: [Effort?], solder: Solder) -> Plan {
+  planner = Planner { circuit, neighbors: circuit.neighbors(), shorts, effort, solder }
   var plan = Plan {}
   for short in 0..shorts.size {
     var best = planner.plan(short, :most_pieces)
@@ -71,7 +72,13 @@ fn propose(circuit: Circuit, shorts: [Short], effort: [Effort?]) -> Plan {
 // How many more times a signal would have to be parted from the others.
 fn Plan.joins_left(self) -> Int { @tangles.sum(tangle => tangle.signals.size - 1) }
 
-type Planner { circuit: read Circuit, neighbors: graph.Graph, shorts: [Short], effort: [Effort?] }
+type Planner {
+  circuit: read Circuit,
+  neighbors: graph.Graph,
+  shorts: [Short],
+  effort: [Effort?],
+  solder: read Solder,
+}
 
 // Each cut is chosen with the earlier ones made, since two that are safe alone could open a ring.
 fn Planner.plan(self, short: Size, priority: cut_search.Priority) -> Plan {
@@ -80,7 +87,7 @@ fn Planner.plan(self, short: Size, priority: cut_search.Priority) -> Plan {
   while pending.pop_front() is some(piece) {
     signals = piece.map(pins => @circuit.pins[pins[0]].signal)
     nodes = piece.map(pins => pins.map(pin => @circuit.pins[pin].node))
-    split = cut_search.best(@neighbors, gone, nodes, @effort, priority) else {
+    split = cut_search.best(@neighbors, gone, nodes, @effort, @solder, priority) else {
       plan.tangles.push(Tangle { short, signals })
       continue
     }

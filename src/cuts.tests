@@ -11,8 +11,8 @@ fn circuit_of(node_count: Node, links: [(Int, Int)], pins: [(Int, Int)]) -> Circ
 
 // Every node is as easy to cut as any other.
 fn plan_for(circuit: Circuit) -> Plan {
-  effort: List<Effort?> = List.filled(circuit.node_count, Effort { amount: 0 })
-  suggest(circuit, faults.find(circuit).list_shorts(circuit), effort)
+  effort: List<Effort?> = List.filled(circuit.node_count, Effort.track)
+  suggest(circuit, faults.find(circuit).list_shorts(circuit), effort, Solder {})
 }
 
 test "the cut is on the stray copper, and not on a track that a signal needs" {
@@ -74,25 +74,23 @@ type OnRing = Int where 0 <= it < 6
 
 test "signals that hang from another's ring are all freed, if any set of safe cuts would do it" (
   roots: [OnRing; 3],
-  ring_efforts: [Few; 6],
-  stub_efforts: [Few?; 3],
+  ring_efforts: [Effort; 6],
+  stub_efforts: [Effort?; 3],
 ) {
   // Nodes 0 to 5 are the ring, 6 to 8 are the stubs, and 9 to 11 are the pins at their ends.
   links = List.filled_by(6, node => (node, (node + 1) % 6))
     + [0, 1, 2].flat_map(stub => [(Int(roots[stub]), 6 + stub), (6 + stub, 9 + stub)])
   circuit = circuit_of(12, links, [(0, 0), (3, 0), (9, 1), (10, 2), (11, 3)])
   var effort: List<Effort?> = List.filled(12, none)
-  for node in [1, 2, 4, 5] { effort[node] = Effort { amount: ring_efforts[node] } }
-  for stub in 0..3 {
-    effort[6 + stub] = stub_efforts[stub].map(amount => Effort { amount })
-  }
+  for node in [1, 2, 4, 5] { effort[node] = ring_efforts[node] }
+  for stub in 0..3 { effort[6 + stub] = stub_efforts[stub] }
 
   var sets: List<List<Node>> = [[]]
   for node in 0..12 {
     if effort[node] is not none { sets.append(sets.map(cuts => cuts + [node])) }
   }
 
-  plan = suggest(circuit, faults.find(circuit).list_shorts(circuit), effort)
+  plan = suggest(circuit, faults.find(circuit).list_shorts(circuit), effort, Solder {})
   expect plan.tangles.is_empty()
     == sets.any(cuts => is_safe(circuit, cuts) and wrong_joins(circuit, cuts) == 0)
 }

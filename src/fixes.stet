@@ -7,8 +7,8 @@ import ./circuit {
 }
 import ./cut_search { Effort }
 import ./cuts
-import ./drawing { Point }
 import ./faults { Break, Faults, Short }
+import ./solder { Solder }
 
 pub data Fixes { cuts: cuts.Plan, bridges: bridges.Plan }
 
@@ -25,7 +25,7 @@ pub fn suggest(board: Board, found: Faults, shorts: [Short], breaks: [Break]) ->
 }
 
 pub fn suggest_cuts(board: Board, shorts: [Short]) -> cuts.Plan {
-  cuts.suggest(board.circuit, shorts, cut_efforts(board))
+  cuts.suggest(board.circuit, shorts, cut_efforts(board), Solder(board))
 }
 
 // The user may make any of the suggested changes, in any order, and skip the rest. That never
@@ -93,22 +93,11 @@ pub proof fn bridges_join_no_signals(
   }
 }
 
-// A wire is the easiest to take out, and then a thin track. Copper with a leg in it stays, and so
-// does copper with a wire's end, for as long as that wire does.
 fn cut_efforts(board: Board) -> List<Effort?> {
-  legs = Set.of(board.parts.legs.map(leg => leg.at))
-  var wire_ends = Map<Point, Node>()
-  for index, wire in board.parts.wires {
-    for end in wire.ends { wire_ends[end] = board.copper.size + index }
-  }
-
   List.filled_by(board.circuit.node_count, node => match board.metal(node) {
-    :wire(_) => Effort { amount: 0 }
-    :copper(at) if legs.has(at) => none
-    :copper(at) => Effort {
-      amount: if board.copper[at] is :horizontal | :vertical { 1 } else { 2 },
-      wire: wire_ends.get(at),
-    }
+    :wire(_) => Effort.wire
+    :copper(at) if board.copper[at] is :horizontal | :vertical => Effort.track
+    :copper(_) => Effort.other_copper
     :loose_leg(_) => none
   })
 }

@@ -37,7 +37,7 @@ test "a wire that makes a short is taken out" {
   expect report.contains("  Take out wire 1,\n    to separate VCC from GND.")
 }
 
-test "copper with a wire end in it isn't cut" {
+test "copper with a wire's end in it isn't cut while that wire is in" {
   expect report_on("P1P.1", "o.o-o", "P: a b/1: wire", "VCC: a/GND: b")
     .contains("joined.\n  No single safe cut separates VCC and GND. Redraw the copper there.\n")
 }

@@ -6,6 +6,7 @@ import ./drawing { Point }
 import ./faults { keys_that_disagree }
 import ./old_tracks
 import ./old_tracks { is_track }
+import ./solder { Solder }
 
 // Returns the cells that go, from one end to the other, for each cut that takes more than its own.
 // A track with several cuts goes with the first. The cuts have to keep every correct join.
@@ -21,7 +22,7 @@ pub fn plan(board: Board, cuts: [Node]) -> Map<Node, List<Point>> {
     board,
     neighbors: board.circuit.neighbors(),
     signals: Map.of(board.circuit.pins, pin => (pin.node, pin.signal)),
-    soldered: soldered_after(board, cuts),
+    solder: Solder(board),
     gone: Set.of(cuts),
   }
 
@@ -36,23 +37,12 @@ pub fn plan(board: Board, cuts: [Node]) -> Map<Node, List<Point>> {
   tracks
 }
 
-// Where the legs are, and the ends of the wires that aren't taken out.
-fn soldered_after(board: Board, cuts: [Node]) -> Set<Point> {
-  var soldered = board.parts.soldered()
-  for cut in cuts {
-    :wire(wire) = board.metal(cut) else continue
-    for end in wire.ends { _ = soldered.swap_remove(end) }
-  }
-
-  soldered
-}
-
 // The board stays as it was before the cuts, since one of them could make a bend of a junction.
 type Eraser {
   board: read Board,
   neighbors: graph.Graph,
-  signals: Map<Node, Size>,    // of the pin on each node that has one
-  soldered: Set<Point>,        // once the cuts are made
+  signals: Map<Node, Size>,  // of the pin on each node that has one
+  solder: Solder,
   gone: Set<Node>,             // all the cuts, and what's been rubbed out
   rubbed: Set<Point> = Set(),  // the cells of the arms that have gone
 }
@@ -67,21 +57,25 @@ fn Eraser.rub_track(edit self, cut: Point) -> List<Point> {
   if (first.row, first.column) < (last.row, last.column) { track } else { track.reversed() }
 }
 
-// Rubs outward from a cut, and stops before the first cell that's soldered, or that a correct join
-// needs.
+// Rubs outward from a cut, and stops before the first cell that solder holds, or that a correct
+// join needs.
 fn Eraser.rub_arm(edit self, arm: [Point]) -> List<Point> {
   claim identical(@board, old @board) and every at in result { arm.has(at) }
 
-  reach = arm.find_where(at => @soldered.has(at)) else arm.size
+  reach = arm.find_where(at => @solder.holds(@node_at(at), @gone)) else arm.size
 
   // The first arm of a ring may have taken all of the second.
   cells = arm[..reach].filter(at => not @rubbed.has(at))
-  nodes: List<Node> = cells.map(at => @board.copper.position(at) else panic("a track is copper"))
+  nodes = cells.map(at => @node_at(at))
 
   count = @spare_count(nodes)
   @gone.extend(nodes[..count])
   @rubbed.extend(cells[..count])
   cells[..count]
+}
+
+fn Eraser.node_at(self, at: Point) -> Node {
+  @board.copper.position(at) else panic("a track is copper")
 }
 
 // How many of an arm's cells can go. One with no branch is a dead end once the one before it has

@@ -90,5 +90,5 @@ test "a leg between two cuts parts their tracks" {
 test "the end of a wire that's taken out doesn't stop it, even if the wire is listed later" {
   drawn = board.read(sketch("P.1...P/1......", "o-----o/......o", "P: a b/1: wire"))
   cut = drawn.copper.position(Point { row: 1, column: 4 }) else panic("the cut is in copper")
-  expect plan(drawn, [cut, drawn.copper.size])[cut].size == 5
+  expect plan(drawn, [cut, drawn.wire_node(0)])[cut].size == 5
 }
