@@ -7,7 +7,7 @@ import io
 import system
 import ./board
 import ./board { Board }
-import ./changes
+import ./change_list
 import ./faults
 import ./mend
 import ./report
@@ -99,6 +99,6 @@ fn print_mended(file: [u8], drawn: Board) -> u8 {
     return complain(3, "the report is incomplete: {e}")
   }
 
-  io.print_error(changes.describe(mended.changes, mended.board, found))
+  io.print_error(change_list.write(mended.changes, mended.board, found))
   if found.is_empty() { 0 } else { 1 }
 }

@@ -1,7 +1,7 @@
 // Mends random boards, and follows what's listed on the slow model, one change at a time.
 import random
 import ./board
-import ./changes
+import ./change_list
 import ./faults
 import ./mend
 import ./random_board { File, Model, Spot, cell_count, cell_of, random_model, spot_of }
@@ -122,7 +122,7 @@ data Outcome { file: Text, said: List<Text> }
 
 fn mended(file: Str) -> Outcome {
   done = mend.mend(file, board.read(file))
-  said = changes.describe(done.changes, done.board, faults.find(done.board.circuit))
+  said = change_list.write(done.changes, done.board, faults.find(done.board.circuit))
   Outcome { file: done.file.utf8_lossy(), said: said.lines().map(line => "{line}") }
 }
 

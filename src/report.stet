@@ -1,5 +1,4 @@
 // Puts what was found into words.
-import ./alignment
 import ./board { Board }
 import ./cuts { Cut }
 import ./drawing { Drawing, Point }
@@ -8,12 +7,9 @@ import ./faults { Break, Faults, Short }
 import ./fixes
 import ./fixes { Fixes }
 import ./marks
-import ./nets { Signal }
 import ./picture
 import ./view { Frame, Side }
-
-// A cut's line counts the signals of its largest piece, if there are more than this.
-const most_signals_named = 3
+import ./wording { listed, separated, signal_name, signal_names, verdict, warnings }
 
 type Writer { board: read Board, frame: Frame, fixes: Fixes }
   claim @fixes.are_safe_on(@board)
@@ -105,25 +101,6 @@ fn Writer.action(self, cut: Cut) -> Text {
   }
 }
 
-// What a cut separates, such as "A from B and C". Each piece that it leaves lists its signals.
-pub fn separated(left: [List<Size>], signals: [Signal]) -> Text {
-  pieces = left.sorted_by(piece => piece.size)
-  var names = pieces[..pieces.size - 1].map(piece => signal_names(piece, signals))
-  largest = pieces[pieces.size - 1]
-  names.push(
-    if largest.size > most_signals_named {
-      "{largest.size} other signals"
-    } else {
-      signal_names(largest, signals)
-    }
-  )
-  if names.size == 2 {
-    names.join(" from ")
-  } else {
-    "{listed(names.map(name => "[{name}]"))} from each other"
-  }
-}
-
 fn Writer.gap(self, index: Size, gap: Break) -> Text {
   pieces = gap.pins.map(pins => @pin_names(pins))
   name = signal_name(@board.signals[gap.signal])
@@ -163,64 +140,12 @@ fn Writer.end(self, end: End) -> Text {
   "{@frame.place(end.at)}{detail}"
 }
 
-// Likely slips that aren't a short or a break in themselves.
-pub fn warnings(board: Board, frame: Frame) -> List<Text> {
-  var lines = List<Text>()
-  for pin, leg in board.parts.legs {
-    if board.copper.has(leg.at) or board.signals[board.circuit.pins[pin].signal].is_unused {
-      continue
-    }
-
-    lines.push("Warning: {leg.name} has no copper under it, at {frame.place(leg.at)}.")
-  }
-
-  for wire in board.parts.wires {
-    for end in wire.ends {
-      if board.copper.has(end) { continue }
-      lines.push("Warning: wire {wire.symbol} has no copper under its end at {frame.place(end)}.")
-    }
-  }
-
-  if alignment.is_symmetric(board.above.holes()) {
-    lines.push(
-      "Warning: the mounting holes are symmetric, so they can't confirm that [copper] is drawn from below,\n"
-        + "  with the board turned over from left to right."
-    )
-  }
-
-  lines
-}
-
-pub fn verdict(found: Faults) -> Text {
-  if found.is_empty() {
-    return "No shorts and no breaks. The board matches its nets."
-  }
-
-  shorts = found.shorts.size.with_noun("short", "shorts")
-  breaks = found.breaks.size.with_noun("break", "breaks")
-  "{shorts} and {breaks}. Don't etch yet."
-}
-
 // Says where to edit a drawing, unless that's outside it.
 fn in_file(drawing: Drawing, point: Point) -> Text {
   line = drawing.line_numbers.get(point.row) else return ""
   if point.column < 0 { "" } else { " (file line {line}, column {point.column + 1})" }
 }
 
-fn signal_name(signal: Signal) -> Text {
-  if signal.is_unused { "unused pin {signal.name}" } else { signal.name }
-}
-
-fn signal_names(numbers: [Size], signals: [Signal]) -> Text {
-  listed(numbers.map(number => signal_name(signals[number])))
-}
-
 fn Writer.pin_names(self, pins: [Size]) -> Text {
   "({pins.map(pin => @board.parts.legs[pin].name).join(" ")})"
-}
-
-// "a", "a and b" or "a, b and c".
-fn listed(items: [Text]) -> Text {
-  if items.size <= 1 { return items.join("") }
-  "{items[..items.size - 1].join(", ")} and {items[items.size - 1]}"
 }
