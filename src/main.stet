@@ -9,6 +9,7 @@ import ./board
 import ./board { Board }
 import ./change_list
 import ./faults
+import ./faults { Faults }
 import ./mend
 import ./report
 import ./view { Side }
@@ -82,11 +83,7 @@ fn main() -> u8 {
   if options.mend { return print_mended(file, drawn) }
 
   found = faults.find(drawn.circuit)
-  io.with_stdout(add => add(report.write(drawn, found, options.side))) catch e {
-    return complain(3, "the report is incomplete: {e}")
-  }
-
-  if found.is_empty() { 0 } else { 1 }
+  finish(report.write(drawn, found, options.side), found)
 }
 
 fn print_mended(file: [u8], drawn: Board) -> u8 {
@@ -95,10 +92,14 @@ fn print_mended(file: [u8], drawn: Board) -> u8 {
 
   mended = mend.mend(file, drawn)
   found = faults.find(mended.board.circuit)
-  io.with_stdout(add => add(mended.file)) catch e {
-    return complain(3, "the report is incomplete: {e}")
-  }
+  finish(mended.file, found, remarks: change_list.write(mended.changes, mended.board, found))
+}
 
-  io.print_error(change_list.write(mended.changes, mended.board, found))
+// Prints the output, and returns the exit code for a board with those faults. The remarks go to
+// standard error, and only once the output is written, so that a lost file gets no verdict.
+fn finish(output: [u8], found: Faults, remarks: Str? = none) -> u8 {
+  io.with_stdout(add => add(output)) catch e { return complain(3, "the report is incomplete: {e}") }
+
+  if remarks is some(text) { io.print_error(text) }
   if found.is_empty() { 0 } else { 1 }
 }
