@@ -5,13 +5,13 @@ import ./ends
 import ./ends { End, Pair }
 import ./faults { Break, Faults, keys_that_disagree }
 
-// `gap` is an index into the breaks. A bridge is printed by its ends, and checked by its link.
-pub data Bridge { gap: Size, from: End, to: End, link: Link }
+// A bridge is printed by its ends, and checked by its link.
+pub data Bridge { break_index: Size, from: End, to: End, link: Link }
 
 // Why a piece of a net gets no bridge.
 pub type Obstacle = shorted | no_copper
 
-pub data Stranded { gap: Size, pins: List<Size>, obstacle: Obstacle }
+pub data Stranded { break_index: Size, pins: List<Size>, obstacle: Obstacle }
 
 pub data Plan { bridges: List<Bridge> = [], stranded: List<Stranded> = [] }
 
@@ -69,22 +69,22 @@ fn propose(board: Board, found: Faults, breaks: [Break]) -> Plan {
 
   by_group = possible_ends(board, found)
   var plan = Plan {}
-  for gap, broken in breaks {
+  for break_index, fault in breaks {
     var pieces = List<List<End>>()
-    for pins in broken.pins {
+    for pins in fault.pins {
       group = found.groups[board.circuit.pins[pins[0]].node]
       if found.shorts.has(group) {
-        plan.stranded.push(Stranded { gap, pins, obstacle: :shorted })
+        plan.stranded.push(Stranded { break_index, pins, obstacle: :shorted })
       } else if by_group.get(group) is some(piece) {
         pieces.push(piece)
       } else {
-        plan.stranded.push(Stranded { gap, pins, obstacle: :no_copper })
+        plan.stranded.push(Stranded { break_index, pins, obstacle: :no_copper })
       }
     }
 
     for pair in join_all(pieces) {
       link = Link { from: node_under(board, pair.from), to: node_under(board, pair.to) }
-      plan.bridges.push(Bridge { gap, from: pair.from, to: pair.to, link })
+      plan.bridges.push(Bridge { break_index, from: pair.from, to: pair.to, link })
     }
   }
 

@@ -34,12 +34,12 @@ test "three pieces take two bridges, which don't share an end if they needn't" {
 test "a shorted piece gets no bridge, but the clean pieces are joined" {
   plan = plan_for("A.A.A.B", "o-o.o.o", "A: a b c/B: d", "A: a b c")
   expect columns(plan) == [(0, 2)]
-  expect plan.stranded == [Stranded { gap: 0, pins: [2], obstacle: :shorted }]
+  expect plan.stranded == [Stranded { break_index: 0, pins: [2], obstacle: :shorted }]
 }
 
 test "a leg with no copper gets no bridge" {
   expect plan_for("A.A", "..o", "A: a b", "A: a b")
-    == Plan { stranded: [Stranded { gap: 0, pins: [1], obstacle: :no_copper }] }
+    == Plan { stranded: [Stranded { break_index: 0, pins: [1], obstacle: :no_copper }] }
 }
 
 test "the check refuses a bridge to another signal, to a short, or by way of spare copper" {

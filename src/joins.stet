@@ -15,9 +15,9 @@ pub fn plan(board: Board) -> List<Change> {
   if found.breaks.is_empty() { return [] }
 
   var planner = Planner { layout: Layout(board, found) }
-  broken = planner.layout.broken.keys()
-  for signal in broken { planner.draw_pads(signal) }
-  for signal in broken {
+  signals = planner.layout.breaks.keys()
+  for signal in signals { planner.draw_pads(signal) }
+  for signal in signals {
     planner.lay_tracks(signal)
     while wires.best(planner.layout, signal) is some(pair) { planner.join_ends(signal, pair) }
   }
@@ -28,7 +28,7 @@ pub fn plan(board: Board) -> List<Change> {
 type Planner { layout: Layout, changes: List<Change> = [] }
 
 fn Planner.draw_pads(edit self, signal: Size) {
-  for at in copy @layout.broken[signal] {
+  for at in copy @layout.breaks[signal] {
     if not @layout.allows_pad(signal, at) { continue }
     @layout.lay(signal, Patch { at, shape: :pad })
     @changes.push(:pad(signal, at))

@@ -29,7 +29,7 @@ pub type LastPlaces { stubs: List<List<Patch>> }
 // What the net `signal` has to leave for the others.
 pub fn LastPlaces.new(layout: Layout, signal: Size) -> LastPlaces {
   var stubs = List<List<Patch>>()
-  for other, _ in layout.broken {
+  for other, _ in layout.breaks {
     pieces = layout.pieces(other)
     if other == signal or pieces.size < 2 { continue }
     placed = pieces

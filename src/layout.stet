@@ -11,7 +11,7 @@ import ./parts_side { PartsSide }
 pub type Layout {
   pub readonly groups: Groups,
   pub readonly parts: PartsSide,
-  pub readonly broken: Map<Size, List<Point>>,  // the legs of each broken net, in order of [nets]
+  pub readonly breaks: Map<Size, List<Point>>,  // the legs of each broken net, in order of [nets]
   open: List<Bool>,  // whether a new track may lie in each cell of the copper's bounds
 }
 
@@ -22,11 +22,11 @@ pub fn Layout.new(board: Board, found: Faults) -> Layout {
     open: List.filled(groups.bounds.area(), true),
     groups,
     parts: PartsSide(board),
-    broken: Map.of(found.breaks.keys().sorted(), signal => (signal, List<Point>())),
+    breaks: Map.of(found.breaks.keys().sorted(), signal => (signal, List<Point>())),
   }
 
   for index, pin in board.circuit.pins {
-    if edit layout.broken.get(pin.signal) is some(legs) { legs.push(board.parts.legs[index].at) }
+    if edit layout.breaks.get(pin.signal) is some(legs) { legs.push(board.parts.legs[index].at) }
   }
 
   for at, _ in board.copper { layout.close(at) }
@@ -42,7 +42,7 @@ fn under_a_screw(hole: Point) -> List<Point> {
 
 // The groups of a broken net that can be joined: those that have copper, and aren't in a short.
 pub fn Layout.pieces(self, signal: Size) -> List<Size> {
-  under_legs = Set.of(@broken[signal].filter_map(leg => @groups.at(leg)))
+  under_legs = Set.of(@breaks[signal].filter_map(leg => @groups.at(leg)))
   under_legs.keys().filter(group => @groups.all[group].owner != :short)
 }
 

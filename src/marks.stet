@@ -8,7 +8,7 @@ import ./leaks
 
 // If a cell has several signs, the last of these is shown.
 pub table Sign | symbol: Char | topic: Str | meaning: Str {
-  gap          | '?'          | "break"    | "a pin of a broken net"
+  break        | '?'          | "break"    | "a pin of a broken net"
   short        | '!'          | "short"    | "the path of a short"
   cut          | '%'          | "short"    | "a place to cut"
   bridge       | '*'          | "break"    | "an end of a new bridge"
@@ -30,9 +30,9 @@ pub fn of_shorts(board: Board, shorts: [Short]) -> List<Mark> {
 
 pub fn of_breaks(board: Board, breaks: [Break]) -> List<Mark> {
   var marks = List<Mark>()
-  for index, gap in breaks {
-    for pin in gap.pins.flat_map(piece => piece) {
-      marks.push(Mark { at: board.parts.legs[pin].at, sign: :gap, number: index + 1 })
+  for index, fault in breaks {
+    for pin in fault.pins.flat_map(piece => piece) {
+      marks.push(Mark { at: board.parts.legs[pin].at, sign: :break, number: index + 1 })
     }
   }
 
@@ -49,7 +49,7 @@ pub fn of_fixes(board: Board, fixes: Fixes) -> List<Mark> {
 
   for bridge in fixes.bridges.bridges {
     for end in [bridge.from, bridge.to] {
-      marks.push(Mark { at: end.at, sign: :bridge, number: bridge.gap + 1 })
+      marks.push(Mark { at: end.at, sign: :bridge, number: bridge.break_index + 1 })
     }
   }
 

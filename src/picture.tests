@@ -42,7 +42,7 @@ test "the picture takes in copper that lies beyond the parts drawing" {
 test "a mark stays with its cell on either side, and the margin says what it's about" {
   file = sketch("P..", "o-o", "P: a")
   at = Point { row: 1, column: 0 }
-  marks = [Mark { at, sign: :short, number: 2 }, Mark { at, sign: :gap, number: 1 }]
+  marks = [Mark { at, sign: :short, number: 2 }, Mark { at, sign: :break, number: 1 }]
   ending = "  <- short 2, break 1\n\n   ! follows the path of a short"
   expect picture_of(file, :above, marks).ends_with("2  P!--o {ending}")
   expect picture_of(file, :below, marks).ends_with("2  o---P!{ending}")

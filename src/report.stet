@@ -47,15 +47,15 @@ pub fn write(board: Board, found: Faults, side: Side) -> Text {
 
   overlay = picture.draw(board, writer.frame, side, marked)
   var paragraphs = List<Text>()
-  for index, short in shorts { paragraphs.push(writer.short(index, short)) }
-  for index, gap in breaks { paragraphs.push(writer.gap(index, gap)) }
+  for index, short in shorts { paragraphs.push(writer.short_paragraph(index, short)) }
+  for index, fault in breaks { paragraphs.push(writer.break_paragraph(index, fault)) }
   slips = warnings(board, writer.frame)
   if not slips.is_empty() { paragraphs.push(slips.join("\n")) }
   paragraphs.push(verdict(found))
   "{overlay}\n\n{paragraphs.join("\n\n")}\n"
 }
 
-fn Writer.short(self, index: Size, short: Short) -> Text {
+fn Writer.short_paragraph(self, index: Size, short: Short) -> Text {
   signals = short.pins.map(pins => {
     signal = @board.circuit.pins[pins[0]].signal
     name = signal_name(@board.signals[signal])
@@ -101,17 +101,17 @@ fn Writer.action(self, cut: Cut) -> Text {
   }
 }
 
-fn Writer.gap(self, index: Size, gap: Break) -> Text {
-  pieces = gap.pins.map(pins => @pin_names(pins))
-  name = signal_name(@board.signals[gap.signal])
+fn Writer.break_paragraph(self, index: Size, fault: Break) -> Text {
+  pieces = fault.pins.map(pins => @pin_names(pins))
+  name = signal_name(@board.signals[fault.signal])
   var text = "Break {index + 1}: {name} is in {pieces.size} pieces, {listed(pieces)}."
   for bridge in @fixes.bridges.bridges {
-    if bridge.gap != index { continue }
+    if bridge.break_index != index { continue }
     text.add("\n  Add a wire bridge from {@end(bridge.from)}\n    to {@end(bridge.to)}.")
   }
 
   for piece in @fixes.bridges.stranded {
-    if piece.gap != index { continue }
+    if piece.break_index != index { continue }
     reason = match piece.obstacle {
       :shorted => "is in a short. Mend that first, and check again"
       :no_copper => "has no copper under it. Draw a pad there, and check again"

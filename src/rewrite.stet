@@ -66,7 +66,7 @@ fn redrawn(line: Str, cells: Map<Int, Char>) -> Text {
   content = line[..line.size - ending.size]
   before_comment = content.cut(';').0
   drawn = before_comment.trim_end()
-  gap = before_comment[drawn.size..]
+  padding = before_comment[drawn.size..]
   comment = content[before_comment.size..]
 
   var row = drawn.char_list()
@@ -76,7 +76,14 @@ fn redrawn(line: Str, cells: Map<Int, Char>) -> Text {
   }
 
   growth = row.size - drawn.char_count()
-  space = if growth <= gap.size { gap[growth..] } else if comment.is_empty() { "" } else { " " }
+  space = if growth <= padding.size {
+    padding[growth..]
+  } else if comment.is_empty() {
+    ""
+  } else {
+    " "
+  }
+
   "{Text.from_chars(row)}{space}{comment}{ending}"
 }
 
