@@ -36,8 +36,11 @@ pub fn LastPlaces.new(layout: Layout, signal: Size) -> LastPlaces {
       .map(piece => wire_places.of_piece(layout, other, piece))
       .filter(ends => not ends.is_empty())
 
-    // A net that has had its turn only gets anywhere in another if it was held back.
-    if other < signal and (placed.size < 2 or not layout.parts.has_a_symbol_left()) { continue }
+    // A later net is yet to have its turn, so its places are kept whatever may come of that. An
+    // earlier one has had its turn and is still in pieces. It may only have been held back, and
+    // then be joined on the next pass, so its places are kept for as long as a wire could join it.
+    could_be_wired = placed.size >= 2 and layout.parts.has_a_symbol_left()
+    if not could_be_wired and layout.comes_before(other, signal) { continue }
     for ends in placed {
       if ends[0].stub is not none { stubs.push(ends.filter_map(stub_of)) }
     }

@@ -18,11 +18,12 @@ pub type Layout {
 pub fn Layout.new(board: Board, found: Faults) -> Layout {
   by_screws = board.above.holes().flat_map(under_a_screw)
   groups = Groups(board, found, by_screws)
+  in_order_of_nets = found.breaks.keys().sorted()  // That's how signals are numbered.
   var layout = Layout {
     open: List.filled(groups.bounds.area(), true),
     groups,
     parts: PartsSide(board),
-    breaks: Map.of(found.breaks.keys().sorted(), signal => (signal, List<Point>())),
+    breaks: Map.of(in_order_of_nets, signal => (signal, List<Point>())),
   }
 
   for index, pin in board.circuit.pins {
@@ -38,6 +39,13 @@ pub fn Layout.new(board: Board, found: Faults) -> Layout {
 // A mounting hole, and the eight cells round it.
 fn under_a_screw(hole: Point) -> List<Point> {
   [-1, 0, 1].flat_map(down => [-1, 0, 1].map(right => hole.moved(down, right)))
+}
+
+// Whether a broken net has its turn to be joined before another does.
+pub fn Layout.comes_before(self, signal: Size, other: Size) -> Bool { @turn(signal) < @turn(other) }
+
+fn Layout.turn(self, signal: Size) -> Size {
+  @breaks.position(signal) else panic("the net is broken")
 }
 
 // The groups of a broken net that can be joined: those that have copper, and aren't in a short.

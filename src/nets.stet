@@ -8,7 +8,7 @@ import ./source { Entry, Line }
 pub data Signal { name: Text, is_unused: Bool = false }
 
 pub data Nets {
-  signals: List<Signal>,
+  signals: List<Signal>,  // the nets in the order that [nets] first has them, then the unused pins
   leg_signals: List<Size>,  // the signal of each leg
 }
 

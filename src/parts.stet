@@ -152,6 +152,9 @@ fn Parts.add(edit self, symbol: Char, entry: Entry, points: [Point]) {
   for index, name in entry.words { @legs.push(Leg { name, symbol, at: points[index] }) }
 }
 
+// An entry for each line of [key], as it's written.
+pub fn key_entries(lines: [Line]) -> List<Entry> { source.entries(lines, example: "R: R1.1 R1.2") }
+
 // Lines for the same symbol are put together, so that each row of a chip's pins can have its own.
 fn read_key(lines: [Line]) -> Map<Char, Entry> {
   claim if succeeds {
@@ -159,7 +162,7 @@ fn read_key(lines: [Line]) -> Map<Char, Entry> {
   }
 
   var key = Map<Char, Entry>(), pin_names = Set<Text>()
-  for entry in source.entries(lines, "R: R1.1 R1.2") {
+  for entry in key_entries(lines) {
     symbols = entry.name.char_list()
     if symbols.size != 1 or not is_letter_or_digit(symbols[0]) {
       fail entry.mistake("{entry.name} isn't a single letter or digit")

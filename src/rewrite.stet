@@ -3,13 +3,14 @@ import ./board { Board }
 import ./changes { Change }
 import ./copper { Shape }
 import ./drawing { Drawing, Point, bare }
+import ./parts
 import ./source
 import ./source { Entry }
 
 // `board` is what was read from the file.
 pub fn apply(file: [u8], board: Board, changes: [Change]) -> Text {
   text = file.utf8() else panic("a file that was read is UTF-8")
-  var edits = Edits { key: source.entries(source.split(file).key, "") }
+  var edits = Edits { key: parts.key_entries(source.split(file).key) }
   for change in changes { edits.add(board, change) }
 
   written = text.split_inclusive('\n')
@@ -18,7 +19,7 @@ pub fn apply(file: [u8], board: Board, changes: [Change]) -> Text {
   for number in edits.dropped { lines[number - 1] = "" }
   if not edits.entries.is_empty() {
     last = edits.key[edits.key.size - 1].line - 1
-    lines[last] = followed_by(lines[last], edits.entries, ending_of(written[last - 1]))
+    lines[last] = followed_by(lines[last], edits.entries, ending_near(written, last))
   }
 
   lines.join("")
@@ -87,14 +88,18 @@ fn redrawn(line: Str, cells: Map<Int, Char>) -> Text {
   "{Text.from_chars(row)}{space}{comment}{ending}"
 }
 
-// The file's last line may have no ending. It then gets `usual`, and the new last line has none.
-fn followed_by(line: Str, more: [Text], usual: Str) -> Text {
-  ending = ending_of(line)
-  if ending.is_empty() {
-    "{line}{usual}{more.join(usual)}"
-  } else {
-    "{line}{more.join(ending)}{ending}"
-  }
+// If the file ended at `line` with no line ending, it still ends with none.
+fn followed_by(line: Str, more: [Text], ending: Str) -> Text {
+  added = more.join(ending)
+  if ending_of(line).is_empty() { "{line}{ending}{added}" } else { "{line}{added}{ending}" }
+}
+
+// How an entry's line ends. If it's the file's last and has no ending, the line above stands in for
+// it, and there's always one, since a heading comes first. The lines have to be as the user wrote
+// them, since one that's been dropped has no ending either.
+fn ending_near(written: [Str], entry: Int) -> Str {
+  own = ending_of(written[entry])
+  if own.is_empty() { ending_of(written[entry - 1]) } else { own }
 }
 
 fn ending_of(line: Str) -> Str {

@@ -6,8 +6,8 @@ import ./drawing { Point }
 import ./last_places { Bans, LastPlaces }
 import ./layout { Layout }
 
-// Each ban can double the searches that are left. After this many for one track, only the most
-// promising ban is followed, so that a maze can't keep the program busy for ever.
+// Each ban can double the searches that are left. After this many for one track, all attempts but
+// the most promising are given up, so that a maze can't keep the program busy for ever.
 const most_thorough_searches = 200
 
 data Attempt { bans: Bans, track: List<Patch> }
@@ -19,20 +19,29 @@ pub fn best(layout: Layout, signal: Size) -> List<Patch>? {
   if layout.pieces(signal).size < 2 { return none }
 
   places = LastPlaces(layout, signal)
-  var attempts = List<Attempt>(), untried: List<Bans> = [places.certain_bans(layout)], searches = 0
-  loop {
-    searches += untried.size
-    for bans in untried {
-      if cheapest(layout, signal, bans) is some(track) { attempts.push(Attempt { bans, track }) }
-    }
+  var attempts = search_with_each(layout, signal, [places.certain_bans(layout)]), searches = 1
+  while attempts.find_min_by(attempt => cost(attempt.track)) is some(most_promising) {
+    attempt = attempts.remove(most_promising)
+    remedies = remedies_for(attempt.track, layout, places)
+    if remedies.is_empty() { return attempt.track }
 
-    attempt = attempts.remove(try attempts.find_min_by(attempt => cost(attempt.track)))
-    if searches > most_thorough_searches { attempts.clear() }
-    remedies = laid_twice(attempt.track)
-      else places.taken_by(layout, attempt.track)
-      else return attempt.track
-    untried = remedies.map(more => attempt.bans.plus(more))
+    retries = search_with_each(layout, signal, remedies.map(more => attempt.bans.plus(more)))
+    is_thorough = searches <= most_thorough_searches
+    attempts = if is_thorough { attempts + retries } else { retries }
+    searches += remedies.size
   }
+
+  none
+}
+
+// Has an attempt for each of the bans that leaves a track.
+fn search_with_each(layout: Layout, signal: Size, choices: [Bans]) -> List<Attempt> {
+  choices.filter_map(bans => Attempt { bans, track: try cheapest(layout, signal, bans) })
+}
+
+// The bans that would each prevent what's wrong with a track. There are none if it may be laid.
+fn remedies_for(track: [Patch], layout: Layout, places: LastPlaces) -> List<Bans> {
+  laid_twice(track) else places.taken_by(layout, track) else []
 }
 
 fn cost(track: [Patch]) -> (Int, Int) {
