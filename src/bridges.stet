@@ -2,7 +2,7 @@
 import ./board { Board }
 import ./circuit { Circuit, Link, Node, is_joined }
 import ./ends
-import ./ends { End, Pair }
+import ./ends { End, InRows, Pair }
 import ./faults { Break, Faults, keys_that_disagree }
 
 // A bridge is printed by its ends, and checked by its link.
@@ -115,7 +115,7 @@ fn join_all(take pieces: List<List<End>>) -> List<Pair> {
   while pieces.size > 1 {
     smallest = pieces.remove(pieces.find_min_by(piece => piece.size) else panic("there are pieces"))
     starts = least_crowded(smallest)
-    choices = pieces.map(piece => shortest_bridge(starts, least_crowded(piece)))
+    choices = pieces.map(piece => shortest_bridge(starts, InRows { ends: least_crowded(piece) }))
     nearest = choices.find_min_by(bridge => bridge.length()) else panic("there's another piece")
     bridge = choices[nearest]
     bridges.push(bridge)
@@ -136,11 +136,10 @@ fn least_crowded(piece: [End]) -> List<End> {
   piece.filter(end => end.crowding == best.crowding)
 }
 
-// `goals` are in order of rows.
-fn shortest_bridge(starts: [End], goals: [End]) -> Pair {
-  claim starts.has(result.from) and goals.has(result.to)
+fn shortest_bridge(starts: [End], goals: InRows) -> Pair {
+  claim starts.has(result.from) and goals.ends.has(result.to)
   claim every from in starts {
-    every to in goals { result.length() <= ends.distance(from, to) }
+    every to in goals.ends { result.length() <= ends.distance(from, to) }
   }
 
   ends.nearest(starts, goals, none, (_, _) => true) else panic("a piece has copper")

@@ -9,10 +9,14 @@ fn circuit_of(node_count: Node, links: [(Int, Int)], pins: [(Int, Int)]) -> Circ
   }
 }
 
+fn no_solder(circuit: Circuit) -> Solder {
+  Solder { holders: List.filled(circuit.node_count, none) }
+}
+
 // Every node is as easy to cut as any other.
 fn plan_for(circuit: Circuit) -> Plan {
   effort: List<Effort?> = List.filled(circuit.node_count, Effort.track)
-  suggest(circuit, faults.find(circuit).list_shorts(circuit), effort, Solder {})
+  suggest(circuit, faults.find(circuit).list_shorts(circuit), effort, no_solder(circuit))
 }
 
 test "the cut is on the stray copper, and not on a track that a signal needs" {
@@ -90,7 +94,7 @@ test "signals that hang from another's ring are all freed, if any set of safe cu
     if effort[node] is not none { sets.append(sets.map(cuts => cuts + [node])) }
   }
 
-  plan = suggest(circuit, faults.find(circuit).list_shorts(circuit), effort, Solder {})
+  plan = suggest(circuit, faults.find(circuit).list_shorts(circuit), effort, no_solder(circuit))
   expect plan.tangles.is_empty()
     == sets.any(cuts => is_safe(circuit, cuts) and wrong_joins(circuit, cuts) == 0)
 }

@@ -15,6 +15,10 @@ import ./parts { Crowding }
 // `stub` is the cell of track that the end needs, if there's no copper yet.
 pub data End { at: Point, crowding: Crowding, stub: Shape? = none }
 
+// The order is a type, and not a `require` of the search, so that it's checked just once for a
+// large piece that's searched against each of many others.
+pub data InRows { ends: List<End> } where ends.map(end => end.at.row).is_sorted()
+
 pub data Pair { from: End, to: End }
 
 // In rows plus columns, as a wire that's bent once would run.
@@ -35,13 +39,12 @@ fn is_under(length: Int, limit: Int?) -> Bool {
 // The nearest pair that's allowed, and is shorter than `limit` if there is one. A tie goes to the
 // first of `starts`, and then to the first of `goals`. Those are in order of rows, so only the rows
 // that could beat the best so far are tried.
-pub fn nearest(starts: [End], goals: [End], limit: Int?, allows: fn(End, End) -> Bool) -> Pair? {
-  require goals.map(to => to.at.row).is_sorted()
-  claim if result is some(pair) { starts.has(pair.from) and goals.has(pair.to) }
+pub fn nearest(starts: [End], goals: InRows, limit: Int?, allows: fn(End, End) -> Bool) -> Pair? {
+  claim if result is some(pair) { starts.has(pair.from) and goals.ends.has(pair.to) }
 
   // This covers only an `allows` that edits nothing, so it's of bridges and not of mending's wires.
   claim every from in starts {
-    every to in goals {
+    every to in goals.ends {
       if allows(from, to) and are_within(from, to, limit) {
         result is some(pair) and distance(pair.from, pair.to) <= distance(from, to)
       }
@@ -57,11 +60,11 @@ pub fn nearest(starts: [End], goals: [End], limit: Int?, allows: fn(End, End) ->
     }
 
     invariant every done in starts[..index] {
-      every to in goals { not (allows(done, to) and are_within(done, to, to_beat)) }
+      every to in goals.ends { not (allows(done, to) and are_within(done, to, to_beat)) }
     }
 
-    first = goals.partition_point(to => not is_under(from.at.row - to.at.row, to_beat))
-    for at in first..goals.size {
+    first = goals.ends.partition_point(to => not is_under(from.at.row - to.at.row, to_beat))
+    for at in first..goals.ends.size {
       invariant if best is some(pair) {
         to_beat == distance(pair.from, pair.to)
       } else {
@@ -69,12 +72,14 @@ pub fn nearest(starts: [End], goals: [End], limit: Int?, allows: fn(End, End) ->
       }
 
       invariant every done in starts[..index] {
-        every to in goals { not (allows(done, to) and are_within(done, to, to_beat)) }
+        every to in goals.ends { not (allows(done, to) and are_within(done, to, to_beat)) }
       }
 
-      invariant every to in goals[..at] { not (allows(from, to) and are_within(from, to, to_beat)) }
+      invariant every to in goals.ends[..at] {
+        not (allows(from, to) and are_within(from, to, to_beat))
+      }
 
-      to = goals[at]
+      to = goals.ends[at]
       if not is_under(to.at.row - from.at.row, to_beat) { break }
       length = from.at.distance(to.at)
       if is_under(length, to_beat) and allows(from, to) {

@@ -13,7 +13,10 @@ test "the nearest pair is the first of the shortest that are allowed and within 
   pairs = starts.flat_map(from => goals.map(to => Pair { from, to }))
   refused = pairs.filter(_ => rng.below(3) == 0)
   limit: Int? = each(none, 0, 2, 4)
-  expect nearest(starts, goals, limit, (from, to) => not refused.has(Pair { from, to }))
+  expect nearest(starts, InRows { ends: goals }, limit, (from, to) => not refused.has(Pair {
+    from,
+    to,
+  }))
     == pairs
       .filter(pair => pair.length() < (limit else 99) and not refused.has(pair))
       .min_by(pair => pair.length())

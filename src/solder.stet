@@ -5,10 +5,11 @@ import ./circuit { Node }
 
 pub type Holder = leg | wire(Node)
 
-pub data Solder { holders: Map<Node, Holder> = Map() }
+// `holders` has an item for each node.
+pub data Solder { holders: List<Holder?> }
 
 pub fn Solder.new(board: Board) -> Solder {
-  var holders = Map<Node, Holder>()
+  var holders: List<Holder?> = List.filled(board.circuit.node_count, none)
   for leg in board.parts.legs {
     if board.copper.position(leg.at) is some(cell) { holders[cell] = :leg }
   }
@@ -24,7 +25,7 @@ pub fn Solder.new(board: Board) -> Solder {
 
 // Whether a cell is still held, once the nodes in `gone` have been cut or taken out.
 pub fn Solder.holds(self, cell: Node, gone: Set<Node>) -> Bool {
-  holder = @holders.get(cell) else return false
+  holder = @holders[cell] else return false
   match holder {
     :leg => true
     :wire(wire) => not gone.has(wire)

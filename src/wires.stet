@@ -2,16 +2,16 @@
 // suggesting a bridge.
 import ./copper { Patch }
 import ./ends
-import ./ends { End, Pair }
+import ./ends { End, InRows, Pair }
 import ./last_places { LastPlaces }
 import ./layout { Layout }
 import ./wire_places
 import ./wire_places { stub_of }
 
-// Some places for a wire's end, of one piece and equally crowded, in order of rows.
-data Places { piece: Size, under_parts: Int, ends: List<End> }
+// Some places for a wire's end, of one piece and equally crowded.
+data Places { piece: Size, under_parts: Int, in_rows: InRows }
 
-data Choice { under_parts: Int, pair: Pair }
+data Choice { under_parts: Int, length: Int, pair: Pair }
 
 // Returns the ends of the wire that has the fewest under parts, and then is the shortest. A tie
 // goes to the first that's found.
@@ -29,10 +29,14 @@ pub fn best(layout: Layout, signal: Size) -> Pair? {
       if under_parts > fewest { continue }
 
       // With fewer ends under parts, a wire of any length is better.
-      limit = if under_parts == fewest { chosen?.pair.length() } else { none }
-      pair = ends.nearest(starts.ends, goals.ends, limit, (from, to) => rules.allow(from, to))
-        else continue
-      chosen = Choice { under_parts, pair }
+      limit = if under_parts == fewest { chosen?.length } else { none }
+      pair = ends.nearest(
+        starts.in_rows.ends,
+        goals.in_rows,
+        limit,
+        (from, to) => rules.allow(from, to),
+      ) else continue
+      chosen = Choice { under_parts, length: pair.length(), pair }
     }
   }
 
@@ -40,9 +44,13 @@ pub fn best(layout: Layout, signal: Size) -> Pair? {
 }
 
 fn places_of(layout: Layout, signal: Size, piece: Size) -> List<Places> {
-  in_rows = wire_places.of_piece(layout, signal, piece).sorted_by(end => end.at.row)
-  in_rows.group_by(end => end.crowding).map((crowding, alike) => {
-    Places { piece, under_parts: if crowding == :clear { 0 } else { 1 }, ends: alike }
+  sorted = wire_places.of_piece(layout, signal, piece).sorted_by(end => end.at.row)
+  sorted.group_by(end => end.crowding).map((crowding, alike) => {
+    Places {
+      piece,
+      under_parts: if crowding == :clear { 0 } else { 1 },
+      in_rows: InRows { ends: alike },
+    }
   })
 }
 
