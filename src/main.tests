@@ -1,6 +1,6 @@
 // These tests run the real main on a simulated machine.
 import server/scenarios { CommandResult, run_command, start_command }
-import ./sketch { sketch }
+import ./sketch { file_of, sketch }
 
 fn good_board() -> Text { sketch("P.P.", ".o-o", "P: a b", "GND: a b") }
 
@@ -40,11 +40,11 @@ test "the report begins with the side that it shows" with scenarios {
 
 // K's track runs between J's two pins.
 fn crossed(parts_row: Str, key: Str) -> Text {
-  "[parts]\n@@.....\n.A.B.A.\n{parts_row}\n@..B...\n[copper]\n.....@@\n.o.o.o.\n.|.|.|.\n...o..@\n"
-    + "[key]\n{key}\n[nets]\nSIG: J.1 J.2\nGND: K.1 K.2\n"
+  parts = "@@...../.A.B.A./{parts_row}/@..B..."
+  file_of(parts, ".....@@/.o.o.o./.|.|.|./...o..@", key, "SIG: J.1 J.2/GND: K.1 K.2")
 }
 
-const crossed_key = "A: J.1 J.2\nB: K.1 K.2"
+const crossed_key = "A: J.1 J.2/B: K.1 K.2"
 
 test "from below, a bridge has the same row and column numbers as from above" with scenarios {
   with_tool(() => {
@@ -74,7 +74,7 @@ test "from below, a bridge has the same row and column numbers as from above" wi
 
 test "a board passes once that bridge is drawn, across another net's track" with scenarios {
   with_tool(() => {
-    expect run_command("-", input: crossed(".1---1.", "{crossed_key}\n1: wire")) == pass([
+    expect run_command("-", input: crossed(".1---1.", "{crossed_key}/1: wire")) == pass([
       "   1 2 3 4 5 6 7",
       "1  @ @ . . . . .",
       "2  . A . B . A .",
@@ -85,8 +85,8 @@ test "a board passes once that bridge is drawn, across another net's track" with
 }
 
 test "a report with nothing to suggest says why, for each fault" with scenarios {
-  file = "[parts]\n@@......\n.P.PP.P.\n@.......\n[copper]\n......@@\n...##.o.\n.......@\n"
-    + "[key]\nP: a b c d\n[nets]\nVCC: a b d\n"
+  file =
+    file_of("@@....../.P.PP.P./@.......", "......@@/...##.o./.......@", "P: a b c d", "VCC: a b d")
   with_tool(() => {
     run = run_command("", input: file)
     expect run.exit_code == 1 and run.stderr == ""
@@ -128,7 +128,7 @@ test "copper that's drawn from above is refused" with scenarios {
 
 test "a key that names too many pins is refused, with or without --mend" with scenarios {
   with_tool(() => {
-    expect run_command(each("", "--mend"), input: crossed(".......", "A: J.1 J.2 J.3\nB: K.1 K.2"))
+    expect run_command(each("", "--mend"), input: crossed(".......", "A: J.1 J.2 J.3/B: K.1 K.2"))
       == refusal("line 12: [key] names 3 pins, but A is drawn 2 times in [parts]")
   })
 }
@@ -166,9 +166,7 @@ test "a net is still broken if one of its lines has a no-break space" with scena
 
 // A track with a gap of one row, which is drawn as `gap` on both sides.
 fn board_with_gap(gap: Str, nets: Str) -> Text {
-  parts = "[parts]\n@@..\n@.A.\n..|.\n{gap}\n..|.\n..A.\n"
-  copper = "[copper]\n..@@\n.o.@\n.|..\n{gap}\n.|..\n.o..\n"
-  "{parts}{copper}[key]\nA: P.1 P.2\n[nets]\n{nets}\n"
+  file_of("@@../@.A./..|./{gap}/..|./..A.", "..@@/.o.@/.|../{gap}/.|../.o..", "A: P.1 P.2", nets)
 }
 
 fn refusal(message: Str) -> CommandResult {
@@ -194,7 +192,7 @@ fn pass(picture: [Str]) -> CommandResult {
 
 test "a bare row with a dot and a comment keeps its gap" with scenarios {
   with_tool(() => {
-    file = board_with_gap(".     ; this gap is meant", "IN: P.1\nOUT: P.2")
+    file = board_with_gap(".     ; this gap is meant", "IN: P.1/OUT: P.2")
     expect run_command("", input: file) == pass([
       "   1 2 3 4",
       "1  @ @ . .",
@@ -256,14 +254,13 @@ test "every other kind of comment is accepted, and takes up no row" with scenari
 
 // Two parts, whose pins are J.1, J.2, K.1 and K.2. [nets] is on line 10.
 fn two_parts(copper: Str, nets: Str) -> Text {
-  drawings = "[parts]\n@@.......\n@A.A.B.B.\n[copper]\n.......@@\n{copper}\n"
-  "{drawings}[key]\nA: J.1 J.2\nB: K.1 K.2\n[nets]\n{nets}\n"
+  file_of("@@......./@A.A.B.B.", ".......@@/{copper}", "A: J.1 J.2/B: K.1 K.2", nets)
 }
 
 const spell_alike = "Spell them alike, or rename one"
 
 test "GND and Gnd are refused, whether they're apart or joined" with scenarios {
-  file = two_parts(each(".o-o.o-o@", ".o-o-o-o@"), "GND: J.1 J.2\nGnd: K.1 K.2")
+  file = two_parts(each(".o-o.o-o@", ".o-o-o-o@"), "GND: J.1 J.2/Gnd: K.1 K.2")
   with_tool(() => {
     expect run_command("", input: file)
       == refusal("line 12: Gnd differs only in case from GND on line 11. {spell_alike}")
@@ -271,7 +268,7 @@ test "GND and Gnd are refused, whether they're apart or joined" with scenarios {
 }
 
 test "a slip of case is refused in an accented name, some lines later" with scenarios {
-  file = two_parts(".o-o.o-o@", "ENTRÉE: J.1\nENTRÉE: J.2\nOUT: K.1\nentrée: K.2")
+  file = two_parts(".o-o.o-o@", "ENTRÉE: J.1/ENTRÉE: J.2/OUT: K.1/entrée: K.2")
   with_tool(() => {
     expect run_command("", input: file)
       == refusal("line 14: entrée differs only in case from ENTRÉE on line 11. {spell_alike}")

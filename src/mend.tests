@@ -1,7 +1,7 @@
 // These tests run the real main with --mend, on a simulated machine.
 import server/scenarios { CommandResult, read_file, run_command, start_command }
 import ./main
-import ./sketch { sketch }
+import ./sketch { file_of, lettered, sketch }
 
 const passes = "No shorts and no breaks. The board matches its nets.\n"
 
@@ -101,11 +101,6 @@ test "the README's example gets a cut and a track" with scenarios {
     stderr: "Cut the copper at row 3, column 6, to separate VCC from SENSE.\n"
       + "Laid a track for CATHODE from row 6, column 12 to row 7, column 12.\n{passes}",
   }
-}
-
-// Rows are separated by slashes, as in a sketch, but the holes are drawn too.
-fn file_of(parts: Str, copper: Str, key: Str, nets: Str) -> Text {
-  "[parts]/{parts}/[copper]/{copper}/[key]/{key}/[nets]/{nets}/".replace("/", "\n")
 }
 
 // Expects that the board passes once its copper is `after`, and returns what was said.
@@ -271,18 +266,7 @@ test "a track doesn't take the last place for a later net's wire" with scenarios
 
 // Each letter of `parts` is a leg on a pad. A and B are nets, in the order given, and x is unused.
 fn pads_only(parts: Str, order: Str) -> Text {
-  below = parts.split('/').map(row => {
-    Text.from_chars(row.char_list().reversed())
-      .replace("A", "o")
-      .replace("B", "o")
-      .replace("x", "o")
-  })
-
-  entries = "{order}x".char_list().map(letter => {
-    "{letter}: {List.filled_by(parts.count("{letter}"), leg => "{letter}{leg}").join(" ")}"
-  })
-
-  file_of(parts, below.join("/"), entries.join("/"), entries[..2].join("/"))
+  lettered(parts, parts.replace("A", "o").replace("B", "o").replace("x", "o"), nets: order)
 }
 
 // The nets that were given something, in order.

@@ -1,3 +1,5 @@
+import ./sketch { overdrawn }
+
 // Rows are separated by slashes.
 fn cells_of(picture: Str) -> Map<Point, Shape> {
   var cells = Map<Point, Shape>()
@@ -14,12 +16,8 @@ fn cells_of(picture: Str) -> Map<Point, Shape> {
 
 // The picture, with a * for each cell that follows the one at a row and a column.
 fn followed(picture: Str, row: Int, column: Int) -> Text {
-  var rows = picture.split('/').map(line => line.char_list())
-  for found in arms(cells_of(picture), Point { row, column }) {
-    for at in found { rows[at.row][at.column] = '*' }
-  }
-
-  rows.map(symbols => Text.from_chars(symbols)).join("/")
+  cells = arms(cells_of(picture), Point { row, column }).flat_map(found => found)
+  overdrawn(picture, cells.map(at => (at.row, at.column, '*')))
 }
 
 test followed {

@@ -1,37 +1,22 @@
 import ./board
-import ./sketch { sketch }
+import ./sketch { lettered, overdrawn, sketch }
 
-fn mirrored(picture: Str) -> Text {
-  picture.split('/').map(row => Text.from_chars(row.char_list().reversed())).join("/")
-}
-
-// Both pictures are seen from above here. Each letter of `parts` is a leg of the net of that name,
-// each digit is a wire's end, and each % is a cut. The cuts are made in reading order.
+// The drawings are as `lettered` takes them, and get a hole in a row above. Each % of `parts` is a
+// cut, and the cuts are made in reading order.
 fn planned(parts: Str, copper: Str) -> List<List<Point>> {
-  var key = List<Text>(), nets = List<Text>(), cut_at = List<Point>()
-  for row, line in parts.split('/').list() {
-    for column, symbol in line.char_list() {
-      match symbol {
-        'A'..='Z' => {
-          key.push("{symbol}: p{row}.{column}")
-          nets.push("{symbol}: p{row}.{column}")
-        }
-        '1'..='9' => key.push_unique("{symbol}: wire")
-        '%' => cut_at.push(Point { row: row + 1, column })
-        else => {}
-      }
-    }
-  }
+  drawn = board.read(lettered("@/{parts}", "@/{copper}"))
+  cuts: List<Node> = drawn.above.cells.filter_map((at, symbol) => {
+    if symbol != '%' { return none }
+    drawn.copper.position(at) else panic("a cut is in copper")
+  })
 
-  drawn = board.read(sketch(parts, mirrored(copper), key.join("/"), nets.join("/")))
-  plan(drawn, cut_at.map(at => drawn.copper.position(at) else panic("a cut is in copper"))).values()
+  plan(drawn, cuts).values()
 }
 
 // The copper, with a * for each cell of a track that goes.
 fn rubbed(parts: Str, copper: Str) -> Text {
-  var rows = copper.split('/').map(line => line.char_list())
-  for at in planned(parts, copper).flat_map(track => track) { rows[at.row - 1][at.column] = '*' }
-  rows.map(symbols => Text.from_chars(symbols)).join("/")
+  cells = planned(parts, copper).flat_map(track => track)
+  overdrawn(copper, cells.map(at => (at.row - 1, at.column, '*')))
 }
 
 test rubbed {

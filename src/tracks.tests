@@ -1,21 +1,13 @@
 import ./board
 import ./faults
+import ./sketch { lettered, overdrawn }
 
-// The copper after the best track between the legs that are drawn as A. Both drawings are given
-// from above, with slashes between their rows. Any other leg is an unused pin.
+// The copper after the best track between the legs that are drawn as A. The drawings are as
+// `lettered` takes them, and get a hole so far below that its screw is out of the way.
 fn with_track(parts: Str, copper: Str) -> Text {
-  legs = List.filled_by(parts.count("A"), leg => "a{leg}").join(" ")
-  others = List.filled_by(parts.count("x"), leg => "x: x{leg}").join("/")
-  var rows = copper.split('/').map(row => row.char_list())
-  below = rows.map(row => Text.from_chars(row.reversed())).join("/")
-  hole = "@".pad_start(rows[0].size)
-  file = "[parts]/{parts}//@/[copper]/{below}//{hole}/[key]/A: {legs}/{others}/[nets]/N: {legs}"
-  drawn = board.read(file.replace("/", "\n"))
-  for patch in best(Layout(drawn, faults.find(drawn.circuit)), 0) else [] {
-    rows[patch.at.row][patch.at.column] = patch.shape.symbol
-  }
-
-  rows.map(row => Text.from_chars(row)).join("/")
+  drawn = board.read(lettered("{parts}//@", "{copper}//@"))
+  track = best(Layout(drawn, faults.find(drawn.circuit)), 0) else []
+  overdrawn(copper, track.map(patch => (patch.at.row, patch.at.column, patch.shape.symbol)))
 }
 
 test "of three pieces, the nearest two are joined first" {
