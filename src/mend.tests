@@ -1,55 +1,14 @@
 // These tests run the real main with --mend, on a simulated machine.
-import server/scenarios { CommandResult, read_file, run_command, start_command }
+import server/scenarios { CommandResult, start_command }
 import ./main
+import ./mend_command { expect_copper, mended, passes, symmetric }
 import ./sketch { file_of, lettered, sketch }
-
-const passes = "No shorts and no breaks. The board matches its nets.\n"
-
-// Also expects that mending the result changes nothing, and that its report has the same verdict.
-fn mended(file: Str, options: Str = "") -> CommandResult {
-  var run = CommandResult { exit_code: 0 }
-  scenarios.run(main.main, autostart: false, files: [("board", "{file}")], () => {
-    run = run_command("--mend {options} board")
-    expect read_file("board") == file
-    if run.exit_code > 1 { return }
-
-    again = run_command("--mend", input: run.stdout)
-    expect again.stdout == run.stdout and run.stderr.ends_with(again.stderr)
-    checked = run_command("", input: run.stdout)
-    expect checked.exit_code == run.exit_code
-    expect checked.stdout.replace("\n\n", "\n").ends_with(again.stderr)
-  })
-
-  run
-}
-
-const symmetric = "Warning: the mounting holes are symmetric, so they can't confirm that [copper] is drawn from below,\n  with the board turned over from left to right.\n"
 
 test "a board that passes comes back unchanged, whatever the side" with scenarios {
   file = "; a good board\n[nets]\nSIG:  J.1   J.2  \n\n[key]\nA: J.1 J.2 ; a socket\n"
     + "[copper]\n      @@   \n  o--o @\n[parts]\n@@\n@ A==A   ; no newline at the end"
   expect mended(file, "--side below")
     == CommandResult { exit_code: 0, stdout: file, stderr: passes }
-}
-
-test "the report's cuts are made and listed, before the warnings and the verdict" with scenarios {
-  expect mended(sketch("P.P1.1P", "o-.-o-o", "P: a b c/1: wire")) == CommandResult {
-    exit_code: 0,
-    stdout: sketch("P.P...P", "o-.-o.o", "P: a b c"),
-    stderr: "Took out wire 1, from row 2, column 4 to row 2, column 6, "
-      + "to separate unused pin c from unused pin a and unused pin b.\n"
-      + "Cut the copper at row 2, column 2, to separate unused pin a from unused pin b.\n"
-      + "{symmetric}{passes}",
-  }
-}
-
-test "a short that no single cut mends stays a fault" with scenarios {
-  file = sketch("PP", "##", "P: a b")
-  expect mended(file) == CommandResult {
-    exit_code: 1,
-    stdout: file,
-    stderr: "{symmetric}1 short and 0 breaks. Don't etch yet.\n",
-  }
 }
 
 test "bad input is refused as it is without --mend" with scenarios {
@@ -101,13 +60,6 @@ test "the README's example gets a cut and a track" with scenarios {
     stderr: "Cut the copper at row 3, column 6, to separate VCC from SENSE.\n"
       + "Laid a track for CATHODE from row 6, column 12 to row 7, column 12.\n{passes}",
   }
-}
-
-// Expects that the board passes once its copper is `after`, and returns what was said.
-fn expect_copper(parts: Str, before: Str, after: Str, key: Str, nets: Str) -> Text {
-  run = mended(file_of(parts, before, key, nets))
-  expect run.stdout == file_of(parts, after, key, nets) and run.exit_code == 0
-  run.stderr
 }
 
 test "a crossing is cut, and a track goes round another signal to the side of a track"
@@ -309,149 +261,6 @@ test "a net that was held back gets another turn, once the other is joined" with
   ]
 }
 
-test "a track too many is rubbed out from pad to pad" with scenarios {
-  good = nightlight_mended.utf8_lossy().replace("a short and a break", "a track too many")
-  var lines = good.lines().map(line => "{line}")
-  for line in 19..24 { lines[line] = "{lines[line][..15]}|." }
-  expect mended(lines.join("\n") + "\n") == CommandResult {
-    exit_code: 0,
-    stdout: good,
-    stderr: "Cut the copper at row 4, column 2, to separate VCC from GND.\n"
-      + "Rubbed out the track from row 4, column 2 to row 8, column 2.\n{passes}",
-  }
-}
-
-const two_rails = "@@........../............/..A.......A./............/............/............/..B.......B./@..........."
-const rails_key = "A: R1.1 R2.1/B: R1.2 R2.2"
-const rails_nets = "IN: R1.1 R2.1/OUT: R1.2 R2.2"
-const bent_short = "..........@@/............/.o---+---o../.....|....../.....+---+../.........|../.o-------o../...........@"
-
-test "a track is rubbed out round its bends, and listed by its ends and corners" with scenarios {
-  said = expect_copper(
-    two_rails,
-    bent_short,
-    "..........@@/............/.o---+---o../............/............/............/.o-------o../...........@",
-    rails_key,
-    rails_nets,
-  )
-
-  expect said
-    == "Cut the copper at row 4, column 7, to separate IN from OUT.\n"
-      + "Rubbed out the track from row 4, column 7 "
-      + "to row 5, column 7 to row 5, column 3 to row 6, column 3.\n{passes}"
-}
-
-test "without --mend, the report still suggests a single cut" with scenarios {
-  file = file_of(two_rails, bent_short, rails_key, rails_nets)
-  scenarios.run(main.main, autostart: false, files: [("board", file)], () => {
-    run = run_command("board")
-    expect run.exit_code == 1 and run.stderr == ""
-    expect run.stdout == """
-      Seen from ABOVE, the parts side, with the copper showing through.
-
-                           1 1 1
-         1 2 3 4 5 6 7 8 9 0 1 2
-      1  @ @ . . . . . . . . . .
-      2  . . . . . . . . . . . .
-      3  . . A!-!-!-!+!------A .   <- short 1
-      4  . . . . . . |%. . . . .   <- short 1
-      5  . . +!-!-!-!+!. . . . .   <- short 1
-      6  . . |!. . . . . . . . .   <- short 1
-      7  . . B!--------------B .   <- short 1
-      8  @ . . . . . . . . . . .
-
-         ! follows the path of a short
-         % follows a place to cut
-
-      Short 1: IN (R1.1 R2.1) and OUT (R1.2 R2.2) are joined.
-        Cut the copper at row 4, column 7 (file line 14, column 6),
-          to separate IN from OUT.
-
-      1 short and 0 breaks. Don't etch yet.
-
-      """
-  })
-}
-
-test "rubbing out stops at a solid area and a track's side, and spares another loose end"
-    with scenarios {
-  said = expect_copper(
-    two_rails,
-    "..........@@/.########.../.########o../....|......./....|..|..../....|..|..../.o-------o../...........@",
-    "..........@@/.########.../.########o../............/.......|..../.......|..../.o-------o../...........@",
-    rails_key,
-    rails_nets,
-  )
-
-  expect said.lines()[1] == "Rubbed out the track from row 4, column 8 to row 6, column 8."
-}
-
-test "rubbing out stops at a pad with no leg, and what's beyond it stays" with scenarios {
-  said = expect_copper(
-    "@@............/............../..A.........B./............../..A.........B./@.............",
-    "............@@/............../.o----o----o../.|.........|../.o.........o../.............@",
-    "............@@/............../.o....o----o../.|.........|../.o.........o../.............@",
-    rails_key,
-    rails_nets,
-  )
-
-  expect said.lines()[1] == "Rubbed out the track from row 3, column 9 to row 3, column 12."
-}
-
-test "a new track uses the room that a rubbed one leaves" with scenarios {
-  said = expect_copper(
-    "@@..C..../........./A.......B/........./@...C....",
-    "....o..@@/........./o-------o/........./....o...@",
-    "....o..@@/....|..../o...|...o/....|..../....o...@",
-    "A: R1.1/B: R1.2/C: J1.1 J1.2",
-    "IN: R1.1/OUT: R1.2/GND: J1.1 J1.2",
-  )
-
-  expect said.lines()[2] == "Laid a track for GND from row 2, column 5 to row 4, column 5."
-}
-
-test "a cut in a bend takes its track, and one in a solid area takes only that cell"
-    with scenarios {
-  said = expect_copper(
-    "@@........../............/..A.B..C..../............/.........D../@...........",
-    "..........@@/............/...+o..o#o../..++......../..o........./...........@",
-    "..........@@/............/....o..o.o../............/..o........./...........@",
-    "A: P.1/B: P.2/C: P.3/D: P.4",
-    "N1: P.1/N2: P.2/N3: P.3/N4: P.4",
-  )
-
-  expect said.lines() == [
-    "Cut the copper at row 3, column 4, to separate N1 from N2.",
-    "Cut the copper at row 3, column 9, to separate N3 from N4.",
-    "Rubbed out the track from row 3, column 9 to row 4, column 9 to row 4, column 10.",
-    passes.trim_end(),
-  ]
-}
-
-test "a wrong track that runs on from a right one is rubbed out only as far as the leg"
-    with scenarios {
-  expect mended(sketch("P.P...P", "o-----o", "P: a b c", "X: a b")) == CommandResult {
-    exit_code: 0,
-    stdout: sketch("P.P...P", "o...--o", "P: a b c", "X: a b"),
-    stderr: "Cut the copper at row 2, column 6, to separate X from unused pin c.\n"
-      + "Rubbed out the track from row 2, column 4 to row 2, column 6.\n{symmetric}{passes}",
-  }
-}
-
-test "a leg that no correct join needs keeps its copper too" with scenarios {
-  expect mended(sketch("P.P.P", "o---o", "P: a b c", "X: b")) == CommandResult {
-    exit_code: 0,
-    stdout: sketch("P.P.P", "o.-.o", "P: a b c", "X: b"),
-    stderr: "Cut the copper at row 2, column 4, to separate unused pin c from unused pin a and X.\n"
-      + "Cut the copper at row 2, column 2, to separate unused pin a from X.\n{symmetric}{passes}",
-  }
-}
-
-test "taking out a wire takes no copper" with scenarios {
-  expect mended(sketch("P.1.1.P", "o--.--o", "P: a b/1: wire")).stdout
-    == sketch("P.....P", "o--.--o", "P: a b")
-}
-
 test "a track goes round the copper by a screw, and not through it" with scenarios {
   _ = expect_copper(
     "........./A...@...A/........./........./........./@.......@",
@@ -505,109 +314,6 @@ test "copper by a screw is out of bounds once a cut frees it, and so is what a w
 
   run = mended(file_of(parts, copper, "A: a b/{key}", "N: a b"))
   expect run.exit_code == 0 and run.stdout.contains("\no-.#.-o\n")
-}
-
-const nightlight_fixed: [u8] = embed "../examples/nightlight-fixed.txt"
-
-test "a cut names the pin that was left out of its net" with scenarios {
-  file = nightlight_fixed.utf8_lossy().replace("VCC: BAT.+ R1.1 R2.1", "VCC: BAT.+ R1.1")
-  expect mended(file) == CommandResult {
-    exit_code: 0,
-    stdout: file.replace("...o-------o---+.", "...o.......o---+."),
-    stderr: "Cut the copper at row 2, column 13, to separate VCC from unused pin R2.1.\n"
-      + "Rubbed out the track from row 2, column 7 to row 2, column 13.\n{passes}",
-  }
-}
-
-test "a wire that's taken out says what that separates" with scenarios {
-  said = mended(sketch("P.1.1.P", "o--.--o", "P: a b/1: wire", "A: a/B: b")).stderr
-  expect said.lines()[0]
-    == "Took out wire 1, from row 2, column 3 to row 2, column 5, to separate A from B."
-}
-
-test "rubbing out leaves each leg on a strip its copper, even an unused one" with scenarios {
-  said = expect_copper(
-    "@@......./........./.P.P.P.P./@........",
-    ".......@@/........./.-------./........@",
-    ".......@@/........./.-.-.---./........@",
-    "P: a b c nc",
-    "A: a b/B: c",
-  )
-
-  expect not said.contains("Warning")
-}
-
-test "a leg where no pad would fit keeps its copper, so a track can join it" with scenarios {
-  said = expect_copper(
-    "@@......./......P../..P.P..../........./@.....P..",
-    ".......@@/..###..../....--o../........./..o.....@",
-    ".......@@/..###..../....-.o../....|..../..o-+...@",
-    "P: g a b d",
-    "A: a/B: b d/GND: g",
-  )
-
-  expect said.contains("Laid a track for B")
-}
-
-test "rubbing out leaves the end of a wire its copper" with scenarios {
-  _ = expect_copper(
-    "@@...../A.1...B/......./@.1....",
-    ".....@@/o-----o/......./....o.@",
-    ".....@@/o...--o/......./....o.@",
-    "A: a/B: b/1: wire",
-    "A: a/B: b",
-  )
-}
-
-fn wire_on_a_track() -> Text {
-  file_of(
-    "@@...../.P1P.../......./@.1..P.",
-    ".....@@/...o-o./......./.o--o.@",
-    "P: a b c/1: wire",
-    "A: a/B: b/C: c",
-  )
-}
-
-test "the report cuts under the end of a wire that it has taken out" with scenarios {
-  scenarios.run(main.main, autostart: false, files: [("board", wire_on_a_track())], () => {
-    run = run_command("board")
-    expect run.exit_code == 1 and run.stderr == ""
-    expect run.stdout == """
-      Seen from ABOVE, the parts side, with the copper showing through.
-
-         1 2 3 4 5 6 7
-      1  @ @ . . . . .
-      2  . P!1%P!. . .   <- short 1
-      3  . . . . . . .
-      4  @ . 1%-!-!P!.   <- short 1
-
-         ! follows the path of a short
-         % follows a place to cut
-
-      Short 1: A (a), B (b) and C (c) are joined.
-        Take out wire 1,
-          to separate C from A and B.
-        Cut the copper at row 2, column 3 (file line 8, column 5),
-          to separate A from B.
-
-      1 short and 0 breaks. Don't etch yet.
-
-      """
-  })
-}
-
-test "a wire is taken out, and then the cell under its end is cut" with scenarios {
-  expect mended(wire_on_a_track()) == CommandResult {
-    exit_code: 0,
-    stdout: file_of(
-      "@@...../.P.P.../......./@....P.",
-      ".....@@/...o.o./......./.o--o.@",
-      "P: a b c",
-      "A: a/B: b/C: c",
-    ),
-    stderr: "Took out wire 1, from row 2, column 3 to row 4, column 3, to separate C from A and B.\n"
-      + "Cut the copper at row 2, column 3, to separate A from B.\n{passes}",
-  }
 }
 
 test "cells that were laid for a wire's ends, and join by themselves, are a track with no wire"
