@@ -1,122 +1,18 @@
 // Mends random boards, and follows what's listed on the slow model, one change at a time.
-import random
 import ./board
 import ./change_list
 import ./faults
 import ./mend
-import ./random_board { File, Model, Spot, cell_count, cell_of, random_model, spot_of }
+import ./model_board { File, Model, Spot, through }
+import ./random_board {
+  branched_model, crowded_model, random_model, ringed_model, sparse_model, tracked_model,
+}
 import ./report
 import ./rewrite
 import ./slow_board { Place, Slow, around }
 
 // The model tries every track of up to this many cells.
 const longest_tried = 6
-
-// Most random boards are too full for a track, so some of their copper is taken away. The nets are
-// renumbered in the order that [nets] has them.
-fn sparse_model(seed: u64) -> Model {
-  var model = random_model(seed), rng = random.new(seed +% 1), order = List<Int>()
-  kept = rng.below(5)
-  for edit symbol in model.copper {
-    if rng.below(4) >= kept { symbol = '.' }
-  }
-
-  for edit net in model.nets {
-    if net >= 3 { continue }
-    order.push_unique(net)
-    net = order.find(net) else panic("it was just added")
-  }
-
-  model
-}
-
-// Random copper seldom makes a long track, so most of it gives way to tracks between legs. They run
-// under other legs and wire ends, and across each other.
-fn tracked_model(seed: u64) -> Model {
-  var model = sparse_model(seed), rng = random.new(seed +% 2)
-  for edit symbol in model.copper {
-    if rng.below(3) > 0 { symbol = '.' }
-  }
-
-  drawable = model.file().in_copper
-  for _ in 0..2 + rng.below(3) {
-    start = spot_of(model.legs[rng.below(model.legs.size)])
-    end = spot_of(model.legs[rng.below(model.legs.size)])
-    path = through([start, (start.0, end.1), end])
-    for at, spot in path {
-      cell = cell_of(spot) else panic("the path is on the board")
-      if not drawable.has(spot) or model.holes.has(cell) { continue }
-      if path.get(at - 1) is some(from) and path.get(at + 1) is some(to) {
-        model.copper[cell] = if from.0 == to.0 { '-' } else if from.1 == to.1 { '|' } else { '+' }
-      } else if model.copper[cell] == '.' {
-        model.copper[cell] = 'o'
-      }
-    }
-  }
-
-  model
-}
-
-// One track runs along the middle row, and each leg that's above or below it has a branch to it.
-fn branched_model(seed: u64) -> Model {
-  var model = sparse_model(seed)
-  drawable = model.file().in_copper
-  for cell, edit symbol in model.copper {
-    (row, column) = spot_of(cell)
-    if not drawable.has((row, column)) or model.holes.has(cell) { continue }
-    is_on_a_branch =
-      model.legs.map(spot_of).any(leg => through([leg, (2, leg.1)]).has((row, column)))
-    symbol = if row == 2 { '-' } else if is_on_a_branch { '|' } else { '.' }
-  }
-
-  model
-}
-
-// Solid copper lies round the screws, where a track would be glad of it.
-fn ringed_model(seed: u64) -> Model {
-  var model = sparse_model(seed), rng = random.new(seed +% 3)
-  slow = Slow(model, model.file())
-  for cell, edit symbol in model.copper {
-    spot = spot_of(cell)
-    is_free = slow.in_copper.has(spot) and not model.holes.has(cell) and not model.legs.has(cell)
-    if is_free and slow.is_by_a_screw(spot) and rng.below(3) > 0 { symbol = '#' }
-  }
-
-  model
-}
-
-// One net's pads stand among many unused ones, so a track can seldom turn, and wires need cells.
-fn crowded_model(seed: u64) -> Model {
-  model = random_model(seed)
-  file = model.file()
-  var rng = random.new(seed +% 4)
-  legs = List.filled_by(cell_count, cell => cell).filter(cell => {
-    is_drawn = file.in_parts.has(spot_of(cell)) and file.in_copper.has(spot_of(cell))
-    is_drawn and not model.holes.has(cell) and rng.below(2) == 0
-  })
-
-  Model {
-    ..model,
-    copper: List.filled_by(cell_count, cell => if legs.has(cell) { 'o' } else { '.' }),
-    legs,
-    letters: legs.map(_ => 'P'),
-    nets: legs.map(cell => if rng.below(3) == 0 { 0 } else { 3 + cell }),
-    wires: [],
-  }
-}
-
-// Every spot of a run that's given by its ends and corners.
-fn through(corners: [Spot]) -> List<Spot> {
-  var at = corners[0], spots: List<Spot> = [at]
-  for corner in corners {
-    while at != corner {
-      at = (at.0 + (corner.0 - at.0).sign(), at.1 + (corner.1 - at.1).sign())
-      spots.push(at)
-    }
-  }
-
-  spots
-}
 
 data Outcome { file: Text, said: List<Text> }
 

@@ -1,11 +1,11 @@
 // Checks the whole report on random boards, against a slow model that shares no code with the
 // program. The model follows the suggestions just as they're printed.
-import random
 import server/scenarios { run_command }
 import ./board
 import ./faults
 import ./main
-import ./random_board { Model, Spot, cell_count, cell_of, random_model, spot_of, width }
+import ./model_board { Model, Spot, cell_count, cell_of, distance, spot_of, width }
+import ./random_board { random_model, wired_model }
 import ./report
 import ./view { Side }
 
@@ -115,36 +115,6 @@ fn Model.follow(edit self, line: Str, original: Model) {
 
 fn is_suggestion(line: Str) -> Bool {
   line.starts_with("  Cut") or line.starts_with("  Take") or line.starts_with("  Add")
-}
-
-// Random copper seldom needs a cut where a wire ended. Here two wires end among the legs, and
-// little else holds those together.
-fn wired_model(seed: u64) -> Model {
-  var model = random_model(seed), rng = random.new(seed +% 1)
-  file = model.file()
-  cells = counting(0, cell_count - 1).filter(cell => {
-    file.in_parts.has(spot_of(cell))
-      and file.in_copper.has(spot_of(cell))
-      and not model.holes.has(cell)
-  })
-
-  ends = cells
-    .filter(cell => not model.legs.has(cell))
-    .sorted_by(cell => -model.legs.count(leg => distance(cell, leg) == 1))
-  model.wires = [(ends[0], ends[2]), (ends[1], ends[3])]
-  for leg, edit net in model.nets {
-    if rng.below(2) == 0 { net = 3 + leg }
-  }
-
-  for cell in cells {
-    if model.is_soldered(cell) {
-      model.copper[cell] = if model.legs.has(cell) { 'o' } else { '+' }
-    } else if rng.below(6) > 0 {
-      model.copper[cell] = '.'
-    }
-  }
-
-  model
 }
 
 test "the shorts and breaks are the model's" (seed: u64) {
@@ -310,10 +280,6 @@ test "a short's first cut is one of the best, unless the best would leave more j
 // Lower is a better place for a bridge to end.
 fn Model.crowding(self, cell: Int) -> Int {
   if @is_soldered(cell) { 2 } else if @bodies.has(cell) { 1 } else { 0 }
-}
-
-fn distance(a: Int, b: Int) -> Int {
-  (a / width - b / width).abs() + (a % width - b % width).abs()
 }
 
 test "each bridge is the shortest between the clearest cells of its pieces" (seed: u64) {

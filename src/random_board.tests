@@ -1,46 +1,9 @@
-// Random boards, and the files that a user might draw them in. It shares no code with the program.
+// Each kind of random board that the models are tried on. It shares no code with the program.
 import random
+import ./model_board { Model, Sheet, cell_count, cell_of, distance, height, spot_of, through }
+import ./slow_board { Slow }
 
-pub const height = 5
-pub const width = 6
-pub const cell_count = height * width
-
-// A row and a column as seen from above. The board begins at (0, 0), and margins lie around it.
-pub type Spot = (Int, Int)
-
-pub fn spot_of(cell: Int) -> Spot { (cell / width, cell % width) }
-
-pub fn cell_of(spot: Spot) -> Int? {
-  (row, column) = spot
-  if 0 <= row < height and 0 <= column < width { row * width + column } else { none }
-}
-
-// How one side is drawn. A margin of -1 leaves a row or a column out, so that the other drawing
-// reaches beyond this one.
-pub data Sheet {
-  is_from_below: Bool,
-  top: Int,
-  bottom: Int,
-  left: Int,
-  margin: Char,
-  bare: Char,
-  remark_row: Int,  // has a comment after it, and a line of comment above it
-}
-
-// Cells are numbered in reading order, as seen from above.
-pub data Model {
-  copper: List<Char>,
-  holes: List<Int>,
-  legs: List<Int>,      // their cells, in order
-  letters: List<Char>,  // the letter of each leg
-  nets: List<Int>,      // the net of each leg. Those from 3 up are unused pins.
-  wires: List<(Int, Int)>,
-  bodies: Map<Int, Char>,  // the pictures of parts and wires
-  parts_sheet: Sheet,
-  copper_sheet: Sheet,
-  headings: List<Text>,
-}
-
+// The plain kind, which the others start from.
 pub fn random_model(seed: u64) -> Model {
   var rng = random.new(seed)
   parts_sheet = random_sheet(edit rng, is_from_below: false)
@@ -74,6 +37,129 @@ pub fn random_model(seed: u64) -> Model {
   Model { copper, holes, legs, letters, nets, wires, bodies, parts_sheet, copper_sheet, headings }
 }
 
+// Random copper seldom needs a cut where a wire ended. Here two wires end among the legs, and
+// little else holds those together.
+pub fn wired_model(seed: u64) -> Model {
+  var model = random_model(seed), rng = random.new(seed +% 1)
+  file = model.file()
+  cells = List.filled_by(cell_count, cell => cell).filter(cell => {
+    file.in_parts.has(spot_of(cell))
+      and file.in_copper.has(spot_of(cell))
+      and not model.holes.has(cell)
+  })
+
+  ends = cells
+    .filter(cell => not model.legs.has(cell))
+    .sorted_by(cell => -model.legs.count(leg => distance(cell, leg) == 1))
+  model.wires = [(ends[0], ends[2]), (ends[1], ends[3])]
+  for leg, edit net in model.nets {
+    if rng.below(2) == 0 { net = 3 + leg }
+  }
+
+  for cell in cells {
+    if model.is_soldered(cell) {
+      model.copper[cell] = if model.legs.has(cell) { 'o' } else { '+' }
+    } else if rng.below(6) > 0 {
+      model.copper[cell] = '.'
+    }
+  }
+
+  model
+}
+
+// Most random boards are too full for a track, so some of their copper is taken away. The nets are
+// renumbered in the order that [nets] has them.
+pub fn sparse_model(seed: u64) -> Model {
+  var model = random_model(seed), rng = random.new(seed +% 1), order = List<Int>()
+  kept = rng.below(5)
+  for edit symbol in model.copper {
+    if rng.below(4) >= kept { symbol = '.' }
+  }
+
+  for edit net in model.nets {
+    if net >= 3 { continue }
+    order.push_unique(net)
+    net = order.find(net) else panic("it was just added")
+  }
+
+  model
+}
+
+// Random copper seldom makes a long track, so most of it gives way to tracks between legs. They run
+// under other legs and wire ends, and across each other.
+pub fn tracked_model(seed: u64) -> Model {
+  var model = sparse_model(seed), rng = random.new(seed +% 2)
+  for edit symbol in model.copper {
+    if rng.below(3) > 0 { symbol = '.' }
+  }
+
+  drawable = model.file().in_copper
+  for _ in 0..2 + rng.below(3) {
+    start = spot_of(model.legs[rng.below(model.legs.size)])
+    end = spot_of(model.legs[rng.below(model.legs.size)])
+    path = through([start, (start.0, end.1), end])
+    for at, spot in path {
+      cell = cell_of(spot) else panic("the path is on the board")
+      if not drawable.has(spot) or model.holes.has(cell) { continue }
+      if path.get(at - 1) is some(from) and path.get(at + 1) is some(to) {
+        model.copper[cell] = if from.0 == to.0 { '-' } else if from.1 == to.1 { '|' } else { '+' }
+      } else if model.copper[cell] == '.' {
+        model.copper[cell] = 'o'
+      }
+    }
+  }
+
+  model
+}
+
+// One track runs along the middle row, and each leg that's above or below it has a branch to it.
+pub fn branched_model(seed: u64) -> Model {
+  var model = sparse_model(seed)
+  drawable = model.file().in_copper
+  for cell, edit symbol in model.copper {
+    (row, column) = spot_of(cell)
+    if not drawable.has((row, column)) or model.holes.has(cell) { continue }
+    is_on_a_branch =
+      model.legs.map(spot_of).any(leg => through([leg, (2, leg.1)]).has((row, column)))
+    symbol = if row == 2 { '-' } else if is_on_a_branch { '|' } else { '.' }
+  }
+
+  model
+}
+
+// Solid copper lies round the screws, where a track would be glad of it.
+pub fn ringed_model(seed: u64) -> Model {
+  var model = sparse_model(seed), rng = random.new(seed +% 3)
+  slow = Slow(model, model.file())
+  for cell, edit symbol in model.copper {
+    spot = spot_of(cell)
+    is_free = slow.in_copper.has(spot) and not model.holes.has(cell) and not model.legs.has(cell)
+    if is_free and slow.is_by_a_screw(spot) and rng.below(3) > 0 { symbol = '#' }
+  }
+
+  model
+}
+
+// One net's pads stand among many unused ones, so a track can seldom turn, and wires need cells.
+pub fn crowded_model(seed: u64) -> Model {
+  model = random_model(seed)
+  file = model.file()
+  var rng = random.new(seed +% 4)
+  legs = List.filled_by(cell_count, cell => cell).filter(cell => {
+    is_drawn = file.in_parts.has(spot_of(cell)) and file.in_copper.has(spot_of(cell))
+    is_drawn and not model.holes.has(cell) and rng.below(2) == 0
+  })
+
+  Model {
+    ..model,
+    copper: List.filled_by(cell_count, cell => if legs.has(cell) { 'o' } else { '.' }),
+    legs,
+    letters: legs.map(_ => 'P'),
+    nets: legs.map(cell => if rng.below(3) == 0 { 0 } else { 3 + cell }),
+    wires: [],
+  }
+}
+
 fn random_sheet(edit rng: random.Rng, is_from_below: Bool) -> Sheet {
   Sheet {
     is_from_below,
@@ -97,90 +183,4 @@ fn is_between(cell: Int, a: Int, b: Int) -> Bool {
   (b_row, b_column) = spot_of(b)
   (row == a_row and (column - a_column) * (column - b_column) <= 0)
     or (column == b_column and (row - a_row) * (row - b_row) <= 0)
-}
-
-// The spots of each line of the drawing, in the order that they're written.
-fn Sheet.rows(self) -> List<List<Spot>> {
-  List.filled_by(@top + height + @bottom, down => {
-    List.filled_by(@left + width, right => {
-      (down - @top, if @is_from_below { @left + width - 1 - right } else { right - @left })
-    })
-  })
-}
-
-fn Sheet.has(self, cell: Int) -> Bool { @rows().any(row => row.has(spot_of(cell))) }
-
-pub fn Model.is_soldered(self, cell: Int) -> Bool {
-  @legs.has(cell) or @wires.any(((a, b)) => a == cell or b == cell)
-}
-
-// The letter or digit of the leg or the wire end in a cell.
-pub fn Model.label(self, cell: Int) -> Char? {
-  if @legs.find(cell) is some(leg) { return @letters[leg] }
-  "01".char_list()[try @wires.find_where(((a, b)) => a == cell or b == cell)]
-}
-
-fn Model.symbol(self, sheet: Sheet, spot: Spot) -> Char {
-  cell = cell_of(spot) else return sheet.margin
-  if @holes.has(cell) { return '@' }
-  if not sheet.is_from_below { return @label(cell) else @bodies.get(cell) else sheet.bare }
-  if @copper[cell] == '.' { sheet.bare } else { @copper[cell] }
-}
-
-// The file's line and column for each spot of each drawing are noted as it's written.
-pub data File {
-  lines: List<Text> = [],
-  in_parts: Map<Spot, (Int, Int)> = Map(),
-  in_copper: Map<Spot, (Int, Int)> = Map(),
-  inked: List<Spot> = [],  // where either drawing has anything but a space
-}
-
-pub fn Model.file(self) -> File {
-  var file = File {}
-  for heading in @headings {
-    file.lines.push(heading)
-    match heading {
-      "[parts]" => file.draw(self, @parts_sheet)
-      "[copper]" => file.draw(self, @copper_sheet)
-      "[key]" => {
-        for leg, letter in @letters { file.lines.push("{letter}: p{leg}") }
-        for wire in 0..@wires.size { file.lines.push("{wire}: wire") }
-      }
-      else => for leg, net in @nets {
-        if net < 3 { file.lines.push("N{net}: p{leg}") }
-      }
-    }
-  }
-
-  file
-}
-
-fn File.draw(edit self, model: Model, sheet: Sheet) {
-  rows = sheet.rows()
-  are_drawn = rows.map(spots => spots.any(spot => model.symbol(sheet, spot) != ' '))
-  for down, spots in rows {
-    has_remark = spots[0].0 == sheet.remark_row
-    is_inside = are_drawn[..down].has(true) and are_drawn[down..].has(true)
-    if has_remark {
-      @lines.push(if is_inside { "; o-@-o" } else { "  ; o-@-o" })
-    }
-
-    var line = ""
-    for right, spot in spots {
-      symbol = model.symbol(sheet, spot)
-      line.push_char(symbol)
-      if symbol != ' ' { @inked.push(spot) }
-      edit places = if sheet.is_from_below { @in_copper } else { @in_parts }
-      places[spot] = (@lines.size + 1, right + 1)
-    }
-
-    @lines.push(if has_remark and not line.is_blank() { "{line}; o-@-o" } else { line })
-  }
-}
-
-pub fn File.text(self) -> Text { @lines.join("\n") + "\n" }
-
-// The spot that a report calls row 1, column 1.
-pub fn File.corner(self) -> Spot {
-  (@inked.map(spot => spot.0).sorted()[0], @inked.map(spot => spot.1).sorted()[0])
 }

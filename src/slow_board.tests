@@ -1,6 +1,6 @@
 // A slow, plain model of a board that's being mended, from the ticket's words. It shares no code
 // with the program.
-import ./random_board { File, Model, Spot, cell_count, spot_of }
+import ./model_board { File, Model, Spot, cell_count, spot_of }
 
 // Every pair of characters that join, from left to right and from top to bottom.
 const across = "-- -o o- -+ +- -# #- -| |- ++ ## +# #+ o+ +o o# #o"
