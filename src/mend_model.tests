@@ -7,7 +7,7 @@ import ./model_board { File, Model, Spot, through }
 import ./random_board {
   branched_model, crowded_model, random_model, ringed_model, sparse_model, tracked_model,
 }
-import ./report
+import ./report_lines { report_on }
 import ./rewrite
 import ./slow_board { Place, Slow, around }
 
@@ -22,11 +22,6 @@ fn mended(file: Str) -> Outcome {
   Outcome { file: done.file.utf8_lossy(), said: said.lines().map(line => "{line}") }
 }
 
-fn report_on(file: Str) -> Text {
-  drawn = board.read(file)
-  report.write(drawn, faults.find(drawn.circuit), :above)
-}
-
 // The board and its file, with the changes so far.
 type Replay {
   slow: Slow,
@@ -36,15 +31,7 @@ type Replay {
   wired: Set<Int> = Set(),  // the nets that have been given a wire
 }
 
-fn Replay.spots_named(self, words: Str) -> List<Spot> {
-  (top, left) = @file.corner()
-  words.split_text(" row ").list()[1..].map(place => {
-    numbers = place.split_in(ascii_set(" ,.")).filter_map(word => word.to_int())
-    (top + numbers[0] - 1, left + numbers[1] - 1)
-  })
-}
-
-fn Replay.spots_along(self, run: Str) -> List<Spot> { through(@spots_named(run)) }
+fn Replay.spots_along(self, run: Str) -> List<Spot> { through(@file.spots_named(run)) }
 
 // A comment is never in the way, since the rows of these files are written out in full.
 fn Replay.write(edit self, place: (Int, Int), symbol: Char) {
@@ -93,7 +80,7 @@ fn Replay.follow_report(edit self, edit said: Deque<Text>) -> Bool {
   for cut in suggested {
     line = said.pop_front() else panic("a cut isn't listed")
     expect cuts_in(line) == [cut]
-    spots = @spots_named(line)
+    spots = @file.spots_named(line)
     if line.starts_with("Took out") {
       @take_out(line.split_in(ascii_set(" ,")).list()[3], spots)
       continue
@@ -204,7 +191,7 @@ test "each listed change is the best that the rules allow, and they're all that 
   var said = Deque.of(outcome.said)
   while replay.follow_report(edit said) {}
   for line in said {
-    spots = replay.spots_named(line)
+    spots = replay.file.spots_named(line)
     word = line.split_in(ascii_set(" ,")).list()
     net = (line.cut_text(" for N").1 else "").first_bytes(1).to_int()
     match (word[..2].join(" "), net) {
@@ -235,7 +222,7 @@ test "each listed change is the best that the rules allow, and they're all that 
 
 // What each cut of a report or of --mend removes, and what it's said to separate.
 fn cuts_in(text: Str) -> List<(Text, Text)> {
-  lines = text.replace("\n    to", " to").lines().map(line => line.trim().replace("Took", "Take"))
+  lines = text.lines().map(line => line.trim().replace("Took", "Take"))
   lines.filter(line => line.starts_with("Cut the") or line.starts_with("Take out")).map(line => {
     (action, separated) = line.cut_text(", to separate ")
     ("{action.cut_text(" (file").0.cut_text(", from").0}", "{separated else "nothing"}")
@@ -269,10 +256,11 @@ fn hazards(model: Model) -> List<Text> {
   line = said.first_where(line => line.starts_with("Rubbed out")) else return []
   replay = Replay { slow, file, printed: [] }
   track = replay.spots_along(line)
-  cuts = said.filter(cut => cut.starts_with("Cut the")).flat_map(cut => replay.spots_named(cut))
+  cuts =
+    said.filter(cut => cut.starts_with("Cut the")).flat_map(cut => replay.file.spots_named(cut))
   stops = track.flat_map(spot => slow.along_track(spot)).filter(next => not track.has(next))
   found: List<(Text, Bool)> = [
-    ("a corner", replay.spots_named(line).size > 2),
+    ("a corner", replay.file.spots_named(line).size > 2),
     ("a leg", stops.any(spot => slow.legs.has(spot))),
     ("a wire's end", stops.any(spot => slow.is_soldered(spot) and not slow.legs.has(spot))),
     ("a branch", track.any(spot => around(spot).count(next => slow.touch(spot, next)) > 2)),
@@ -306,9 +294,7 @@ test "each wire joins something that's apart without it, when it's added" (seed:
 }
 
 test "a damaged file is mended or refused, with no panic" (seed: u64, position: u16, byte: u8?) {
-  var file = sparse_model(seed).file().text().into_bytes()
-  index = Int(position) % file.size
-  if byte is some(new_byte) { file[index] = new_byte } else { file.remove(index) }
+  file = sparse_model(seed).file().damaged(position, byte)
   drawn = board.read(file) catch _ { return }
   done = mend.mend(file, drawn)
   expect mend.mend(done.file, done.board).file == done.file

@@ -4,24 +4,22 @@ import server/scenarios { run_command }
 import ./board
 import ./faults
 import ./main
-import ./model_board { Model, Spot, cell_count, cell_of, distance, spot_of, width }
+import ./model_board {
+  Model, Spot, cell_count, cell_of, distance, joins_across, joins_down, leading_number, spot_of,
+  width,
+}
 import ./random_board { random_model, wired_model }
 import ./report
+import ./report_lines { report_on, unwrapped }
 import ./view { Side }
-
-// Every pair of characters that join, from left to right and from top to bottom.
-const across = "-- -o o- -+ +- -# #- -| |- ++ ## +# #+ o+ +o o# #o"
-const down = "|| |o o| |+ +| |# #| |- -| ++ ## +# #+ o+ +o o# #o"
 
 // Returns the lowest cell that each cell is joined to.
 fn Model.cell_groups(self) -> List<Int> {
   var joins = @wires.filter(((a, b)) => @copper[a] != '.' and @copper[b] != '.')
   for a in 0..cell_count {
-    if a % width < width - 1 and across.contains("{@copper[a]}{@copper[a + 1]}") {
-      joins.push((a, a + 1))
-    }
+    if a % width < width - 1 and joins_across(@copper[a], @copper[a + 1]) { joins.push((a, a + 1)) }
 
-    if a + width < cell_count and down.contains("{@copper[a]}{@copper[a + width]}") {
+    if a + width < cell_count and joins_down(@copper[a], @copper[a + width]) {
       joins.push((a, a + width))
     }
   }
@@ -62,17 +60,12 @@ fn mixed(keys: [Int], values: [Int]) -> Set<List<Int>> {
     .filter(some_legs => { some_legs.any(leg => values[leg] != values[some_legs[0]]) }))
 }
 
-fn report_on(model: Model, side: Side = :below) -> Text {
-  drawn = board.read(model.file().text())
-  report.write(drawn, faults.find(drawn.circuit), side).replace("\n    to", " to")
-}
+fn Model.report(self, side: Side = :below) -> Text { report_on(@file().text(), side) }
 
 // The numbers that follow `prefix` in a line.
 fn numbers_after(line: Str, prefix: Str) -> List<Int> {
-  line.split_text(prefix).list()[1..].filter_map(rest => rest[..rest.skip(0, digits)].to_int())
+  line.split_text(prefix).list()[1..].filter_map(leading_number)
 }
-
-const digits = ascii_set("0123456789")
 
 fn legs_named(text: Str, heading: Str) -> Set<List<Int>> {
   lines = text.lines().filter(line => line.starts_with(heading))
@@ -81,12 +74,7 @@ fn legs_named(text: Str, heading: Str) -> Set<List<Int>> {
 
 // The cells that a line names as "row R, column C".
 fn Model.cells_named(self, line: Str) -> List<Int> {
-  (top, left) = @file().corner()
-  line.split_text(" row ").list()[1..].map(place => {
-    row = place.cut(',').0.to_int() else panic("a row has a number")
-    cell_of((top + row - 1, left + numbers_after(place, "column ")[0] - 1))
-      else panic("the place is off the board")
-  })
+  @file().spots_named(line).map(spot => cell_of(spot) else panic("the place is off the board"))
 }
 
 // What a report calls a cell, and where that's drawn, if it's among the `drawn` spots.
@@ -119,7 +107,7 @@ fn is_suggestion(line: Str) -> Bool {
 
 test "the shorts and breaks are the model's" (seed: u64) {
   model = random_model(seed)
-  text = report_on(model)
+  text = model.report()
   shorts = mixed(model.groups(), model.nets)
   breaks = mixed(model.nets, model.groups())
   expect legs_named(text, "Short ") == shorts and legs_named(text, "Break ") == breaks
@@ -128,7 +116,7 @@ test "the shorts and breaks are the model's" (seed: u64) {
 
 test "any choice among the printed suggestions does no harm" (seed: u64, skipped: u8) {
   model = each(random_model(seed), wired_model(seed))
-  text = report_on(model)
+  text = model.report()
   var changed = copy model, only_cut = copy model
   for index, line in text.lines().filter(is_suggestion) {
     if (skipped >> (index % 8)) & 1 == 1 { continue }
@@ -143,7 +131,7 @@ test "any choice among the printed suggestions does no harm" (seed: u64, skipped
 
 test "each suggestion helps, and together they leave nothing that one more would mend" (seed: u64) {
   model = each(random_model(seed), wired_model(seed))
-  text = report_on(model)
+  text = model.report()
   var changed = copy model
   for line in text.lines().filter(is_suggestion) {
     if line.starts_with("  Cut") { expect not changed.is_soldered(model.cells_named(line)[0]) }
@@ -183,7 +171,7 @@ test "each suggestion helps, and together they leave nothing that one more would
 test "where a short has cuts, it's only after those that no safe cut is said to be left" (
   seed: u64,
 ) {
-  for paragraph in report_on(random_model(seed)).split_text("\n\n") {
+  for paragraph in random_model(seed).report().split_text("\n\n") {
     for line in paragraph.lines().filter(line => line.starts_with("  No single")) {
       expect line.contains(" after that.") == paragraph.lines().any(is_suggestion)
     }
@@ -207,7 +195,7 @@ fn signals_named(words: Str) -> Set<Text> {
 test "each cut says just what it separates" (seed: u64) {
   model = each(random_model(seed), wired_model(seed))
   var changed = copy model
-  for line in report_on(model).lines().filter(is_suggestion) {
+  for line in model.report().lines().filter(is_suggestion) {
     (_, some(words)) = line.cut_text(" to separate ") else continue
     before = changed.groups()
     changed.follow(line, model)
@@ -265,7 +253,7 @@ fn Model.pieces_by_best_cuts(self, original: Model, group: Int) -> Int {
 
 test "a short's first cut is one of the best, unless the best would leave more joined" (seed: u64) {
   model = each(random_model(seed), wired_model(seed))
-  for paragraph in report_on(model).split_text("\n\n") {
+  for paragraph in model.report().split_text("\n\n") {
     lines = paragraph.lines()
     if not paragraph.starts_with("Short ") or not is_suggestion(lines[1]) { continue }
     group = model.groups()[numbers_after(lines[0], "p")[0]]
@@ -285,7 +273,7 @@ fn Model.crowding(self, cell: Int) -> Int {
 test "each bridge is the shortest between the clearest cells of its pieces" (seed: u64) {
   model = random_model(seed)
   var changed = copy model
-  for line in report_on(model).lines().filter(line => line.starts_with("  Add")) {
+  for line in model.report().lines().filter(line => line.starts_with("  Add")) {
     groups = changed.cell_groups()
     ends = model.cells_named(line)
     clearest = ends.map(end => {
@@ -301,7 +289,7 @@ test "each bridge is the shortest between the clearest cells of its pieces" (see
 
 test "each fault names its own signals, and lists just what its advice leaves undone" (seed: u64) {
   model = random_model(seed)
-  text = report_on(model)
+  text = model.report()
   var changed = copy model
   for line in text.lines() { changed.follow(line, model) }
   groups = model.groups()
@@ -346,7 +334,7 @@ test "each cut and bridge is given by just the place in the file where its cell 
   model = random_model(seed)
   file = model.file()
   var bridged = List<Int>()
-  for line in report_on(model).lines().filter(is_suggestion) {
+  for line in model.report().lines().filter(is_suggestion) {
     cells = model.cells_named(line)
     if line.starts_with("  Cut") {
       expect line.starts_with("  Cut the copper at {model.place(cells[0], file.in_copper)}, to ")
@@ -377,8 +365,7 @@ test "the warnings name each leg and wire end that misses the copper, and its pl
     }
   }
 
-  printed =
-    report_on(model).lines().filter(line => line.starts_with("Warning")).map(line => "{line}")
+  printed = model.report().lines().filter(line => line.starts_with("Warning")).map(line => "{line}")
   expect printed.filter(line => not line.contains("symmetric")).sorted() == warnings.sorted()
 }
 
@@ -391,7 +378,7 @@ fn Model.hole_pattern(self, row_sign: Int, column_sign: Int) -> List<Spot> {
 test "there's a warning just if the holes look the same after a flip or a half turn" (seed: u64) {
   model = random_model(seed)
   turned = [model.hole_pattern(1, -1), model.hole_pattern(-1, 1), model.hole_pattern(-1, -1)]
-  expect report_on(model).contains("Warning: the mounting holes are symmetric")
+  expect model.report().contains("Warning: the mounting holes are symmetric")
     == turned.has(model.hole_pattern(1, 1))
 }
 
@@ -406,8 +393,8 @@ fn Model.shown(self, spot: Spot) -> Char {
 fn Model.shown_between(self, spot: Spot) -> Char {
   a = cell_of(spot) else return ' '
   b = cell_of((spot.0, spot.1 + 1)) else return ' '
-  pair = "{@copper[a]}{@copper[b]}"
-  if pair == "##" { '#' } else if across.contains(pair) { '-' } else { ' ' }
+  if @copper[a] == '#' and @copper[b] == '#' { return '#' }
+  if joins_across(@copper[a], @copper[b]) { '-' } else { ' ' }
 }
 
 // A printed picture, read by the numbers along its top and its left edge.
@@ -467,7 +454,7 @@ test "the picture says which side it shows, and has each cell where that side ha
   side: Side,
 ) {
   model = random_model(seed)
-  picture = model.read_picture(report_on(model, side))
+  picture = model.read_picture(model.report(side))
   rows = model.file().inked.map(spot => spot.0).sorted()
   columns = model.file().inked.map(spot => spot.1).sorted()
   expect picture.rows == counting(rows[0], rows[rows.size - 1])
@@ -494,7 +481,7 @@ test "the marks are where the advice says, and the margin names their faults" (
   side: Side,
 ) {
   model = random_model(seed)
-  text = report_on(model, side)
+  text = model.report(side)
   picture = model.read_picture(text)
   groups = model.cell_groups()
   on_a_path = picture.marked("!%")
@@ -531,7 +518,7 @@ test "the marks are where the advice says, and the margin names their faults" (
 
 test "the marked paths alone short every signal of each short, and lead nowhere else" (seed: u64) {
   model = random_model(seed)
-  picture = model.read_picture(report_on(model))
+  picture = model.read_picture(model.report())
   on_a_path = picture.marked("!%")
   paths = Model {
     ..model,
@@ -568,13 +555,13 @@ test "the command prints that report, and exits with 0 only for a board that the
   scenarios.run(main.main, autostart: false, () => {
     run = run_command("--side {side}", input: model.file().text())
     expect run.exit_code == (if passes { 0 } else { 1 }) and run.stderr == ""
-    expect run.stdout.replace("\n    to", " to") == report_on(model, side)
+    expect unwrapped(run.stdout) == model.report(side)
   })
 }
 
 test "the random boards are laid out in every way that moves a printed place" {
   models = List.filled_by(300, seed => random_model(u64(seed)))
-  with_cuts = models.filter(model => report_on(model).contains("Cut the"))
+  with_cuts = models.filter(model => model.report().contains("Cut the"))
   expect with_cuts.count(model => model.parts_sheet.top > model.copper_sheet.top) >= 5
   expect with_cuts.count(model => model.parts_sheet.top < model.copper_sheet.top) >= 5
   expect with_cuts.count(model => model.file().corner().0 != -model.parts_sheet.top) >= 5
@@ -585,7 +572,7 @@ test "the random boards are laid out in every way that moves a printed place" {
 }
 
 test "the random boards call for every kind of advice" {
-  reports = List.filled_by(300, seed => report_on(random_model(u64(seed))))
+  reports = List.filled_by(300, seed => random_model(u64(seed)).report())
   advice =
     each("Cut the", "Take out", "No single", "Add a", "is in a short", "Draw a pad", "matches its")
   expect reports.count(text => text.contains(advice)) >= 5
@@ -593,7 +580,7 @@ test "the random boards call for every kind of advice" {
 
 test "many of the wired boards call for a cut under the end of a wire" {
   count = List.filled_by(300, seed => wired_model(u64(seed))).count(model => {
-    cuts = report_on(model).lines().filter(line => line.starts_with("  Cut"))
+    cuts = model.report().lines().filter(line => line.starts_with("  Cut"))
     cuts.any(line => model.is_soldered(model.cells_named(line)[0]))
   })
 
@@ -605,9 +592,7 @@ test "a damaged file gets a report or a mistake, and no panic" (
   position: u16,
   byte: u8?,
 ) {
-  var file = random_model(seed).file().text().into_bytes()
-  index = Int(position) % file.size
-  if byte is some(new_byte) { file[index] = new_byte } else { file.remove(index) }
+  file = random_model(seed).file().damaged(position, byte)
   drawn = board.read(file) catch _ { return }
   expect report.write(drawn, faults.find(drawn.circuit), :above).starts_with("Seen from ABOVE")
 }

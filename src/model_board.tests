@@ -33,6 +33,13 @@ pub fn through(corners: [Spot]) -> List<Spot> {
   spots
 }
 
+// Every pair of characters that join, from left to right and from top to bottom.
+const pairs_across = "-- -o o- -+ +- -# #- -| |- ++ ## +# #+ o+ +o o# #o"
+const pairs_down = "|| |o o| |+ +| |# #| |- -| ++ ## +# #+ o+ +o o# #o"
+
+pub fn joins_across(left: Char, right: Char) -> Bool { pairs_across.contains("{left}{right}") }
+pub fn joins_down(upper: Char, lower: Char) -> Bool { pairs_down.contains("{upper}{lower}") }
+
 // How one side is drawn. A margin of -1 leaves a row or a column out, so that the other drawing
 // reaches beyond this one.
 pub data Sheet {
@@ -143,4 +150,28 @@ pub fn File.text(self) -> Text { @lines.join("\n") + "\n" }
 // The spot that a report calls row 1, column 1.
 pub fn File.corner(self) -> Spot {
   (@inked.map(spot => spot.0).sorted()[0], @inked.map(spot => spot.1).sorted()[0])
+}
+
+// The spots that some words of either output name as "row R, column C".
+pub fn File.spots_named(self, words: Str) -> List<Spot> {
+  (top, left) = @corner()
+  words.split_text(" row ").list()[1..].map(place => {
+    (before, after) = place.cut_text(", column ")
+    row = before.to_int() else panic("a place has a row")
+    column = leading_number(after else "") else panic("a place has a column")
+    (top + row - 1, left + column - 1)
+  })
+}
+
+// The number that some text begins with.
+pub fn leading_number(text: Str) -> Int? { text[..text.skip(0, digits)].to_int() }
+
+const digits = ascii_set("0123456789")
+
+// The file, with one byte changed or taken out.
+pub fn File.damaged(self, position: u16, byte: u8?) -> List<u8> {
+  var bytes = @text().into_bytes()
+  index = Int(position) % bytes.size
+  if byte is some(new_byte) { bytes[index] = new_byte } else { bytes.remove(index) }
+  bytes
 }

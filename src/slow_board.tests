@@ -1,10 +1,6 @@
-// A slow, plain model of a board that's being mended, from the ticket's words. It shares no code
-// with the program.
-import ./model_board { File, Model, Spot, cell_count, spot_of }
-
-// Every pair of characters that join, from left to right and from top to bottom.
-const across = "-- -o o- -+ +- -# #- -| |- ++ ## +# #+ o+ +o o# #o"
-const down = "|| |o o| |+ +| |# #| |- -| ++ ## +# #+ o+ +o o# #o"
+// A slow, plain model of a board that's being mended, by the rules in README.md and NOTES.md. It
+// shares no code with the program.
+import ./model_board { File, Model, Spot, cell_count, joins_across, joins_down, spot_of }
 
 // Spots are as seen from above. Nets from 3 up are unused pins.
 pub data Slow {
@@ -55,7 +51,7 @@ pub fn around(spot: Spot) -> List<Spot> {
 pub fn Slow.touch(self, a: Spot, b: Spot) -> Bool {
   first = @copper.get(if a < b { a } else { b }) else return false
   second = @copper.get(if a < b { b } else { a }) else return false
-  (if a.0 == b.0 { across } else { down }).contains("{first}{second}")
+  if a.0 == b.0 { joins_across(first, second) } else { joins_down(first, second) }
 }
 
 // All that's joined to a spot.
