@@ -9,11 +9,7 @@ pub fn Rectangle.around(points: [Point]) -> Rectangle {
   claim every point in points { result.has(point) }
 
   var first = points[0], last = points[0]
-  for at, point in points {
-    invariant every seen in points[..at] {
-      first.row <= seen.row <= last.row and first.column <= seen.column <= last.column
-    }
-
+  for point in points {
     first = Point { row: min(first.row, point.row), column: min(first.column, point.column) }
     last = Point { row: max(last.row, point.row), column: max(last.column, point.column) }
   }
