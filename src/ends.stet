@@ -38,8 +38,14 @@ fn is_under(length: Int, limit: Int?) -> Bool {
 
 // The nearest pair that's allowed, and is shorter than `limit` if there is one. A tie goes to the
 // first of `starts`, and then to the first of `goals`. Those are in order of rows, so only the rows
-// that could beat the best so far are tried.
-pub fn nearest(starts: [End], goals: InRows, limit: Int?, allows: fn(End, End) -> Bool) -> Pair? {
+// that could beat the best so far are tried. It's inline because mending calls it for each two of a
+// net's pieces, which may be just a cell each.
+pub inline fn nearest(
+  starts: [End],
+  goals: InRows,
+  limit: Int?,
+  allows: fn(End, End) -> Bool,
+) -> Pair? {
   claim if result is some(pair) { starts.has(pair.from) and goals.ends.has(pair.to) }
 
   // This covers only an `allows` that edits nothing, so it's of bridges and not of mending's wires.
